@@ -1,0 +1,22 @@
+# Notes
+
+## Open questions
+- **Who gives the length and check digit rules?** SPEC.md calls them "given" and gives none. Here
+  the operator does, by flags, so an uploader can't weaken them. The default is 13 to 19 digits that
+  pass Luhn's check.
+- **Can a card number be part of a longer string of digits?** Here it can't touch another digit,
+  since most long order numbers would otherwise be masked by chance. So a card that's followed by a
+  space and its expiry date is masked, but one that runs straight into its security code isn't.
+- **How far apart may its digits be?** Here up to three spaces or dashes, as in `4111 - 1111`. A
+  line break, a dot or any character outside ASCII ends a number.
+
+## Rules that must always hold
+1. The masked file and the list of positions are the same whatever the sizes and order of the pieces.
+2. A digit that might still belong to a card number is never written to disk.
+3. Every card number is masked. The file keeps its length, and every other byte is left alone.
+4. Text is released as soon as the missing pieces can't change it, and only undecided edges stay in
+   memory.
+5. After a crash the server asks again for exactly what it lost, and it never calls a transcript
+   finished while any of it is missing.
+6. A damaged piece changes nothing.
+7. Nobody can read or change another person's upload.
