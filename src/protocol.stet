@@ -1,0 +1,31 @@
+// The requests that a client can send, and the reasons for which one can be refused.
+
+pub const max_line_size = 512
+pub const max_transcript_size = 64 << 30
+
+// A position or a number of bytes in a transcript.
+pub type Offset = Int where 0 <= it <= max_transcript_size
+
+// It's used in file names, so it has no dot, and no capitals that a disk might ignore.
+pub type Name = Text where 1 <= it.size <= 100 and it.bytes.all(is_name_byte)
+
+fn is_name_byte(byte: u8) -> Bool { byte is 'a'..='z' | '0'..='9' | '-' | '_' }
+
+pub type Request = open(name: Name, size: Offset)
+
+// The reply is ERR and the name of the case.
+pub type Refusal =
+  | other_size  // An upload with that name has a different size.
+  | try_later   // The server couldn't finish the request, which is safe to send again.
+
+// Returns the token in a connection's first line.
+pub fn parse_sign_in(line: [u8]) -> Str? { (try line.utf8()).strip_prefix("AUTH ") }
+
+pub fn parse_request(line: [u8]) -> Request? {
+  match (try line.utf8()).words().list() {
+    ["OPEN", name, size] => :open(try Name.of(name), try parse_offset(size))
+    else => none
+  }
+}
+
+fn parse_offset(word: Str) -> Offset? { Offset.of(try word.parse_digits(10)) }

@@ -1,0 +1,16 @@
+expect parse_request("OPEN monday-2 68719476736") == :open("monday-2", 64 << 30)
+
+test "a name or a size that's out of range isn't a request" {
+  expect parse_request(
+    each(
+      "OPEN ../a 1",
+      "OPEN a.txt 1",
+      "OPEN Monday 1",
+      "OPEN {"a".repeat(101)} 1",
+      "OPEN a -1",
+      "OPEN a 68719476737",
+      "OPEN a 99999999999999999999999",
+      "OPEN a",
+    )
+  ) is none
+}

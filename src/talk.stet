@@ -1,0 +1,65 @@
+// Handles one connection: it signs the client in, and then answers its requests in order.
+import error
+import net
+import server/auth_throttle
+import server/config
+import server/listener { Connection }
+import server/rules
+import ./protocol { Refusal, Request }
+import ./state { Key, database }
+
+pub const options: listener.Options = listener.Options { shutdown_timeout: 4s }
+
+pub fn handle_connection(edit connection: Connection, tokens: config.Tokens) {
+  user = sign_in(edit connection, tokens) else return connection.send("ERR denied\n")
+  connection.send("OK\n")
+  loop {
+    // A bad line closes the connection, since there's no telling where the next request starts.
+    request = protocol.parse_request(next_line(edit connection))
+      else return connection.send("ERR bad_request\n")
+
+    respond(edit connection, user, request) catch e {
+      match e {
+        listener.EndReason(reason) => fail reason
+        Refusal(refusal) => refuse(edit connection, refusal)
+        error.Error(failure) => {
+          Log.line("can't save a change: {failure}")
+          refuse(edit connection, :try_later)
+        }
+      }
+    }
+  }
+}
+
+fn next_line(edit connection: Connection) -> List<u8> {
+  connection.mark_idle()  // A shutdown doesn't wait for a connection that is between requests.
+  connection.read_line(protocol.max_line_size)
+}
+
+// Returns the user's name.
+fn sign_in(edit connection: Connection, tokens: config.Tokens) -> Text? {
+  line = next_line(edit connection)
+  token = try protocol.parse_sign_in(line)
+  :valid(user) = auth_throttle.verify_token_text(connection.socket, token, tokens) else return none
+  user
+}
+
+fn respond(edit connection: Connection, user: Str, request: Request) {
+  match request {
+    :open(name, size) => {
+      database.change(rules.no_caller(), (state, _) => state.open(Key { user, name }, size))
+    }
+  }
+
+  connection.send("OK\n")
+}
+
+fn refuse(edit connection: Connection, refusal: Refusal) { connection.send("ERR {refusal.name}\n") }
+
+pub fn send_goodbye(socket: net.Conn, reason: listener.EndReason) {
+  match reason {
+    :full => _ = Net.write(socket, "ERR try_later\n")
+    :too_long => _ = Net.write(socket, "ERR bad_request\n")
+    :draining | :idle | :stopped(_) | :closed | :aborted => {}
+  }
+}
