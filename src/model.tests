@@ -1,0 +1,69 @@
+// A slow, plain version of the masking rules for a whole text, which the tests compare the server
+// with. It shares none of the server's code.
+import ./cards { Rules }
+
+pub const usual_rules = Rules { min_digits: 13, max_digits: 19, check: :luhn }
+
+// With such short numbers, a generated text is full of cards that overlap.
+pub const short_rules = Rules { min_digits: 2, max_digits: 4, check: :luhn }
+
+fn passes_luhn(digits: [u8]) -> Bool {
+  doubled = [0, 2, 4, 6, 8, 1, 3, 5, 7, 9]
+  var total = 0
+  for place, byte in digits.reversed() {
+    value = Int(byte - '0')
+    total += if place % 2 == 1 { doubled[value] } else { value }
+  }
+
+  total % 10 == 0
+}
+
+fn is_card(written: [u8], rules: Rules) -> Bool {
+  digits = written.filter(byte => byte.is_digit())
+  rules.min_digits <= digits.size <= rules.max_digits
+    and not written.replace("-", " ").contains("    ")
+    and (rules.check is :any or passes_luhn(digits))
+}
+
+// Returns the start and end of every card number.
+pub fn find_cards(text: [u8], rules: Rules) -> List<(Int, Int)> {
+  var found = List<(Int, Int)>()
+  for start, first in text {
+    if not first.is_digit() or (start > 0 and text[start - 1].is_digit()) { continue }
+    for last in start..text.size {
+      if text[last] is not '0'..='9' | ' ' | '-' { break }
+      ends_group = text[last].is_digit() and text.get(last + 1) is not some('0'..='9')
+      if ends_group and is_card(text[start..=last], rules) { found.push((start, last + 1)) }
+    }
+  }
+
+  found
+}
+
+// Returns whether each byte is within a card number.
+pub fn in_card(text: [u8], rules: Rules) -> List<Bool> {
+  found = find_cards(text, rules)
+  List.filled_by(text.size, at => found.any(((start, end)) => start <= at < end))
+}
+
+// What generated texts are built from, since random bytes would seldom hold a card.
+pub type Part = digit(u8) | zero | space | dash | wide_gap | letter | star | card | spaced_card
+
+pub fn text_of(parts: [Part]) -> List<u8> {
+  var text = List<u8>()
+  for part in parts {
+    match part {
+      :digit(value) => text.push('0' + value % 10)
+      :zero => text.push('0')
+      :space => text.push(' ')
+      :dash => text.push('-')
+      :wide_gap => text.extend(" - ")
+      :letter => text.push('x')
+      :star => text.push('*')
+      :card => text.extend("378282246310005")
+      :spaced_card => text.extend(" 4111 1111-1111 1111 ")
+    }
+  }
+
+  text
+}
