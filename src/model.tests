@@ -46,6 +46,11 @@ pub fn in_card(text: [u8], rules: Rules) -> List<Bool> {
   List.filled_by(text.size, at => found.any(((start, end)) => start <= at < end))
 }
 
+pub fn masked(text: [u8], rules: Rules) -> List<u8> {
+  marks = in_card(text, rules)
+  List.filled_by(text.size, at => if marks[at] and text[at].is_digit() { '*' } else { text[at] })
+}
+
 // What generated texts are built from, since random bytes would seldom hold a card.
 pub type Part = digit(u8) | zero | space | dash | wide_gap | letter | star | card | spaced_card
 

@@ -6,6 +6,11 @@ pub const max_transcript_size = 64 << 30
 // A position or a number of bytes in a transcript.
 pub type Offset = Int where 0 <= it <= max_transcript_size
 
+// The bytes from `start` up to `end`, which isn't included.
+pub data Span { start: Offset, end: Offset } where start <= end
+
+pub fn Span.size(self) -> Offset { @end - @start }
+
 // It's used in file names, so it has no dot, and no capitals that a disk might ignore.
 pub type Name = Text where 1 <= it.size <= 100 and it.bytes.all(is_name_byte)
 
@@ -16,6 +21,7 @@ pub type Request = open(name: Name, size: Offset)
 // The reply is ERR and the name of the case.
 pub type Refusal =
   | other_size  // An upload with that name has a different size.
+  | conflict    // The piece differs from what arrived earlier at the same place.
   | try_later   // The server couldn't finish the request, which is safe to send again.
 
 // Returns the token in a connection's first line.

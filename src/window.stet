@@ -1,0 +1,92 @@
+// Adds a piece to the stretch of a transcript around it, and decides what can be written to disk.
+import ./cards { Cell, Rules, Verdict }
+import ./protocol { Offset, Refusal, Span }
+
+const mask: u8 = '*'
+
+// Where one byte of a transcript is.
+pub type Place =
+  | needed    // It hasn't arrived, or it was lost in a restart.
+  | held(u8)  // It's in memory, because it's a digit of a possible card.
+  | written   // It's in the file, or its mask is.
+
+// The three lists have an item for each byte from `start` on. A held digit may be masked in `text`
+// already, if it's in one card and another that overlaps it is still possible.
+pub data Window {
+  start: Offset,
+  transcript_size: Offset,
+  text: List<u8>,     // what the file has, which is zeros until something is released
+  marks: List<Bool>,  // whether the byte is within a card that has been found
+  places: List<Place>,
+} where marks.size == text.size and places.size == text.size
+
+// Returns the stretch that a piece's window has to cover. That's the bytes whose verdict the piece
+// can change, and those that their verdicts depend on.
+pub fn span_around(piece: Span, transcript_size: Offset) -> Span {
+  margin = 2 * cards.reach
+  Span { start: max(piece.start - margin, 0), end: min(piece.end + margin, transcript_size) }
+}
+
+pub fn Window.span(self) -> Span { Span { start: @start, end: @start + @text.size } }
+
+// Adds a piece that lies inside the window, and releases all that it decides.
+pub fn Window.add(edit self, offset: Offset, piece: [u8], rules: Rules) {
+  first = offset - @start
+  for index, byte in piece {
+    if not @agrees_with(first + index, byte) { fail Refusal.conflict }
+  }
+
+  for index, byte in piece {
+    if @places[first + index] is :needed { @places[first + index] = :held(byte) }
+  }
+
+  for at, verdict in @judge(rules) { @release(at, verdict) }
+}
+
+fn Window.agrees_with(self, at: Size, byte: u8) -> Bool {
+  match @places[at] {
+    :needed => true
+    :held(earlier) => byte == earlier
+    :written => if @is_masked(at) { byte.is_digit() } else { byte == @text[at] }
+  }
+}
+
+// A transcript may have asterisks of its own, but none of those is within a card.
+fn Window.is_masked(self, at: Size) -> Bool { @marks[at] and @text[at] == mask }
+
+fn Window.cell(self, at: Size) -> Cell {
+  match @places[at] {
+    :needed => :missing
+    :held(byte) => Cell.of(byte)
+    :written => if @is_masked(at) { :masked } else { Cell.of(@text[at]) }
+  }
+}
+
+// Returns a verdict for each byte. What's outside the window counts as missing, so a number that
+// crosses its border stays in doubt.
+fn Window.judge(self, rules: Rules) -> List<Verdict> {
+  before = min(@start, cards.reach)
+  after = min(@transcript_size - @span().end, cards.reach)
+  var cells = List.filled(before + @text.size + after, Cell.missing)
+  for at in 0..@text.size { cells[before + at] = @cell(at) }
+
+  copy cards.judge(cells, rules)[before..before + @text.size]
+}
+
+fn Window.release(edit self, at: Size, verdict: Verdict) {
+  byte = match @places[at] {
+    :needed => return
+    :held(held) => held
+    :written => @text[at]
+  }
+
+  if verdict.is_in_card { @marks[at] = true }
+  is_undecided = byte.is_digit() and verdict.is_in_doubt
+  if byte.is_digit() and @marks[at] {
+    @text[at] = mask
+  } else if not is_undecided {
+    @text[at] = byte
+  }
+
+  if not is_undecided { @places[at] = :written }
+}

@@ -1,0 +1,130 @@
+import random
+import ./model { Part, short_rules, usual_rules }
+
+// Returns a window on all of a transcript that hasn't begun to arrive.
+fn empty(size: Offset) -> Window {
+  Window {
+    start: 0,
+    transcript_size: size,
+    text: List.filled(size, u8(0)),
+    marks: List.filled(size, false),
+    places: List.filled(size, Place.needed),
+  }
+}
+
+// Adds a piece as the server does, through a window on just the bytes around it.
+fn Window.add_nearby(edit self, source: [u8], piece: Span, rules: Rules) {
+  Span { start, end } = span_around(piece, @transcript_size)
+  var near = Window {
+    start,
+    transcript_size: @transcript_size,
+    text: copy @text[start..end],
+    marks: copy @marks[start..end],
+    places: copy @places[start..end],
+  }
+
+  near.add(piece.start, source[piece.start..piece.end], rules)
+  for at in start..end {
+    @text[at] = near.text[at - start]
+    @marks[at] = near.marks[at - start]
+    @places[at] = near.places[at - start]
+  }
+}
+
+fn Window.restart(edit self) {
+  for at in 0..@places.size {
+    if @places[at] is :held(_) { @places[at] = :needed }
+  }
+}
+
+fn Window.shown(self) -> Text { @text.replace([0], "_").utf8_lossy() }
+
+// Returns a piece of random size that includes a byte that's needed, if any is.
+fn Window.choose_piece(self, edit rng: random.Rng) -> Span? {
+  needed = List.filled_by(@places.size, at => at).filter(at => @places[at] is :needed)
+  at = try rng.choice(needed)
+  spread = [1, 3, 20][rng.below(3)]
+  Span { start: max(at - rng.below(spread), 0), end: min(at + 1 + rng.below(spread), @text.size) }
+}
+
+test "a card that straddles three pieces is masked when the last of them arrives" {
+  var window = empty(33)
+  window.add(19, "1 1111 or 42 x", usual_rules)
+  window.add(0, "pay 7, 4111 1", usual_rules)
+  expect window.shown() == "pay 7, ____ ________ ____ or 42 x"
+
+  window.add(13, "111111", usual_rules)
+  expect window.shown() == "pay 7, **** ******** **** or 42 x"
+  expect window.places.all(place => place is :written)
+}
+
+test "a masked digit stays in memory while it could be in a second card" {
+  var window = empty(24)
+  window.add(0, "4111 1111 1111 1111 ", usual_rules)
+  expect window.shown() == "**** **** **** **** ____"
+  expect window.places[5] == :held('1')
+
+  window.add(20, "0002", usual_rules)  // 1111 1111 1111 0002 passes the check too.
+  expect window.shown() == "**** **** **** **** ****"
+}
+
+test "a piece that contradicts an earlier one changes nothing" {
+  var window = empty(40)
+  window.add(0, "a*4111111111111111, 12", usual_rules)
+  before = window
+  (offset, piece) = each((0, "b"), (1, "4"), (2, "*"), (21, "3 more"))
+  expect window.add(offset, piece.bytes, usual_rules) fails :conflict
+  expect window == before
+}
+
+test "a card is masked even if it's only there because a lost edge came back different" {
+  var window = empty(24)
+  window.add(0, "4111 1111 1111 1112 0", Rules { ..usual_rules, min_digits: 16, max_digits: 16 })
+  expect window.shown() == "4111 ____ ____ ____ ____"
+
+  window.restart()
+  window.add(5, "1111 1111 1111 0...", usual_rules)
+  expect window.shown() == "**** **** **** **** 0..."
+}
+
+test "with any pieces and restarts, no card's digit is written, and the result is the model's" (
+  parts: List<Part>,
+  has_short_rules: Bool,
+  seed: u64,
+) {
+  rules = if has_short_rules { short_rules } else { usual_rules }
+  source = model.text_of(parts)
+  expected = model.masked(source, rules)
+  var rng = random.new(seed), window = empty(source.size), restarts_left = 5
+  while window.choose_piece(edit rng) is some(piece) {
+    window.add_nearby(source, piece, rules)
+    for at, byte in window.text { expect byte == 0 or byte == expected[at] }
+    if restarts_left > 0 and rng.below(4) == 0 {
+      window.restart()
+      restarts_left -= 1
+    }
+  }
+
+  expect window.text == expected
+  expect window.marks == model.in_card(source, rules)
+  expect window.places.all(place => place is :written)
+}
+
+// cards.tests shows that `judge` leaves no more in doubt than it has to.
+test "each piece releases all that could be decided from everything that has arrived" (seed: u64) {
+  var rng = random.new(seed)
+  words = ["0", "0   ", "0 - ", "0   ", "18 ", "4111 ", "7-"]
+  source = List.filled_by(100, _ => words[rng.below(words.size)]).join("").into_bytes()
+  var window = empty(source.size), arrived = List.filled(source.size, Cell.missing)
+  while window.choose_piece(edit rng) is some(piece) {
+    window.add_nearby(source, piece, usual_rules)
+    for at in piece.start..piece.end { arrived[at] = Cell.of(source[at]) }
+
+    for at, verdict in cards.judge(arrived, usual_rules) {
+      is_edge = arrived[at] is :digit(_) and verdict.is_in_doubt
+      expect (window.places[at] is :held(_)) == is_edge
+      is_decided = arrived[at] is not :missing and (verdict.is_in_card or not is_edge)
+      expect (window.text[at] != 0) == is_decided
+    }
+  }
+}
