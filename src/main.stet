@@ -6,32 +6,46 @@ import tasks
 import server/config
 import server/listener
 import server/saved_state
+import ./cards { Check, Length, Rules }
 import ./state { database }
 import ./talk
+import ./uploads { Uploads }
 
 // Masks card numbers in transcripts that arrive as unordered pieces. The variable TOKENS lists who
 // may upload, as name:token pairs with commas between them.
-data Options is cli.Cli {
-  listen: net.Address,  // where clients connect
-  data: cli.File,       // the folder for the masked transcripts and the server's records
-}
+data Options {
+  listen: net.Address,      // where clients connect
+  data: cli.File,           // the folder for the masked transcripts and the server's records
+  min_digits: Length = 13,  // the fewest digits in a card number
+  max_digits: Length = 19,  // the most digits in a card number
+  check: Check = :luhn,     // which check digit a card number has to end with
+} where min_digits <= max_digits, "--min-digits is above --max-digits"
+
+Options is cli.Cli { check as "--check" }
 
 fn main() {
   system.private_file_modes()  // so that this machine's other users can't read what it saves
   options = cli.read<Options>("seams")
   tokens = config.tokens_from_env("TOKENS")
+  rules = Rules {
+    min_digits: options.min_digits,
+    max_digits: options.max_digits,
+    check: options.check,
+  }
+
+  uploads = Uploads { rules }
   with saved_state.Store = database.open_in(options.data.path()) {
-    database.upkeep().run(() => serve(options.listen, tokens))
+    database.upkeep().run(() => serve(options.listen, tokens, uploads))
   }
 }
 
-fn serve(address: net.Address, tokens: config.Tokens) {
+fn serve(address: net.Address, tokens: config.Tokens, uploads: Uploads) {
   has_listened = listener.serve(
     address.host,
     address.port,
     talk.options,
     port => Console.line("listening on {address.line_with_port(port)}"),
-    connection => talk.handle_connection(edit connection, tokens),
+    connection => talk.handle_connection(edit connection, tokens, uploads),
     talk.send_goodbye,
   )
   if not has_listened { tasks.quit(1) }

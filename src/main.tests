@@ -60,12 +60,12 @@ test "a shutdown doesn't wait for an idle client" {
 test "an upload keeps its size through a restart, and each user has their own names" {
   with_server(() => {
     sign_in("a")
-    expect send("a", "OPEN chat 5\n") == "OK\n"
+    expect send("a", "OPEN chat 5\n") == "NEED 0 5\nOK\n"
     restart()
     expect send("a", "OPEN chat 6\n") == "ERR other_size\n"
-    expect send("a", "OPEN chat 5\n") == "OK\n"
+    expect send("a", "OPEN chat 5\n") == "NEED 0 5\nOK\n"
 
     sign_in("b", user: "bo")
-    expect send("b", "OPEN chat 6\n") == "OK\n"
+    expect send("b", "OPEN chat 6\n") == "NEED 0 6\nOK\n"
   })
 }

@@ -1,15 +1,34 @@
 // What the server knows about each upload, apart from its files.
 import server/saved_state
 import server/store
-import ./protocol { Name, Offset, Refusal }
+import ./cards { Rules }
+import ./protocol { Name, Offset, Refusal, Span }
+import ./window { Place }
 
 // Each user has their own names.
 pub data Key { user: Text, name: Name }
 pub Key is Ordered
 
-pub data Upload { size: Offset }
+pub data Upload {
+  id: Int,
+  size: Offset,
+  rules: Rules,       // They're fixed when it's opened, so that all its pieces are judged alike.
+  revision: Int = 0,  // how many pieces have been recorded
+}
 
-pub type State { uploads: store.Table<Key, Upload> = store.Table() }
+// Never save a piece's checksum here. With the masked text, it would give the digits away to
+// anyone who tried them all.
+pub type State {
+  uploads: store.Table<Key, Upload> = store.Table(),
+  next_id: Int = 0,
+
+  // The spans whose bytes are needed or held, by upload and end. No two of them touch.
+  unwritten: store.Table<(Int, Int), Span> = store.Table(),
+
+  // The held digits, by upload and offset. A restart empties this table, which is all that it takes
+  // to make them needed again.
+  held: store.Table<(Int, Int), u8, store.Unsaved> = store.Table(),
+}
 
 pub State is store.Tables
 
@@ -19,12 +38,107 @@ pub State is saved_state.Stored {
 
 pub const database = saved_state.Database<State>.new()
 
+pub fn State.upload(self, key: Key) -> Upload? { @uploads.get(key) }
+
 // Starts an upload, unless it has been started already.
-pub fn State.open(edit self, key: Key, size: Offset) {
-  if @uploads.get(key) is some(upload) {
-    if upload.size != size { fail Refusal.other_size }
-    return
+pub fn State.open(edit self, key: Key, size: Offset, rules: Rules) -> Upload {
+  if @uploads.get(key) is some(earlier) {
+    if earlier.size != size { fail Refusal.other_size }
+    return earlier
   }
 
-  @uploads.insert(key, Upload { size })
+  upload = Upload { id: @next_id, size, rules }
+  @next_id += 1
+  @uploads.insert(key, upload)
+  if size > 0 {
+    @unwritten.insert((upload.id, size), Span { start: 0, end: size })
+  }
+
+  upload
+}
+
+// Returns the spans that the client still has to send, in order.
+pub fn State.needed(self, upload: Upload) -> List<Span> {
+  var needed = List<Span>()
+  for row in @unwritten.all().under(upload.id) {
+    span = row.value()
+    var start = span.start
+    for ((_, offset), _) in @held_in(upload, span) {
+      append(edit needed, Span { start, end: offset })
+      start = offset + 1
+    }
+
+    append(edit needed, Span { start, end: span.end })
+  }
+
+  needed
+}
+
+// Returns where each byte of `span` is.
+pub fn State.places(self, upload: Upload, span: Span) -> List<Place> {
+  var places = List.filled(span.size(), Place.written)
+  for unwritten in @unwritten_touching(upload, span) {
+    for offset in max(unwritten.start, span.start)..min(unwritten.end, span.end) {
+      places[offset - span.start] = :needed
+    }
+  }
+
+  for ((_, offset), digit) in @held_in(upload, span) { places[offset - span.start] = :held(digit) }
+
+  places
+}
+
+// Records where the bytes from `start` on are now. `upload` is as it was when their old places were
+// read, which may be out of date if a change that seemed to fail was saved after all.
+pub fn State.set_places(edit self, key: Key, upload: Upload, start: Offset, places: [Place]) {
+  if @uploads.get(key) != upload { fail Refusal.try_later }
+  @uploads.put(key, Upload { ..upload, revision: upload.revision + 1 })
+
+  span = Span { start, end: start + places.size }
+  earlier = @unwritten_touching(upload, span)
+  for each in earlier { @unwritten.remove((upload.id, each.end)) }
+  for (held_key, _) in @held_in(upload, span) { @held.remove(held_key) }
+
+  // The first and last of the earlier spans may reach beyond these bytes.
+  var spans = List<Span>()
+  if earlier.first() is some(first) and first.start < span.start {
+    append(edit spans, Span { start: first.start, end: span.start })
+  }
+
+  for index, place in places {
+    offset = start + index
+    if place is :held(digit) { @held.insert((upload.id, offset), digit) }
+    if place is not :written { append(edit spans, Span { start: offset, end: offset + 1 }) }
+  }
+
+  if earlier.last() is some(last) and last.end > span.end {
+    append(edit spans, Span { start: span.end, end: last.end })
+  }
+
+  for each in spans { @unwritten.insert((upload.id, each.end), each) }
+}
+
+fn State.held_in(self, upload: Upload, span: Span) -> List<((Int, Int), u8)> {
+  @held.all().from((upload.id, span.start)).before((upload.id, span.end)).to_list()
+}
+
+// Returns the unwritten spans that overlap `span` or lie right beside it.
+fn State.unwritten_touching(self, upload: Upload, span: Span) -> List<Span> {
+  var found = List<Span>()
+  for row in @unwritten.all().under(upload.id).from((upload.id, span.start)) {
+    if row.value().start > span.end { break }
+    found.push(row.value())
+  }
+
+  found
+}
+
+// Adds a span to the end of an ordered list, and joins it to the last one if they touch.
+fn append(edit spans: List<Span>, span: Span) {
+  if span.size() == 0 { return }
+  if spans.last() is some(last) and last.end == span.start {
+    spans[spans.size - 1] = Span { start: last.start, end: span.end }
+  } else {
+    spans.push(span)
+  }
 }

@@ -4,13 +4,13 @@ import net
 import server/auth_throttle
 import server/config
 import server/listener { Connection }
-import server/rules
-import ./protocol { Refusal, Request }
-import ./state { Key, database }
+import ./protocol { Refusal, Request, Span }
+import ./state { Key }
+import ./uploads { Uploads }
 
 pub const options: listener.Options = listener.Options { shutdown_timeout: 4s }
 
-pub fn handle_connection(edit connection: Connection, tokens: config.Tokens) {
+pub fn handle_connection(edit connection: Connection, tokens: config.Tokens, uploads: Uploads) {
   user = sign_in(edit connection, tokens) else return connection.send("ERR denied\n")
   connection.send("OK\n")
   loop {
@@ -18,7 +18,7 @@ pub fn handle_connection(edit connection: Connection, tokens: config.Tokens) {
     request = protocol.parse_request(next_line(edit connection))
       else return connection.send("ERR bad_request\n")
 
-    respond(edit connection, user, request) catch e {
+    respond(edit connection, uploads, user, request) catch e {
       match e {
         listener.EndReason(reason) => fail reason
         Refusal(refusal) => refuse(edit connection, refusal)
@@ -44,14 +44,16 @@ fn sign_in(edit connection: Connection, tokens: config.Tokens) -> Text? {
   user
 }
 
-fn respond(edit connection: Connection, user: Str, request: Request) {
+fn respond(edit connection: Connection, uploads: Uploads, user: Str, request: Request) {
   match request {
-    :open(name, size) => {
-      database.change(rules.no_caller(), (state, _) => state.open(Key { user, name }, size))
-    }
+    :open(name, size) => send_needed(edit connection, uploads.open(Key { user, name }, size))
   }
 
   connection.send("OK\n")
+}
+
+fn send_needed(edit connection: Connection, spans: [Span]) {
+  connection.send(spans.map(span => "NEED {span.start} {span.size()}\n").join(""))
 }
 
 fn refuse(edit connection: Connection, refusal: Refusal) { connection.send("ERR {refusal.name}\n") }

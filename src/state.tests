@@ -1,0 +1,42 @@
+import ./model { usual_rules }
+
+const chat = Key { user: "ann", name: "chat" }
+
+type Start = Int where 0 <= it < 20
+
+fn offsets_in(spans: [Span]) -> List<Int> {
+  spans.flat_map(span => List.filled_by(span.size(), index => span.start + index))
+}
+
+fn are_apart(spans: [Span]) -> Bool {
+  every index in 1..spans.size { spans[index - 1].end < spans[index].start }
+}
+
+test "the tables agree with a plain list of places" (edits: List<(Start, List<Place>)>) {
+  var state = State {}, plain = List.filled(20, Place.needed)
+  before = state.open(Key { user: "ann", name: "before" }, 20, usual_rules)
+  var upload = state.open(chat, 20, usual_rules)
+  after = state.open(Key { user: "bo", name: "chat" }, 20, usual_rules)
+  for (start, drawn) in edits {
+    places = drawn.first_items(20 - start)
+    state.set_places(chat, upload, start, places)
+    upload = state.upload(chat) else panic("it's open")
+    for index, place in places { plain[start + index] = place }
+
+    expect state.places(upload, Span { start: 0, end: 20 }) == plain
+    expect state.places(upload, Span { start, end: start + places.size }) == places
+
+    needed = state.needed(upload)
+    expect offsets_in(needed) == List.filled_by(20, at => at).filter(at => plain[at] is :needed)
+    expect are_apart(needed) and are_apart(state.unwritten.all().under(upload.id).values())
+  }
+
+  for other in [before, after] { expect state.needed(other) == [Span { start: 0, end: 20 }] }
+}
+
+test "places that were worked out from an old state aren't recorded" {
+  var state = State {}
+  upload = state.open(chat, 2, usual_rules)
+  state.set_places(chat, upload, 0, [:written, :needed])
+  expect state.set_places(chat, upload, 0, [:needed, :written]) fails :try_later
+}
