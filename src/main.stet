@@ -33,8 +33,8 @@ fn main() {
     check: options.check,
   }
 
-  uploads = Uploads { rules }
-  with saved_state.Store = database.open_in(options.data.path()) {
+  uploads = Uploads { data: options.data.path(), rules }
+  with saved_state.Store = database.open_in(uploads.data) {
     database.upkeep().run(() => serve(options.listen, tokens, uploads))
   }
 }

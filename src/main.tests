@@ -1,5 +1,10 @@
 // These tests run the real main on a simulated network, disk and clock.
-import server/scenarios { checkpoint, close, power_loss, send_sigterm, start, write_bytes }
+import codec
+import sha256
+import tasks
+import server/scenarios {
+  checkpoint, close, read_file_bytes, power_loss, send_sigterm, start, write_bytes,
+}
 
 with scenarios
 
@@ -24,6 +29,34 @@ fn restart() {
   close("a")
   start([])
   sign_in("a")
+}
+
+fn open(text: Str, connection: Str = "a") -> Text { send(connection, "OPEN chat {text.size}\n") }
+
+fn piece_request(offset: Int, piece: Str) -> Text {
+  "PIECE chat {offset} {piece.size} {codec.hex(sha256.sha256(piece))}\n{piece}"
+}
+
+fn send_piece(text: Str, start: Int, end: Int, connection: Str = "a") -> Text {
+  send(connection, piece_request(start, text[start..end]))
+}
+
+// Returns the masked file, with _ for each byte that hasn't been released.
+fn file() -> Text {
+  bytes = read_file_bytes("data/transcripts/ann/chat.txt") else panic("there's no file")
+  bytes.replace([0], "_").utf8_lossy()
+}
+
+const chat = "Hi, it's 4929 1735-8264 0194, order 77"
+const masked_chat = "Hi, it's **** ****-**** ****, order 77"
+
+// Runs `scenario` once ann has opened an upload of `chat` on the connection "a".
+fn with_chat(scenario: fn()) {
+  with_server(() => {
+    sign_in("a")
+    expect open(chat) == "NEED 0 38\nOK\n"
+    scenario()
+  })
 }
 
 // ## Connections
@@ -67,5 +100,67 @@ test "an upload keeps its size through a restart, and each user has their own na
 
     sign_in("b", user: "bo")
     expect send("b", "OPEN chat 6\n") == "NEED 0 6\nOK\n"
+  })
+}
+
+// ## Pieces
+
+test "each stretch is released as soon as it's decided" {
+  with_chat(() => {
+    expect send_piece(chat, 21, 38) == "OK\n"
+    expect file() == "_______________________ ____, order 77"
+    expect send_piece(chat, 0, 15) == "OK\n"
+    expect file() == "Hi, it's ____ _________ ____, order 77"
+    expect open(chat) == "NEED 15 6\nOK\n"
+
+    expect send_piece(chat, 15, 21) == "OK\n"
+    expect file() == masked_chat
+    expect open(chat) == "OK\n"
+  })
+}
+
+test "a piece that's refused changes nothing, and the connection goes on" {
+  with_chat(() => {
+    expect send_piece(chat, 0, 4) == "OK\n"
+    expect send("a", piece_request(4, "it's").replace("it's", "its'")) == "ERR checksum\n"
+    expect send("a", piece_request(36, "777")) == "ERR out_of_range\n"
+    expect send("a", piece_request(64 << 30, "7")) == "ERR out_of_range\n"
+    expect send("a", piece_request(0, "Ho, it's")) == "ERR conflict\n"
+    expect file() == "Hi, ".pad_end(38, '_')
+    expect open(chat) == "NEED 4 34\nOK\n"
+  })
+}
+
+test "a piece that's cut off changes nothing" {
+  with_chat(() => {
+    request = piece_request(0, chat)
+    expect send("a", request[..request.size - 1]) == ""
+    close("a")
+    sign_in("b")
+    expect open(chat, "b") == "NEED 0 38\nOK\n"
+  })
+}
+
+test "pieces may overlap, and may be sent again" {
+  with_chat(() => {
+    for (start, end) in [(0, 20), (0, 20), (10, 30), (0, 38), (12, 16)] {
+      expect send_piece(chat, start, end) == "OK\n"
+    }
+
+    expect file() == masked_chat
+  })
+}
+
+test "neighboring pieces can arrive at once, on different connections" {
+  with_chat(() => {
+    cuts = [0, 12, 22, 38]
+    for index in 0..3 { sign_in("client-{index}") }
+    replies = simulate(only: [], () => {
+      tasks.map_index(3, index => send_piece(chat, cuts[index], cuts[index + 1], "client-{index}"))
+    })
+
+    expect replies == ["OK\n", "OK\n", "OK\n"]
+    expect file() == masked_chat
+    expect open(chat) == "OK\n"
   })
 }

@@ -1,10 +1,14 @@
 // The requests that a client can send, and the reasons for which one can be refused.
+import codec
 
 pub const max_line_size = 512
+pub const max_piece_size = 1 << 20
 pub const max_transcript_size = 64 << 30
 
 // A position or a number of bytes in a transcript.
 pub type Offset = Int where 0 <= it <= max_transcript_size
+
+pub type PieceSize = Int where 1 <= it <= max_piece_size
 
 // The bytes from `start` up to `end`, which isn't included.
 pub data Span { start: Offset, end: Offset } where start <= end
@@ -16,13 +20,19 @@ pub type Name = Text where 1 <= it.size <= 100 and it.bytes.all(is_name_byte)
 
 fn is_name_byte(byte: u8) -> Bool { byte is 'a'..='z' | '0'..='9' | '-' | '_' }
 
-pub type Request = open(name: Name, size: Offset)
+pub type Request =
+  | open(name: Name, size: Offset)
+  // Its bytes follow the line.
+  | piece(name: Name, offset: Offset, size: PieceSize, sha256: List<u8>)
 
 // The reply is ERR and the name of the case.
 pub type Refusal =
-  | other_size  // An upload with that name has a different size.
-  | conflict    // The piece differs from what arrived earlier at the same place.
-  | try_later   // The server couldn't finish the request, which is safe to send again.
+  | other_size      // An upload with that name has a different size.
+  | unknown_upload  // This user has no upload with that name.
+  | out_of_range    // The bytes go past the end of the transcript.
+  | checksum        // The piece doesn't have the SHA-256 that came with it.
+  | conflict        // The piece differs from what arrived earlier at the same place.
+  | try_later       // The server couldn't finish the request, which is safe to send again.
 
 // Returns the token in a connection's first line.
 pub fn parse_sign_in(line: [u8]) -> Str? { (try line.utf8()).strip_prefix("AUTH ") }
@@ -30,8 +40,16 @@ pub fn parse_sign_in(line: [u8]) -> Str? { (try line.utf8()).strip_prefix("AUTH 
 pub fn parse_request(line: [u8]) -> Request? {
   match (try line.utf8()).words().list() {
     ["OPEN", name, size] => :open(try Name.of(name), try parse_offset(size))
+    ["PIECE", name, offset, size, sha256] if sha256.size == 64 => :piece(
+      try Name.of(name),
+      try parse_offset(offset),
+      try parse_piece_size(size),
+      try codec.from_hex(sha256),
+    )
     else => none
   }
 }
 
 fn parse_offset(word: Str) -> Offset? { Offset.of(try word.parse_digits(10)) }
+
+fn parse_piece_size(word: Str) -> PieceSize? { PieceSize.of(try word.parse_digits(10)) }

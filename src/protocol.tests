@@ -1,6 +1,6 @@
 expect parse_request("OPEN monday-2 68719476736") == :open("monday-2", 64 << 30)
 
-test "a name or a size that's out of range isn't a request" {
+test "a line with a bad name, size or checksum isn't a request" {
   expect parse_request(
     each(
       "OPEN ../a 1",
@@ -11,6 +11,10 @@ test "a name or a size that's out of range isn't a request" {
       "OPEN a 68719476737",
       "OPEN a 99999999999999999999999",
       "OPEN a",
+      "PIECE a 0 0 {"0".repeat(64)}",
+      "PIECE a 0 1048577 {"0".repeat(64)}",
+      "PIECE a 0 1 {"0".repeat(62)}",
+      "PIECE a 0 1 {"g".repeat(64)}",
     )
   ) is none
 }

@@ -16,6 +16,12 @@ pub data Upload {
   revision: Int = 0,  // how many pieces have been recorded
 }
 
+// Returns the `size` bytes at `offset`, if they're all in the transcript.
+pub fn Upload.span(self, offset: Offset, size: Size) -> Span {
+  if offset + size > @size { fail Refusal.out_of_range }
+  Span { start: offset, end: offset + size }
+}
+
 // Never save a piece's checksum here. With the masked text, it would give the digits away to
 // anyone who tried them all.
 pub type State {

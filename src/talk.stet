@@ -1,6 +1,9 @@
 // Handles one connection: it signs the client in, and then answers its requests in order.
 import error
+import io
 import net
+import sha256
+import tasks
 import server/auth_throttle
 import server/config
 import server/listener { Connection }
@@ -8,7 +11,12 @@ import ./protocol { Refusal, Request, Span }
 import ./state { Key }
 import ./uploads { Uploads }
 
-pub const options: listener.Options = listener.Options { shutdown_timeout: 4s }
+pub const options: listener.Options = listener.Options {
+  shutdown_timeout: 4s,
+  request_read_timeout: 5m,
+  memory_per_connection: 2 * protocol.max_piece_size,
+  limits: tasks.Limits { cpu: :per_slice(10s), memory: 64 << 20 },
+}
 
 pub fn handle_connection(edit connection: Connection, tokens: config.Tokens, uploads: Uploads) {
   user = sign_in(edit connection, tokens) else return connection.send("ERR denied\n")
@@ -22,6 +30,10 @@ pub fn handle_connection(edit connection: Connection, tokens: config.Tokens, upl
       match e {
         listener.EndReason(reason) => fail reason
         Refusal(refusal) => refuse(edit connection, refusal)
+        io.Error(failure) => {
+          Log.line("can't use an upload's file: {failure}")
+          refuse(edit connection, :try_later)
+        }
         error.Error(failure) => {
           Log.line("can't save a change: {failure}")
           refuse(edit connection, :try_later)
@@ -47,6 +59,11 @@ fn sign_in(edit connection: Connection, tokens: config.Tokens) -> Text? {
 fn respond(edit connection: Connection, uploads: Uploads, user: Str, request: Request) {
   match request {
     :open(name, size) => send_needed(edit connection, uploads.open(Key { user, name }, size))
+    :piece(name, offset, size, checksum) => {
+      piece = connection.read_exact(size)
+      if sha256.sha256(piece) != checksum { fail Refusal.checksum }
+      uploads.add_piece(Key { user, name }, offset, piece)
+    }
   }
 
   connection.send("OK\n")

@@ -1,14 +1,48 @@
 // Carries out each request on an upload.
+//
+// Files are synced before the state records what's in them. So after a crash they may hold more
+// than the state says, which does no harm: it was all decided, and it's asked for and written
+// again.
 import server/rules
+import server/slots
 import ./cards { Rules }
-import ./protocol { Offset, Span }
-import ./state { Key, database }
+import ./files { Files }
+import ./protocol { Offset, Refusal, Span }
+import ./state { Key, Upload, database }
+import ./window
 
 // `rules` are for the uploads that are opened from now on.
-pub data Uploads { rules: Rules }
+pub data Uploads { data: Path, rules: Rules }
 
 // Starts or resumes an upload, and returns the spans that it needs.
 pub fn Uploads.open(self, key: Key, size: Offset) -> List<Span> {
-  upload = database.change(rules.no_caller(), (state, _) => state.open(key, size, @rules))
-  database.state().needed(upload)
+  with_lock(key, () => {
+    if database.state().upload(key) is none { Files(@data, key).create(size) }
+    upload = database.change(rules.no_caller(), (state, _) => state.open(key, size, @rules))
+    database.state().needed(upload)
+  })
+}
+
+pub fn Uploads.add_piece(self, key: Key, offset: Offset, piece: [u8]) {
+  with_lock(key, () => {
+    upload = find(key)
+    span = window.span_around(upload.span(offset, piece.size), upload.size)
+    files = Files(@data, key)
+    var near = files.read_window(upload.size, span, database.state().places(upload, span))
+    near.add(offset, piece, upload.rules)
+
+    files.write_window(near)
+    database.change(rules.no_caller(), (state, _) => {
+      state.set_places(key, upload, near.start, near.places)
+    })
+  })
+}
+
+fn find(key: Key) -> Upload {
+  database.state().upload(key) else fail Refusal.unknown_upload
+}
+
+// Requests on one upload take turns, since each piece is judged by what its neighbors left.
+fn with_lock<T, E>(key: Key, work: fn() -> T fails E) -> T fails E | Refusal {
+  slots.run_when_free("{key.user}/{key.name}", () => 1, 30s, work) else fail Refusal.try_later
 }

@@ -21,10 +21,14 @@ pub data Window {
 } where marks.size == text.size and places.size == text.size
 
 // Returns the stretch that a piece's window has to cover. That's the bytes whose verdict the piece
-// can change, and those that their verdicts depend on.
+// can change, and those that their verdicts depend on. It's widened to multiples of 8,
+// because marks are stored eight to a byte.
 pub fn span_around(piece: Span, transcript_size: Offset) -> Span {
   margin = 2 * cards.reach
-  Span { start: max(piece.start - margin, 0), end: min(piece.end + margin, transcript_size) }
+  Span {
+    start: max(piece.start - margin, 0) / 8 * 8,
+    end: min((piece.end + margin).round_up(8), transcript_size),
+  }
 }
 
 pub fn Window.span(self) -> Span { Span { start: @start, end: @start + @text.size } }

@@ -1,0 +1,74 @@
+// An upload's files:
+// - NAME.txt is the masked text, with zeros where nothing has been released.
+// - NAME.marks has a bit for each of those bytes, which is set if the byte is within a card. It's a
+//   file so that memory doesn't grow with the number of cards.
+import io
+import ./protocol { Offset, Span }
+import ./state { Key }
+import ./window { Place, Window }
+
+pub type Files { folder: Path, text: Path, marks: Path }
+
+pub fn Files.new(data: Path, key: Key) -> Files {
+  folder: Path = "{data}/transcripts/{key.user}"
+  Files { folder, text: "{folder}/{key.name}.txt", marks: "{folder}/{key.name}.marks" }
+}
+
+// Creates the files for a new upload, in place of any that a crash left under its name.
+pub fn Files.create(self, size: Offset) {
+  io.make_folders(@folder)
+  create_zeros(@text, size)
+  create_zeros(@marks, size.ceil_div(8))
+}
+
+fn create_zeros(path: Path, size: Offset) {
+  io.remove(path, durable: false)
+  file = io.open_to_write(path)
+  file.resize(size)
+  file.sync()
+}
+
+pub fn Files.read_window(
+  self,
+  transcript_size: Offset,
+  span: Span,
+  take places: List<Place>,
+) -> Window {
+  require span.start % 8 == 0, places.size == span.size()
+
+  text = read_part(@text, span.start, span.size())
+  bits = read_part(@marks, span.start / 8, span.size().ceil_div(8))
+  marks = List.filled_by(span.size(), at => is_set(bits, at))
+  Window { start: span.start, transcript_size, text, marks, places }
+}
+
+fn read_part(path: Path, offset: Offset, size: Offset) -> List<u8> {
+  io.open(path).read_exact(offset, size) else fail io.error(path, :changed)
+}
+
+// Writes all of the window, even what seems to be there already, since bytes whose sync failed
+// still read back. The text goes first, so a marked byte is always in the file.
+pub fn Files.write_window(self, window: Window) {
+  require window.start % 8 == 0
+  require window.text.size % 8 == 0 or window.span().end == window.transcript_size
+
+  write_part(@text, window.start, window.text)
+  if window.marks.has(true) { write_part(@marks, window.start / 8, pack(window.marks)) }
+}
+
+fn write_part(path: Path, offset: Offset, bytes: [u8]) {
+  file = io.open_to_write(path, create: false)
+  file.write_at(offset, bytes)
+  file.sync()
+}
+
+fn is_set(bits: [u8], at: Size) -> Bool { (bits[at / 8] >> (at % 8)) & 1 == 1 }
+
+fn pack(marks: [Bool]) -> List<u8> {
+  var bits = List.filled(marks.size.ceil_div(8), u8(0))
+  for at, is_marked in marks {
+    if is_marked { bits[at / 8] |= u8(1) << (at % 8) }
+  }
+
+  bits
+}
