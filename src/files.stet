@@ -2,21 +2,28 @@
 // - NAME.txt is the masked text, with zeros where nothing has been released.
 // - NAME.marks has a bit for each of those bytes, which is set if the byte is within a card. It's a
 //   file so that memory doesn't grow with the number of cards.
+// - NAME.positions lists the cards, and appears once the upload is finished.
 import io
 import ./protocol { Offset, Span }
 import ./state { Key }
 import ./window { Place, Window }
 
-pub type Files { folder: Path, text: Path, marks: Path }
+pub type Files { folder: Path, text: Path, marks: Path, positions: Path }
 
 pub fn Files.new(data: Path, key: Key) -> Files {
   folder: Path = "{data}/transcripts/{key.user}"
-  Files { folder, text: "{folder}/{key.name}.txt", marks: "{folder}/{key.name}.marks" }
+  Files {
+    folder,
+    text: "{folder}/{key.name}.txt",
+    marks: "{folder}/{key.name}.marks",
+    positions: "{folder}/{key.name}.positions",
+  }
 }
 
 // Creates the files for a new upload, in place of any that a crash left under its name.
 pub fn Files.create(self, size: Offset) {
   io.make_folders(@folder)
+  io.remove(@positions)
   create_zeros(@text, size)
   create_zeros(@marks, size.ceil_div(8))
 }
@@ -60,6 +67,38 @@ fn write_part(path: Path, offset: Offset, bytes: [u8]) {
   file = io.open_to_write(path, create: false)
   file.write_at(offset, bytes)
   file.sync()
+}
+
+// Saves a line for each run of marks, and opens the result. Cards that overlap make one run.
+pub fn Files.save_positions(self) -> io.File {
+  io.save_with(@positions, add => {
+    var runs = Runs {}
+    io.open(@marks).read_with(bits => add(runs.add(bits)))
+    add(runs.add([0]))  // This ends a run that reaches the last bit.
+  })
+
+  io.open(@positions)
+}
+
+// Finds the runs of set bits in marks that are read a chunk at a time.
+type Runs { offset: Int = 0, run_start: Int? = none }
+
+// Returns the lines for the runs that end in this chunk.
+fn Runs.add(edit self, bits: [u8]) -> Text {
+  var lines = ""
+  for index, byte in bits {
+    if byte == 0 and @run_start is none { continue }
+    for at in 8 * index..8 * index + 8 {
+      if is_set(bits, at) {
+        if @run_start is none { @run_start = @offset + at }
+      } else if @run_start.take() is some(start) {
+        lines.add("MASKED {start} {@offset + at - start}\n")
+      }
+    }
+  }
+
+  @offset += 8 * bits.size
+  lines
 }
 
 fn is_set(bits: [u8], at: Size) -> Bool { (bits[at / 8] >> (at % 8)) & 1 == 1 }

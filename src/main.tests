@@ -3,15 +3,17 @@ import codec
 import sha256
 import tasks
 import server/scenarios {
-  checkpoint, close, read_file_bytes, power_loss, send_sigterm, start, write_bytes,
+  checkpoint, close, read_file, read_file_bytes, power_loss, send_sigterm, start, write_bytes,
 }
 
 with scenarios
 
 const tokens = "TOKENS=ann:token-of-ann-0123456789,bo:token-of-bo-0123456789"
 
-fn with_server(scenario: fn()) {
-  scenarios.run(main, settings: [tokens, "--listen", "127.0.0.1:8090", "--data", "data"], scenario)
+const usual_settings: List<Text> = [tokens, "--listen", "127.0.0.1:8090", "--data", "data"]
+
+fn with_server(flags: List<Text> = [], scenario: fn()) {
+  scenarios.run(main, settings: usual_settings + flags, scenario)
 }
 
 // Sends text on the named connection, which stays open, and returns the reply.
@@ -24,10 +26,10 @@ fn sign_in(connection: Str, user: Str = "ann") {
 }
 
 // Cuts the power, starts the server, and signs in again on the connection "a".
-fn restart() {
+fn restart(flags: List<Text> = []) {
   power_loss()
   close("a")
-  start([])
+  start(usual_settings + flags)
   sign_in("a")
 }
 
@@ -162,5 +164,52 @@ test "neighboring pieces can arrive at once, on different connections" {
     expect replies == ["OK\n", "OK\n", "OK\n"]
     expect file() == masked_chat
     expect open(chat) == "OK\n"
+  })
+}
+
+// ## Finishing
+
+fn finish(connection: Str = "a") -> Text { send(connection, "FINISH chat\n") }
+
+test "an upload is finished with a list of positions, once nothing is needed" {
+  with_chat(() => {
+    expect send_piece(chat, 5, 20) == "OK\n"
+    expect finish() == "NEED 0 5\nNEED 20 18\nERR incomplete\n"
+    expect read_file("data/transcripts/ann/chat.positions") is none
+
+    expect send_piece(chat, 0, 38) == "OK\n"
+    for _ in 0..2 { expect finish() == "MASKED 9 19\nOK\n" }
+    expect read_file("data/transcripts/ann/chat.positions") == "MASKED 9 19\n"
+  })
+}
+
+test "an empty transcript is finished at once" {
+  with_server(() => {
+    sign_in("a")
+    expect open("") == "OK\n"
+    expect finish() == "OK\n"
+    expect file() == ""
+  })
+}
+
+test "cards can begin and end a transcript, and its own asterisks aren't listed" {
+  with_server(() => {
+    text = "4111111111111111 ****** 5555555555554444"
+    sign_in("a")
+    _ = open(text)
+    expect send_piece(text, 0, 40) == "OK\n"
+    expect finish() == "MASKED 0 16\nMASKED 24 16\nOK\n"
+  })
+}
+
+test "an upload keeps the rules that it was opened with" {
+  flags: List<Text> = ["--min-digits", "4", "--max-digits", "5", "--check", "any"]
+  with_server(flags, () => {
+    text = "123, 1234, 12-345, 123456"
+    sign_in("a")
+    _ = open(text)
+    restart(["--min-digits", "5"])
+    expect send_piece(text, 0, 25) == "OK\n"
+    expect file() == "123, ****, **-***, 123456"
   })
 }

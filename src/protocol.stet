@@ -24,6 +24,7 @@ pub type Request =
   | open(name: Name, size: Offset)
   // Its bytes follow the line.
   | piece(name: Name, offset: Offset, size: PieceSize, sha256: List<u8>)
+  | finish(name: Name)
 
 // The reply is ERR and the name of the case.
 pub type Refusal =
@@ -32,6 +33,7 @@ pub type Refusal =
   | out_of_range    // The bytes go past the end of the transcript.
   | checksum        // The piece doesn't have the SHA-256 that came with it.
   | conflict        // The piece differs from what arrived earlier at the same place.
+  | incomplete      // Some of the transcript is still needed.
   | try_later       // The server couldn't finish the request, which is safe to send again.
 
 // Returns the token in a connection's first line.
@@ -46,6 +48,7 @@ pub fn parse_request(line: [u8]) -> Request? {
       try parse_piece_size(size),
       try codec.from_hex(sha256),
     )
+    ["FINISH", name] => :finish(try Name.of(name))
     else => none
   }
 }

@@ -63,6 +63,8 @@ pub fn State.open(edit self, key: Key, size: Offset, rules: Rules) -> Upload {
   upload
 }
 
+pub fn State.is_all_written(self, upload: Upload) -> Bool { @unwritten.count_under(upload.id) == 0 }
+
 // Returns the spans that the client still has to send, in order.
 pub fn State.needed(self, upload: Upload) -> List<Span> {
   var needed = List<Span>()

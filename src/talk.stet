@@ -64,6 +64,13 @@ fn respond(edit connection: Connection, uploads: Uploads, user: Str, request: Re
       if sha256.sha256(piece) != checksum { fail Refusal.checksum }
       uploads.add_piece(Key { user, name }, offset, piece)
     }
+    :finish(name) => match uploads.finish(Key { user, name }) {
+      :finished(positions) => send_file(edit connection, positions)
+      :incomplete(needed) => {
+        send_needed(edit connection, needed)
+        fail Refusal.incomplete
+      }
+    }
   }
 
   connection.send("OK\n")
@@ -71,6 +78,14 @@ fn respond(edit connection: Connection, uploads: Uploads, user: Str, request: Re
 
 fn send_needed(edit connection: Connection, spans: [Span]) {
   connection.send(spans.map(span => "NEED {span.start} {span.size()}\n").join(""))
+}
+
+fn send_file(edit connection: Connection, file: io.File) {
+  file.read_with(chunk => connection.send(chunk)) catch io.Error(failure) {
+    // Part of a line may have been sent, so it's too late for a refusal.
+    Log.line("can't read an upload's file: {failure}")
+    fail listener.EndReason.aborted
+  }
 }
 
 fn refuse(edit connection: Connection, refusal: Refusal) { connection.send("ERR {refusal.name}\n") }

@@ -3,6 +3,7 @@
 // Files are synced before the state records what's in them. So after a crash they may hold more
 // than the state says, which does no harm: it was all decided, and it's asked for and written
 // again.
+import io
 import server/rules
 import server/slots
 import ./cards { Rules }
@@ -35,6 +36,18 @@ pub fn Uploads.add_piece(self, key: Key, offset: Offset, piece: [u8]) {
     database.change(rules.no_caller(), (state, _) => {
       state.set_places(key, upload, near.start, near.places)
     })
+  })
+}
+
+pub type Ending = finished(positions: io.File) | incomplete(needed: List<Span>)
+
+pub fn Uploads.finish(self, key: Key) -> Ending {
+  with_lock(key, () => {
+    upload = find(key)
+    state = database.state()
+    if not state.is_all_written(upload) { return Ending.incomplete(state.needed(upload)) }
+
+    Ending.finished(Files(@data, key).save_positions())
   })
 }
 
