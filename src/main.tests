@@ -1,10 +1,13 @@
 // These tests run the real main on a simulated network, disk and clock.
 import codec
+import random
 import sha256
 import tasks
 import server/scenarios {
-  checkpoint, close, read_file, read_file_bytes, power_loss, send_sigterm, start, write_bytes,
+  checkpoint, close, count_writes_containing, read_file, read_file_bytes, power_loss, send_sigterm,
+  set_disk_fault, start, write_bytes,
 }
+import ./model { Part }
 
 with scenarios
 
@@ -211,5 +214,117 @@ test "an upload keeps the rules that it was opened with" {
     restart(["--min-digits", "5"])
     expect send_piece(text, 0, 25) == "OK\n"
     expect file() == "123, ****, **-***, 123456"
+  })
+}
+
+// ## Restarts and failures
+
+// Returns the start and end of each span that a reply asks for.
+fn needs_in(reply: Str) -> List<(Int, Int)> {
+  reply.lines().filter_map(line => {
+    ["NEED", offset, size] = line.words().list() else return none
+    start = try offset.to_int()
+    (start, start + try size.to_int())
+  })
+}
+
+// Sends just what the server asks for, and returns its reply to FINISH.
+fn resume(text: Str, connection: Str = "a") -> Text {
+  for (start, end) in needs_in(open(text, connection)) {
+    expect send_piece(text, start, end, connection) == "OK\n"
+  }
+
+  finish(connection)
+}
+
+fn expect_card_was_never_written() {
+  expect count_writes_containing("order 77") > 0  // This shows that the search works.
+  for group in ["4929", "1735", "8264", "0194"] { expect count_writes_containing(group) == 0 }
+}
+
+test "after a restart, the server asks again for the edges and nothing else" {
+  with_chat(() => {
+    since = checkpoint()
+    expect send_piece(chat, 0, 18) == "OK\n"
+    expect send_piece(chat, 21, 38) == "OK\n"
+    expect open(chat) == "NEED 18 3\nOK\n"
+
+    if each(false, true) { send_sigterm() }
+    restart()
+    expect open(chat) == "NEED 9 4\nNEED 14 9\nNEED 24 4\nOK\n"
+    expect resume(chat) == "MASKED 9 19\nOK\n"
+    expect file() == masked_chat
+
+    expect_card_was_never_written()
+    expect since.places_reached("4929") == []
+    expect count_writes_containing(codec.hex(sha256.sha256(chat[..18]))) == 0
+  })
+}
+
+test "a client that doesn't notice a restart is asked for the lost edges when it finishes" {
+  with_chat(() => {
+    expect send_piece(chat, 0, 13) == "OK\n"
+    restart()
+    expect send_piece(chat, 13, 38) == "OK\n"
+    expect finish() == "NEED 9 4\nERR incomplete\n"
+    expect send_piece(chat, 9, 13) == "OK\n"
+    expect finish() == "MASKED 9 19\nOK\n"
+    expect_card_was_never_written()
+  })
+}
+
+test "a piece that meets a full disk can be sent again" {
+  with_chat(() => {
+    set_disk_fault(:full)
+    expect send_piece(chat, 0, 38) == "ERR try_later\n"
+    set_disk_fault(:ok)
+    expect finish() == "NEED 0 38\nERR incomplete\n"
+    expect resume(chat) == "MASKED 9 19\nOK\n"
+  })
+}
+
+// This runs many times, with a crash, a power loss, a full disk or a failed sync at each step.
+test "whatever fails, no card reaches the disk, and sending what's asked for gives the same file" {
+  set_time_limit(120s)
+  with_server(() => {
+    sign_in("a")
+    simulate(() => {
+      _ = open(chat)
+      for (start, end) in [(16, 38), (0, 16)] { _ = send_piece(chat, start, end) }
+      _ = finish()
+    })
+
+    sign_in("b")
+    expect resume(chat, "b") == "MASKED 9 19\nOK\n"
+    power_loss()
+    expect file() == masked_chat
+    expect read_file("data/transcripts/ann/chat.positions") == "MASKED 9 19\n"
+    expect_card_was_never_written()
+  })
+}
+
+test "any pieces in any order, with restarts, give the model's file and positions" (
+  parts: List<Part>,
+  seed: u64,
+) {
+  set_time_limit(120s)
+
+  // The filler makes the text longer than a piece's window.
+  drawn = model.text_of(parts.first_items(30)).utf8_lossy()
+  text = [drawn, drawn, drawn].join(" 0 0 0 and so on,".repeat(10))
+  expected = model.masked(text.bytes, model.usual_rules).utf8_lossy()
+  with_server(() => {
+    var rng = random.new(seed)
+    sign_in("a")
+    for _ in 0..8 {
+      (low, high) = rng.choice(needs_in(open(text))) else break
+      start = low + rng.below(high - low)
+      expect send_piece(text, start, min(start + 1 + rng.below(150), text.size)) == "OK\n"
+      for at, byte in file().bytes { expect byte == '_' or byte == expected[at] }
+      if rng.below(6) == 0 { restart() }
+    }
+
+    expect resume(text) == "{model.positions(text.bytes, model.usual_rules)}OK\n"
+    expect file() == expected
   })
 }

@@ -51,6 +51,17 @@ pub fn masked(text: [u8], rules: Rules) -> List<u8> {
   List.filled_by(text.size, at => if marks[at] and text[at].is_digit() { '*' } else { text[at] })
 }
 
+// Returns the line that the server lists for each stretch of cards.
+pub fn positions(text: [u8], rules: Rules) -> Text {
+  var lines = "", start = 0
+  for run in in_card(text, rules).chunks_by(is_in_card => is_in_card) {
+    if run[0] { lines.add("MASKED {start} {run.size}\n") }
+    start += run.size
+  }
+
+  lines
+}
+
 // What generated texts are built from, since random bytes would seldom hold a card.
 pub type Part = digit(u8) | zero | space | dash | wide_gap | letter | star | card | spaced_card
 
