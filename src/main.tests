@@ -170,6 +170,31 @@ test "neighboring pieces can arrive at once, on different connections" {
   })
 }
 
+// ## Reading
+
+test "a read stops at the first byte that hasn't been released" {
+  with_chat(() => {
+    expect send("a", "READ chat 0 38\n") == "TEXT 0\n\nOK\n"
+    expect send_piece(chat, 0, 20) == "OK\n"
+    expect send("a", "READ chat 0 38\n") == "TEXT 9\nHi, it's \nOK\n"
+    expect send_piece(chat, 20, 38) == "OK\n"
+    expect send("a", "READ chat 4 9\n") == "TEXT 9\nit's ****\nOK\n"
+    expect send("a", "READ chat 4 35\n") == "ERR out_of_range\n"
+  })
+}
+
+test "a card at an edge can be read as soon as it's masked, and stays so through a restart" {
+  with_server(() => {
+    text = "4111 1111 1111 1111 0002"
+    sign_in("a")
+    _ = open(text)
+    expect send_piece(text, 0, 20) == "OK\n"
+    if each(false, true) { restart() }
+    expect send("a", "READ chat 0 24\n") == "TEXT 20\n**** **** **** **** \nOK\n"
+    expect resume(text) == "MASKED 0 24\nOK\n"
+  })
+}
+
 // ## Finishing
 
 fn finish(connection: Str = "a") -> Text { send(connection, "FINISH chat\n") }

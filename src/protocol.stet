@@ -24,6 +24,7 @@ pub type Request =
   | open(name: Name, size: Offset)
   // Its bytes follow the line.
   | piece(name: Name, offset: Offset, size: PieceSize, sha256: List<u8>)
+  | read(name: Name, offset: Offset, size: PieceSize)
   | finish(name: Name)
 
 // The reply is ERR and the name of the case.
@@ -48,6 +49,8 @@ pub fn parse_request(line: [u8]) -> Request? {
       try parse_piece_size(size),
       try codec.from_hex(sha256),
     )
+    ["READ", name, offset, size] =>
+      :read(try Name.of(name), try parse_offset(offset), try parse_piece_size(size))
     ["FINISH", name] => :finish(try Name.of(name))
     else => none
   }

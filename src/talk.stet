@@ -64,6 +64,10 @@ fn respond(edit connection: Connection, uploads: Uploads, user: Str, request: Re
       if sha256.sha256(piece) != checksum { fail Refusal.checksum }
       uploads.add_piece(Key { user, name }, offset, piece)
     }
+    :read(name, offset, size) => {
+      text = uploads.read(Key { user, name }, offset, size)
+      connection.send(concat(["TEXT {text.size}\n", text, "\n"]))
+    }
     :finish(name) => match uploads.finish(Key { user, name }) {
       :finished(positions) => send_file(edit connection, positions)
       :incomplete(needed) => {

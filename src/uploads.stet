@@ -10,7 +10,7 @@ import ./cards { Rules }
 import ./files { Files }
 import ./protocol { Offset, Refusal, Span }
 import ./state { Key, Upload, database }
-import ./window
+import ./window { Window }
 
 // `rules` are for the uploads that are opened from now on.
 pub data Uploads { data: Path, rules: Rules }
@@ -27,15 +27,23 @@ pub fn Uploads.open(self, key: Key, size: Offset) -> List<Span> {
 pub fn Uploads.add_piece(self, key: Key, offset: Offset, piece: [u8]) {
   with_lock(key, () => {
     upload = find(key)
-    span = window.span_around(upload.span(offset, piece.size), upload.size)
     files = Files(@data, key)
-    var near = files.read_window(upload.size, span, database.state().places(upload, span))
+    var near = window_around(files, upload, upload.span(offset, piece.size))
     near.add(offset, piece, upload.rules)
 
     files.write_window(near)
     database.change(rules.no_caller(), (state, _) => {
       state.set_places(key, upload, near.start, near.places)
     })
+  })
+}
+
+// Returns the masked text at `offset`, up to the first byte that hasn't been released.
+pub fn Uploads.read(self, key: Key, offset: Offset, size: Size) -> List<u8> {
+  with_lock(key, () => {
+    upload = find(key)
+    span = upload.span(offset, size)
+    copy window_around(Files(@data, key), upload, span).released(span)
   })
 }
 
@@ -53,6 +61,11 @@ pub fn Uploads.finish(self, key: Key) -> Ending {
 
 fn find(key: Key) -> Upload {
   database.state().upload(key) else fail Refusal.unknown_upload
+}
+
+fn window_around(files: Files, upload: Upload, piece: Span) -> Window {
+  span = window.span_around(piece, upload.size)
+  files.read_window(upload.size, span, database.state().places(upload, span))
 }
 
 // Requests on one upload take turns, since each piece is judged by what its neighbors left.

@@ -33,6 +33,14 @@ pub fn span_around(piece: Span, transcript_size: Offset) -> Span {
 
 pub fn Window.span(self) -> Span { Span { start: @start, end: @start + @text.size } }
 
+// Returns the masked text of `span`, which lies inside the window, as far as it has been released.
+pub fn Window.released(self, span: Span) -> [u8] {
+  first = span.start - @start
+  var end = first
+  while end < span.end - @start and (@places[end] is :written or @marks[end]) { end += 1 }
+  @text[first..end]
+}
+
 // Adds a piece that lies inside the window, and releases all that it decides.
 pub fn Window.add(edit self, offset: Offset, piece: [u8], rules: Rules) {
   first = offset - @start
