@@ -23,13 +23,16 @@ pub fn Files.new(data: Path, key: Key) -> Files {
 // Creates the files for a new upload, in place of any that a crash left under its name.
 pub fn Files.create(self, size: Offset) {
   io.make_folders(@folder)
-  io.remove(@positions)
+  @remove()
   create_zeros(@text, size)
   create_zeros(@marks, size.ceil_div(8))
 }
 
+pub fn Files.remove(self) {
+  for path in [@positions, @text, @marks] { io.remove(path) }
+}
+
 fn create_zeros(path: Path, size: Offset) {
-  io.remove(path, durable: false)
   file = io.open_to_write(path)
   file.resize(size)
   file.sync()

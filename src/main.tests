@@ -242,6 +242,50 @@ test "an upload keeps the rules that it was opened with" {
   })
 }
 
+// ## Deleting
+
+test "a deleted upload is gone, with its files" {
+  with_chat(() => {
+    expect resume(chat) == "MASKED 9 19\nOK\n"
+    for _ in 0..2 { expect send("a", "DELETE chat\n") == "OK\n" }
+    expect finish() == "ERR unknown_upload\n"
+    for kind in ["txt", "marks", "positions"] {
+      expect read_file_bytes("data/transcripts/ann/chat.{kind}") is none
+    }
+  })
+}
+
+test "whatever fails in a delete, the upload is whole or gone, and a new one inherits nothing" {
+  with_chat(() => {
+    expect resume(chat) == "MASKED 9 19\nOK\n"
+    reply = simulate(() => send("a", "DELETE chat\n"))
+
+    sign_in("b")
+    if finish("b") == "ERR unknown_upload\n" {
+      text = "This time there's just 1 number in it."
+      expect resume(text, "b") == "OK\n"
+      expect file() == text
+    } else {
+      expect reply != "OK\n" and file() == masked_chat
+    }
+  })
+}
+
+test "nobody can reach another user's upload" {
+  with_chat(() => {
+    expect send_piece(chat, 0, 20) == "OK\n"
+    sign_in("b", user: "bo")
+    for request in [piece_request(20, "x"), "READ chat 0 5\n", "FINISH chat\n"] {
+      expect send("b", request) == "ERR unknown_upload\n"
+    }
+
+    expect send("b", "DELETE chat\n") == "OK\n"
+    expect resume("Another text.", "b") == "OK\n"
+    expect resume(chat) == "MASKED 9 19\nOK\n"
+    expect file() == masked_chat
+  })
+}
+
 // ## Restarts and failures
 
 // Returns the start and end of each span that a reply asks for.

@@ -26,6 +26,7 @@ pub type Request =
   | piece(name: Name, offset: Offset, size: PieceSize, sha256: List<u8>)
   | read(name: Name, offset: Offset, size: PieceSize)
   | finish(name: Name)
+  | delete(name: Name)
 
 // The reply is ERR and the name of the case.
 pub type Refusal =
@@ -52,6 +53,7 @@ pub fn parse_request(line: [u8]) -> Request? {
     ["READ", name, offset, size] =>
       :read(try Name.of(name), try parse_offset(offset), try parse_piece_size(size))
     ["FINISH", name] => :finish(try Name.of(name))
+    ["DELETE", name] => :delete(try Name.of(name))
     else => none
   }
 }

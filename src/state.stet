@@ -63,6 +63,13 @@ pub fn State.open(edit self, key: Key, size: Offset, rules: Rules) -> Upload {
   upload
 }
 
+pub fn State.delete(edit self, key: Key) {
+  upload = @uploads.get(key) else return
+  @uploads.remove(key)
+  _ = @unwritten.remove_range(:under(upload.id))
+  _ = @held.remove_range(:under(upload.id))
+}
+
 pub fn State.is_all_written(self, upload: Upload) -> Bool { @unwritten.count_under(upload.id) == 0 }
 
 // Returns the spans that the client still has to send, in order.

@@ -40,3 +40,13 @@ test "places that were worked out from an old state aren't recorded" {
   state.set_places(chat, upload, 0, [:written, :needed])
   expect state.set_places(chat, upload, 0, [:needed, :written]) fails :try_later
 }
+
+test "deleting an upload drops its held digits, and leaves other uploads alone" {
+  var state = State {}
+  upload = state.open(chat, 2, usual_rules)
+  other = state.open(Key { user: "bo", name: "chat" }, 2, usual_rules)
+  state.set_places(chat, upload, 0, [:held('4'), :needed])
+  state.delete(chat)
+  expect state.held.size() == 0
+  expect state.unwritten.all().keys() == [(other.id, 2)]
+}

@@ -75,6 +75,7 @@ fn respond(edit connection: Connection, uploads: Uploads, user: Str, request: Re
         fail Refusal.incomplete
       }
     }
+    :delete(name) => uploads.delete(Key { user, name })
   }
 
   connection.send("OK\n")

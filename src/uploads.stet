@@ -18,7 +18,9 @@ pub data Uploads { data: Path, rules: Rules }
 // Starts or resumes an upload, and returns the spans that it needs.
 pub fn Uploads.open(self, key: Key, size: Offset) -> List<Span> {
   with_lock(key, () => {
-    if database.state().upload(key) is none { Files(@data, key).create(size) }
+    // Asking in a change takes account of any earlier one that seemed to fail and is still saving.
+    is_new = database.change(rules.no_caller(), (state, _) => state.upload(key) is none)
+    if is_new { Files(@data, key).create(size) }
     upload = database.change(rules.no_caller(), (state, _) => state.open(key, size, @rules))
     database.state().needed(upload)
   })
@@ -56,6 +58,18 @@ pub fn Uploads.finish(self, key: Key) -> Ending {
     if not state.is_all_written(upload) { return Ending.incomplete(state.needed(upload)) }
 
     Ending.finished(Files(@data, key).save_positions())
+  })
+}
+
+// Succeeds even if there's no such upload, so that a second try removes what a crash left.
+pub fn Uploads.delete(self, key: Key) {
+  with_lock(key, () => {
+    database.change(rules.no_caller(), (state, tx) => {
+      tx.allow_when_full()
+      state.delete(key)
+    })
+
+    Files(@data, key).remove()
   })
 }
 
