@@ -30,13 +30,15 @@ pub type Request =
 
 // The reply is ERR and the name of the case.
 pub type Refusal =
-  | other_size      // An upload with that name has a different size.
-  | unknown_upload  // This user has no upload with that name.
-  | out_of_range    // The bytes go past the end of the transcript.
-  | checksum        // The piece doesn't have the SHA-256 that came with it.
-  | conflict        // The piece differs from what arrived earlier at the same place.
-  | incomplete      // Some of the transcript is still needed.
-  | try_later       // The server couldn't finish the request, which is safe to send again.
+  | other_size        // An upload with that name has a different size.
+  | unknown_upload    // This user has no upload with that name.
+  | out_of_range      // The bytes go past the end of the transcript.
+  | checksum          // The piece doesn't have the SHA-256 that came with it.
+  | conflict          // The piece differs from what arrived earlier at the same place.
+  | incomplete        // Some of the transcript is still needed.
+  | too_many_uploads  // This user has to delete one first.
+  | too_scattered     // The upload has so many gaps that the first has to be filled next.
+  | try_later         // The server couldn't finish the request, which is safe to send again.
 
 // Returns the token in a connection's first line.
 pub fn parse_sign_in(line: [u8]) -> Str? { (try line.utf8()).strip_prefix("AUTH ") }

@@ -5,6 +5,10 @@ import ./cards { Rules }
 import ./protocol { Name, Offset, Refusal, Span }
 import ./window { Place }
 
+// These quotas keep one client from filling the server's memory by mistake.
+const max_uploads_per_user = 10_000
+const max_unwritten_spans = 100_000
+
 // Each user has their own names.
 pub data Key { user: Text, name: Name }
 pub Key is Ordered
@@ -22,10 +26,16 @@ pub fn Upload.span(self, offset: Offset, size: Size) -> Span {
   Span { start: offset, end: offset + size }
 }
 
+data UploadIndexes { user: store.Index<Text> }
+
+UploadIndexes is store.Indexes<Key, Upload> {
+  fn add_keys(edit self, key: Key, _upload: Upload) { @user.add(key.user) }
+}
+
 // Never save a piece's checksum here. With the masked text, it would give the digits away to
 // anyone who tried them all.
 pub type State {
-  uploads: store.Table<Key, Upload> = store.Table(),
+  uploads: store.Table<Key, Upload, store.InMemory, UploadIndexes> = store.Table(),
   next_id: Int = 0,
 
   // The spans whose bytes are needed or held, by upload and end. No two of them touch.
@@ -45,6 +55,23 @@ pub State is saved_state.Stored {
 pub const database = saved_state.Database<State>.new()
 
 pub fn State.upload(self, key: Key) -> Upload? { @uploads.get(key) }
+
+pub fn State.check_room_for_upload(self, user: Str, limit: Int = max_uploads_per_user) {
+  if @uploads.count_by(it => it.user, user) >= limit { fail Refusal.too_many_uploads }
+}
+
+// An upload that's too scattered still takes pieces at its first gap, so it can always be finished.
+// Held digits may come before that gap, but only within reach of it.
+pub fn State.check_room_for_piece(
+  self,
+  upload: Upload,
+  offset: Offset,
+  limit: Int = max_unwritten_spans,
+) {
+  if @unwritten.count_under(upload.id) < limit { return }
+  first = @unwritten.all().under(upload.id).limit(1).values()[0]
+  if offset > first.start + cards.reach { fail Refusal.too_scattered }
+}
 
 // Starts an upload, unless it has been started already.
 pub fn State.open(edit self, key: Key, size: Offset, rules: Rules) -> Upload {

@@ -50,3 +50,21 @@ test "deleting an upload drops its held digits, and leaves other uploads alone" 
   expect state.held.size() == 0
   expect state.unwritten.all().keys() == [(other.id, 2)]
 }
+
+test "a user's quota of uploads doesn't affect another's" {
+  var state = State {}
+  _ = state.open(chat, 2, usual_rules)
+  state.check_room_for_upload("ann", limit: 2)
+  expect state.check_room_for_upload("ann", limit: 1) fails :too_many_uploads
+  state.check_room_for_upload("an", limit: 1)
+}
+
+test "an upload that's too scattered only takes pieces at its first gap" {
+  var state = State {}
+  upload = state.open(chat, 1000, usual_rules)
+  edge = List.filled(cards.reach, Place.held('0'))
+  state.set_places(chat, upload, 0, edge + [Place.needed, Place.written])
+  state.check_room_for_piece(upload, 500, limit: 3)
+  expect state.check_room_for_piece(upload, 500, limit: 2) fails :too_scattered
+  state.check_room_for_piece(upload, state.needed(upload)[0].start, limit: 2)
+}

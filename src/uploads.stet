@@ -20,7 +20,11 @@ pub fn Uploads.open(self, key: Key, size: Offset) -> List<Span> {
   with_lock(key, () => {
     // Asking in a change takes account of any earlier one that seemed to fail and is still saving.
     is_new = database.change(rules.no_caller(), (state, _) => state.upload(key) is none)
-    if is_new { Files(@data, key).create(size) }
+    if is_new {
+      database.state().check_room_for_upload(key.user)
+      Files(@data, key).create(size)
+    }
+
     upload = database.change(rules.no_caller(), (state, _) => state.open(key, size, @rules))
     database.state().needed(upload)
   })
@@ -29,6 +33,7 @@ pub fn Uploads.open(self, key: Key, size: Offset) -> List<Span> {
 pub fn Uploads.add_piece(self, key: Key, offset: Offset, piece: [u8]) {
   with_lock(key, () => {
     upload = find(key)
+    database.state().check_room_for_piece(upload, offset)
     files = Files(@data, key)
     var near = window_around(files, upload, upload.span(offset, piece.size))
     near.add(offset, piece, upload.rules)
