@@ -1,4 +1,5 @@
 // What a card number is, and which digits belong to one when part of the text is missing.
+part cards_spec
 
 // The most spaces and dashes in a row that may stand between two digits of a number.
 const max_gap = 3
@@ -23,6 +24,8 @@ pub type Cell =
 pub type Digit = u8 where it <= 9
 
 pub fn Cell.of(byte: u8) -> Cell {
+  claim may_stand_for(result, byte) and result is not :missing | :masked
+
   match byte {
     '0'..='9' => :digit(byte - '0')
     ' ' | '-' => :separator
@@ -38,11 +41,64 @@ pub data Verdict {
 
 // Returns a verdict for each cell of a whole text.
 pub fn judge(cells: [Cell], rules: Rules) -> List<Verdict> {
+  claim result.size == cells.size
+
+  // However the gaps are filled, no byte of a card is cleared.
+  claim every text: List<u8>, start: Int, end: Int {
+    if is_sought(cells, text, start, end, rules) {
+      every at in start..end { result[at].is_in_card or result[at].is_in_doubt }
+    }
+  }
+
+  // However the gaps are filled, what's said to be in a card is in one.
+  claim every text: List<u8> {
+    if may_be(cells, text) {
+      every at in 0..cells.size {
+        if result[at].is_in_card { is_within_card(text, at, rules) }
+      }
+    }
+  }
+
+  // Once nothing is missing, nothing is in doubt.
+  claim if not cells.has(:missing) {
+    every verdict in result { not verdict.is_in_doubt }
+  }
+
   var verdicts = List<Verdict>(), card_end = 0, doubt_end = 0
+  spec var card_start = 0
   verdicts.reserve(cells.size)
   for at, cell in cells {
+    invariant verdicts.size == at
+    invariant every text: List<u8>, start: Int, end: Int {
+      if is_sought(cells, text, start, end, rules) and start < at {
+        end <= max(card_end, doubt_end)
+      }
+    }
+
+    invariant every text: List<u8>, start: Int, end: Int {
+      if is_sought(cells, text, start, end, rules) {
+        every done in start..min(end, at) {
+          verdicts[done].is_in_card or verdicts[done].is_in_doubt
+        }
+      }
+    }
+
+    invariant card_start <= at
+    invariant every text: List<u8> {
+      if may_be(cells, text) and card_end != 0 { is_card(text, card_start, card_end, rules) }
+    }
+
+    invariant every text: List<u8> {
+      if may_be(cells, text) {
+        every done in 0..at {
+          if verdicts[done].is_in_card { is_within_card(text, done, rules) }
+        }
+      }
+    }
+
     if may_be_digit(cell) and (at == 0 or not is_digit(cells[at - 1])) {
       ends = find_ends(cells, at, rules)
+      spec card_start = if ends.card > card_end { at } else { card_start }
       card_end = max(card_end, ends.card)
       doubt_end = max(doubt_end, ends.doubt)
     }
@@ -62,8 +118,48 @@ data Ends { card: Int = 0, doubt: Int = 0 }
 
 // Looks for the cards that begin at `start`.
 fn find_ends(cells: [Cell], start: Size, rules: Rules) -> Ends {
+  require start < cells.size
+  claim every text: List<u8>, end: Int {
+    if is_sought(cells, text, start, end, rules) { end <= max(result.card, result.doubt) }
+  }
+
+  claim every text: List<u8> {
+    if result.card != 0 and may_be(cells, text) and (start == 0 or not is_digit(cells[start - 1])) {
+      is_card(text, start, result.card, rules)
+    }
+  }
+
+  claim if not cells.has(:missing) { result.doubt == 0 }
+
   var ends = Ends {}, number = Number {}
   for at in start..cells.size {
+    invariant every text: List<u8>, end: Int {
+      if is_sought(cells, text, start, end, rules) {
+        if end <= at { end <= max(ends.card, ends.doubt) } else { bounds(number, text, start, at) }
+      }
+    }
+
+    invariant number.missing >= 0
+    invariant every text: List<u8> {
+      if may_be(cells, text) and number.missing == 0 { mirrors(number, text, start, at) }
+    }
+
+    invariant every text: List<u8> {
+      if ends.card != 0 and may_be(cells, text) and (start == 0 or not is_digit(cells[start - 1])) {
+        is_card(text, start, ends.card, rules)
+      }
+    }
+
+    invariant if not cells.has(:missing) { ends.doubt == 0 and number.missing == 0 }
+
+    prove every text: List<u8>, end: Int {
+      if is_sought(cells, text, start, end, rules) and at < end {
+        is_run(text, start, at + 1) and digit_count(text, start, at + 1) <= rules.max_digits
+      }
+    } by {
+      prefix_is_run(text, start, at + 1, end)
+    }
+
     if not number.add(cells[at]) or number.fewest > rules.max_digits { break }
 
     next = cells.get(at + 1) else :other
@@ -91,6 +187,29 @@ type Number {
 
 // Adds the next cell, or returns false if no number can include it.
 fn Number.add(edit self, cell: Cell) -> Bool {
+  claim every text: List<u8>, start: Int, at: Int {
+    if 0 <= start <= at < text.size
+        and may_stand_for(cell, text[at])
+        and cell is not :masked
+        and is_run(text, start, at + 1)
+        and bounds(old self, text, start, at) {
+      result and bounds(self, text, start, at + 1)
+    }
+  }
+
+  claim every text: List<u8>, start: Int, at: Int {
+    if 0 <= start <= at < text.size
+        and may_stand_for(cell, text[at])
+        and result
+        and @missing == 0
+        and old @missing == 0
+        and mirrors(old self, text, start, at) {
+      mirrors(self, text, start, at + 1)
+    }
+  }
+
+  claim @missing == old @missing + if cell is :missing { 1 } else { 0 }
+
   @since_missing += 1
   @gap += 1
   match cell {

@@ -43,6 +43,8 @@ pub fn Window.released(self, span: Span) -> [u8] {
 
 // Adds a piece that lies inside the window, and releases all that it decides.
 pub fn Window.add(edit self, offset: Offset, piece: [u8], rules: Rules) {
+  claim if fails { self == old self }
+
   first = offset - @start
   for index, byte in piece {
     if not @agrees_with(first + index, byte) { fail Refusal.conflict }
