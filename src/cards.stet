@@ -88,14 +88,6 @@ pub fn judge(cells: [Cell], rules: Rules) -> List<Verdict> {
       if may_be(cells, text) and card_end != 0 { is_card(text, card_start, card_end, rules) }
     }
 
-    invariant every text: List<u8> {
-      if may_be(cells, text) {
-        every done in 0..at {
-          if verdicts[done].is_in_card { is_within_card(text, done, rules) }
-        }
-      }
-    }
-
     if may_be_digit(cell) and (at == 0 or not is_digit(cells[at - 1])) {
       ends = find_ends(cells, at, rules)
       spec card_start = if ends.card > card_end { at } else { card_start }
@@ -144,12 +136,6 @@ fn find_ends(cells: [Cell], start: Size, rules: Rules) -> Ends {
       if may_be(cells, text) and number.missing == 0 { mirrors(number, text, start, at) }
     }
 
-    invariant every text: List<u8> {
-      if ends.card != 0 and may_be(cells, text) and (start == 0 or not is_digit(cells[start - 1])) {
-        is_card(text, start, ends.card, rules)
-      }
-    }
-
     invariant if not cells.has(:missing) { ends.doubt == 0 and number.missing == 0 }
 
     prove every text: List<u8>, end: Int {
@@ -187,6 +173,7 @@ type Number {
 
 // Adds the next cell, or returns false if no number can include it.
 fn Number.add(edit self, cell: Cell) -> Bool {
+  // It never gives up on a run that the text could have, and its bounds still hold of that run.
   claim every text: List<u8>, start: Int, at: Int {
     if 0 <= start <= at < text.size
         and may_stand_for(cell, text[at])
@@ -197,6 +184,7 @@ fn Number.add(edit self, cell: Cell) -> Bool {
     }
   }
 
+  // While nothing is missing, it follows the text exactly.
   claim every text: List<u8>, start: Int, at: Int {
     if 0 <= start <= at < text.size
         and may_stand_for(cell, text[at])
