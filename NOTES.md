@@ -20,3 +20,18 @@
    finished while any of it is missing.
 6. A damaged piece changes nothing.
 7. Nobody can read or change another person's upload.
+
+## Other rules
+- Every stretch of digit groups that passes the rules is masked, so a group beside a card is masked
+  too if it passes along with some of the card's groups.
+- A position runs from a card's first digit to its last. Cards that overlap are listed as one.
+- A digit is masked once a whole card around it has arrived, with the byte on each side. It waits for
+  that even in the rare case where every way to fill a small gap would make some card.
+- A masked digit is also held, and so asked for after a restart, while a second card could include it.
+- The server keeps no checksum or other trace of a lost edge, since that would give its digits away.
+  So it trusts the client to send the same bytes again.
+- An upload keeps the rules that it was opened with, even if the server restarts with other flags.
+- An upload stays until its owner deletes it, finished or not. Disk space has no quota.
+- Deleting an upload that doesn't exist succeeds.
+- A connection that's silent for a minute is closed, and so is one whose request takes five minutes
+  to arrive. Its uploads can be resumed.
