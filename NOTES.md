@@ -31,7 +31,8 @@
 - The server keeps no checksum or other trace of a lost edge, since that would give its digits away.
   So it trusts the client to send the same bytes again.
 - An upload keeps the rules that it was opened with, even if the server restarts with other flags.
-- An upload stays until its owner deletes it, finished or not. Disk space has no quota.
+- An upload stays until its owner deletes it, finished or not. It takes its full size on disk, and an
+  eighth more, from when it's opened. Disk space has no quota.
 - Deleting an upload that doesn't exist succeeds.
 - A connection that's silent for a minute is closed, and so is one whose request takes five minutes
   to arrive. Its uploads can be resumed.

@@ -8,6 +8,8 @@ import ./protocol { Offset, Span }
 import ./state { Key }
 import ./window { Place, Window }
 
+const zeros_per_write = 4 << 20
+
 pub type Files { folder: Path, text: Path, marks: Path, positions: Path }
 
 pub fn Files.new(data: Path, key: Key) -> Files {
@@ -24,17 +26,30 @@ pub fn Files.new(data: Path, key: Key) -> Files {
 pub fn Files.create(self, size: Offset) {
   io.make_folders(@folder)
   @remove()
-  create_zeros(@text, size)
-  create_zeros(@marks, size.ceil_div(8))
+  {
+    create_zeros(@text, size)
+    create_zeros(@marks, size.ceil_div(8))
+  } catch failure {
+    @remove()  // An upload that doesn't fit mustn't leave the disk full.
+    fail failure
+  }
 }
 
 pub fn Files.remove(self) {
   for path in [@positions, @text, @marks] { io.remove(path) }
 }
 
+// The zeros are really written, where a sparse file would be quicker. If the first write to a block
+// fails to sync, the block can stay lost however often it's written again. One that's already on
+// the disk is mended when the client repeats its piece.
 fn create_zeros(path: Path, size: Offset) {
+  zeros = List.filled(min(size, zeros_per_write), u8(0))
   file = io.open_to_write(path)
-  file.resize(size)
+  if Disk.free_space(file.handle) is :ok(free) and free < size { fail file.error(:full) }
+  for offset in 0..size by zeros_per_write {
+    file.write_at_yielding(offset, zeros.first_items(size - offset))
+  }
+
   file.sync()
 }
 

@@ -129,7 +129,7 @@ test "a piece that's refused changes nothing, and the connection goes on" {
     expect send_piece(chat, 0, 4) == "OK\n"
     expect send("a", piece_request(4, "it's").replace("it's", "its'")) == "ERR checksum\n"
     expect send("a", piece_request(36, "777")) == "ERR out_of_range\n"
-    expect send("a", piece_request(64 << 30, "7")) == "ERR out_of_range\n"
+    expect send("a", piece_request(16 << 30, "7")) == "ERR out_of_range\n"
     expect send("a", piece_request(0, "Ho, it's")) == "ERR conflict\n"
     expect file() == "Hi, ".pad_end(38, '_')
     expect open(chat) == "NEED 4 34\nOK\n"
@@ -348,6 +348,30 @@ test "a piece that meets a full disk can be sent again" {
     expect send_piece(chat, 0, 38) == "ERR try_later\n"
     set_disk_fault(:ok)
     expect finish() == "NEED 0 38\nERR incomplete\n"
+    expect resume(chat) == "MASKED 9 19\nOK\n"
+  })
+}
+
+test "a piece whose sync fails doesn't spoil the pieces that are written beside it later" {
+  with_chat(() => {
+    set_disk_fault(:error)
+    expect send_piece(chat, 16, 38) == "ERR try_later\n"
+    set_disk_fault(:ok)
+    expect send_piece(chat, 0, 16) == "OK\n"
+
+    restart()
+    expect resume(chat) == "MASKED 9 19\nOK\n"
+    expect file() == masked_chat
+  })
+}
+
+test "an upload that doesn't fit on the disk leaves no files" {
+  with_server(() => {
+    sign_in("a")
+    set_disk_fault(:full)
+    expect open(chat) == "ERR try_later\n"
+    expect read_file_bytes("data/transcripts/ann/chat.txt") is none
+    set_disk_fault(:ok)
     expect resume(chat) == "MASKED 9 19\nOK\n"
   })
 }

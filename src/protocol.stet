@@ -3,7 +3,7 @@ import codec
 
 pub const max_line_size = 512
 pub const max_piece_size = 1 << 20
-pub const max_transcript_size = 64 << 30
+pub const max_transcript_size = 16 << 30
 
 // A position or a number of bytes in a transcript.
 pub type Offset = Int where 0 <= it <= max_transcript_size

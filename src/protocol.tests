@@ -1,4 +1,4 @@
-expect parse_request("OPEN monday-2 68719476736") == :open("monday-2", 64 << 30)
+expect parse_request("OPEN monday-2 17179869184") == :open("monday-2", 16 << 30)
 
 test "a line with a bad name, size or checksum isn't a request" {
   expect parse_request(
@@ -8,7 +8,7 @@ test "a line with a bad name, size or checksum isn't a request" {
       "OPEN Monday 1",
       "OPEN {"a".repeat(101)} 1",
       "OPEN a -1",
-      "OPEN a 68719476737",
+      "OPEN a 17179869185",
       "OPEN a 99999999999999999999999",
       "OPEN a",
       "PIECE a 0 0 {"0".repeat(64)}",

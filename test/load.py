@@ -1,6 +1,6 @@
 #!/usr/bin/env python3
-"""Runs the built server over real sockets: a large shuffled upload with a kill in the middle, the
-slowest kind of piece, and the largest transcript. MEGABYTES sets the size of the large upload."""
+"""Runs the built server over real sockets: a large shuffled upload with a kill in the middle, and
+the slowest kind of piece. MEGABYTES sets the size of the large upload."""
 import concurrent.futures
 import hashlib
 import os
@@ -12,7 +12,6 @@ import time
 PORT = int(os.environ["PORT"])
 TOKEN = "a-token-for-this-test-only"
 MAX_PIECE = 1 << 20
-MAX_TRANSCRIPT = 64 << 30
 CLIENTS = 4
 
 
@@ -103,17 +102,6 @@ def check_slowest_piece():
     assert client.ask("FINISH zeros") == [(0, MAX_PIECE - 1)]
 
 
-def check_largest_transcript():
-    client = Client()
-    assert client.ask(f"OPEN largest {MAX_TRANSCRIPT}") == [(0, MAX_TRANSCRIPT)]
-    client.send_piece("largest", MAX_TRANSCRIPT - len(LINE), LINE)
-    assert client.ask(f"OPEN largest {MAX_TRANSCRIPT}") == [(0, MAX_TRANSCRIPT - len(LINE))]
-    with open("data/transcripts/ann/largest.txt", "rb") as file:
-        file.seek(-len(LINE), os.SEEK_END)
-        assert file.read() == MASKED_LINE
-    client.ask("DELETE largest")
-
-
 def main():
     random.seed(1)
     size = (int(os.environ.get("MEGABYTES", 64)) << 20) // len(LINE) * len(LINE)
@@ -136,11 +124,11 @@ def main():
         check_large_result(size)
 
         check_slowest_piece()
-        check_largest_transcript()
         server.terminate()
         assert server.wait(10) == 0
     finally:
         server.kill()
 
 
-main()
+if __name__ == "__main__":
+    main()
