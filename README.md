@@ -89,7 +89,7 @@ The rest is only tested:
 - Uploads resume after kills, power cuts and disk faults, and clients can work at the same time.
 - Checksums, sign-in, quotas, and that users can't reach each other's uploads.
 
-test/load.py runs the built server. At 3 GiB, with a card on every line, a shuffled upload took 34
+test/load.py runs the built server. At 3 GiB, with a card on every line, a shuffled upload took about 30
 seconds and 30 MB of memory.
 
 ## The code

@@ -10,11 +10,13 @@ import ./window { Place, Window }
 
 const zeros_per_write = 4 << 20
 
-pub type Files { folder: Path, text: Path, marks: Path, positions: Path }
+pub type Files { all_users: Path, folder: Path, text: Path, marks: Path, positions: Path }
 
 pub fn Files.new(data: Path, key: Key) -> Files {
-  folder: Path = "{data}/transcripts/{key.user}"
+  all_users: Path = "{data}/transcripts"
+  folder: Path = "{all_users}/{key.user}"
   Files {
+    all_users,
     folder,
     text: "{folder}/{key.name}.txt",
     marks: "{folder}/{key.name}.marks",
@@ -24,6 +26,8 @@ pub fn Files.new(data: Path, key: Key) -> Files {
 
 // Creates the files for a new upload, in place of any that a crash left under its name.
 pub fn Files.create(self, size: Offset) {
+  // If an earlier try made both folders and then failed, one call would only sync the inner one.
+  io.make_folders(@all_users)
   io.make_folders(@folder)
   @remove()
   {
