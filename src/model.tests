@@ -30,8 +30,10 @@ pub fn find_cards(text: [u8], rules: Rules) -> List<(Int, Int)> {
   var found = List<(Int, Int)>()
   for start, first in text {
     if not first.is_digit() or (start > 0 and text[start - 1].is_digit()) { continue }
+    var digit_count = 0
     for last in start..text.size {
-      if text[last] is not '0'..='9' | ' ' | '-' { break }
+      if text[last].is_digit() { digit_count += 1 }
+      if text[last] is not '0'..='9' | ' ' | '-' or digit_count > rules.max_digits { break }
       ends_group = text[last].is_digit() and text.get(last + 1) is not some('0'..='9')
       if ends_group and is_card(text[start..=last], rules) { found.push((start, last + 1)) }
     }
@@ -42,8 +44,12 @@ pub fn find_cards(text: [u8], rules: Rules) -> List<(Int, Int)> {
 
 // Returns whether each byte is within a card number.
 pub fn in_card(text: [u8], rules: Rules) -> List<Bool> {
-  found = find_cards(text, rules)
-  List.filled_by(text.size, at => found.any(((start, end)) => start <= at < end))
+  var marks = List.filled(text.size, false)
+  for (start, end) in find_cards(text, rules) {
+    for at in start..end { marks[at] = true }
+  }
+
+  marks
 }
 
 pub fn masked(text: [u8], rules: Rules) -> List<u8> {
