@@ -41,8 +41,9 @@ pub fn Window.released(self, span: Span) -> [u8] {
   @text[first..end]
 }
 
-// Adds a piece that lies inside the window, and releases all that it decides.
+// Adds a piece, and releases all that it decides.
 pub fn Window.add(edit self, offset: Offset, piece: [u8], rules: Rules) {
+  require @start <= offset and offset + piece.size <= @start + @text.size
   claim if fails { self == old self }
 
   first = offset - @start
