@@ -37,6 +37,13 @@ test "a number that breaks a rule is left alone" {
   expect shown(text) == text
 }
 
+test "only a space, a dash or a digit keeps two groups in one number" {
+  byte = u8(each(0..256))
+  cells = concat(["00000000", [byte], "00000000"]).map(Cell.of)
+  is_joined = judge(cells, Rules { ..usual_rules, check: :any })[0].is_in_card
+  expect is_joined == " -0123456789".has(byte)
+}
+
 expect shown("order 12, card 4111 11???????") == "order 12, card ____ __???????"
 expect shown("4111111111111111?") == "________________?"  // More digits could follow.
 expect shown("4111111111111111 ?") == "**************** ?"

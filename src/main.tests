@@ -20,7 +20,7 @@ fn with_server(flags: List<Text> = [], scenario: fn()) {
 }
 
 // Sends text on the named connection, which stays open, and returns the reply.
-fn send(connection: Str, text: Str) -> Text {
+fn send(connection: Str, text: [u8]) -> Text {
   write_bytes(connection, text, 10s).bytes().utf8_lossy()
 }
 
@@ -36,21 +36,22 @@ fn restart(flags: List<Text> = []) {
   sign_in("a")
 }
 
-fn open(text: Str, connection: Str = "a") -> Text { send(connection, "OPEN chat {text.size}\n") }
+fn open(text: [u8], connection: Str = "a") -> Text { send(connection, "OPEN chat {text.size}\n") }
 
-fn piece_request(offset: Int, piece: Str) -> Text {
-  "PIECE chat {offset} {piece.size} {codec.hex(sha256.sha256(piece))}\n{piece}"
+fn piece_request(offset: Int, piece: [u8]) -> List<u8> {
+  concat(["PIECE chat {offset} {piece.size} {codec.hex(sha256.sha256(piece))}\n", piece])
 }
 
-fn send_piece(text: Str, start: Int, end: Int, connection: Str = "a") -> Text {
+fn send_piece(text: [u8], start: Int, end: Int, connection: Str = "a") -> Text {
   send(connection, piece_request(start, text[start..end]))
 }
 
-// Returns the masked file, with _ for each byte that hasn't been released.
-fn file() -> Text {
-  bytes = read_file_bytes("data/transcripts/ann/chat.txt") else panic("there's no file")
-  bytes.replace([0], "_").utf8_lossy()
+fn file_bytes() -> List<u8> {
+  read_file_bytes("data/transcripts/ann/chat.txt") else panic("there's no file")
 }
+
+// Returns the masked file, with _ for each byte that hasn't been released.
+fn file() -> Text { file_bytes().replace([0], "_").utf8_lossy() }
 
 const chat = "Hi, it's 4929 1735-8264 0194, order 77"
 const masked_chat = "Hi, it's **** ****-**** ****, order 77"
@@ -172,6 +173,35 @@ test "neighboring pieces can arrive at once, on different connections" {
 
 // ## Reading
 
+// Returns the text that READ gives for the first `size` bytes.
+fn read_text(size: Int) -> List<u8> {
+  reply = write_bytes("a", "READ chat 0 {size}\n", 10s).bytes()
+  (line, rest) = reply.cut('\n')
+  text = rest?.strip_suffix("\nOK\n") else panic("the read was refused")
+  expect line == "TEXT {text.size}"
+  copy text
+}
+
+test "a transcript's own zero bytes aren't taken for bytes that haven't been released" {
+  with_server(() => {
+    text = concat([[0, 0], "4111111111111111", [0], "\nOK\n", [0xff, 0, 0]])
+    masked = text.replace("4111111111111111", "****************")
+    sign_in("a")
+    _ = open(text)
+    expect send_piece(text, 0, 1) == "OK\n"
+    expect read_text(26) == masked[..1]
+
+    expect send_piece(text, 1, 25) == "OK\n"
+    if each(false, true) { restart() }
+    expect read_text(26) == masked[..25]
+    expect finish() == "NEED 25 1\nERR incomplete\n"
+    expect send("a", piece_request(24, "7")) == "ERR conflict\n"
+
+    expect resume(text) == "MASKED 2 16\nOK\n"
+    expect read_text(26) == masked and file_bytes() == masked
+  })
+}
+
 test "a read stops at the first byte that hasn't been released" {
   with_chat(() => {
     expect send("a", "READ chat 0 38\n") == "TEXT 0\n\nOK\n"
@@ -275,9 +305,9 @@ test "nobody can reach another user's upload" {
   with_chat(() => {
     expect send_piece(chat, 0, 20) == "OK\n"
     sign_in("b", user: "bo")
-    for request in [piece_request(20, "x"), "READ chat 0 5\n", "FINISH chat\n"] {
-      expect send("b", request) == "ERR unknown_upload\n"
-    }
+    expect send("b", piece_request(20, "x")) == "ERR unknown_upload\n"
+    expect send("b", "READ chat 0 5\n") == "ERR unknown_upload\n"
+    expect finish("b") == "ERR unknown_upload\n"
 
     expect send("b", "DELETE chat\n") == "OK\n"
     expect resume("Another text.", "b") == "OK\n"
@@ -298,7 +328,7 @@ fn needs_in(reply: Str) -> List<(Int, Int)> {
 }
 
 // Sends just what the server asks for, and returns its reply to FINISH.
-fn resume(text: Str, connection: Str = "a") -> Text {
+fn resume(text: [u8], connection: Str = "a") -> Text {
   for (start, end) in needs_in(open(text, connection)) {
     expect send_piece(text, start, end, connection) == "OK\n"
   }
@@ -405,9 +435,10 @@ test "any pieces in any order, with restarts, give the model's file and position
   set_time_limit(120s)
 
   // The filler makes the text longer than a piece's window.
-  drawn = model.text_of(parts.first_items(30)).utf8_lossy()
-  text = [drawn, drawn, drawn].join(" 0 0 0 and so on,".repeat(10))
-  expected = model.masked(text.bytes, model.usual_rules).utf8_lossy()
+  drawn = model.text_of(parts.first_items(30))
+  filler = " 0 0 0 and so on,".repeat(10)
+  text = concat([drawn, filler, drawn, filler, drawn])
+  expected = model.masked(text, model.usual_rules)
   with_server(() => {
     var rng = random.new(seed)
     sign_in("a")
@@ -415,11 +446,12 @@ test "any pieces in any order, with restarts, give the model's file and position
       (low, high) = rng.choice(needs_in(open(text))) else break
       start = low + rng.below(high - low)
       expect send_piece(text, start, min(start + 1 + rng.below(150), text.size)) == "OK\n"
-      for at, byte in file().bytes { expect byte == '_' or byte == expected[at] }
+      for at, byte in file_bytes() { expect byte == 0 or byte == expected[at] }
+      expect expected.starts_with(read_text(text.size))
       if rng.below(6) == 0 { restart() }
     }
 
-    expect resume(text) == "{model.positions(text.bytes, model.usual_rules)}OK\n"
-    expect file() == expected
+    expect resume(text) == "{model.positions(text, model.usual_rules)}OK\n"
+    expect file_bytes() == expected and read_text(text.size) == expected
   })
 }

@@ -69,7 +69,19 @@ pub fn positions(text: [u8], rules: Rules) -> Text {
 }
 
 // What generated texts are built from, since random bytes would seldom hold a card.
-pub type Part = digit(u8) | zero | space | dash | wide_gap | letter | star | card | spaced_card
+pub type Part =
+  | digit(u8)
+  | zero
+  | space
+  | dash
+  | wide_gap
+  | letter
+  | star
+  | line_break
+  | zero_byte
+  | non_ascii(u8)
+  | card
+  | spaced_card
 
 pub fn text_of(parts: [Part]) -> List<u8> {
   var text = List<u8>()
@@ -82,6 +94,9 @@ pub fn text_of(parts: [Part]) -> List<u8> {
       :wide_gap => text.extend(" - ")
       :letter => text.push('x')
       :star => text.push('*')
+      :line_break => text.push('\n')
+      :zero_byte => text.push(0)
+      :non_ascii(bits) => text.push(bits | 0x80)
       :card => text.extend("378282246310005")
       :spaced_card => text.extend(" 4111 1111-1111 1111 ")
     }
