@@ -7,7 +7,7 @@ import server/config
 import server/listener
 import server/saved_state
 import ./cards { Check, Length, Rules }
-import ./state { database }
+import ./state { Quotas, database }
 import ./talk
 import ./uploads { Uploads }
 
@@ -23,7 +23,9 @@ data Options {
 
 Options is cli.Cli { check as "--check" }
 
-fn main() {
+fn main() { run(Quotas {}) }
+
+fn run(quotas: Quotas) {
   system.private_file_modes()  // so that this machine's other users can't read what it saves
   options = cli.read<Options>("seams")
   tokens = config.tokens_from_env("TOKENS")
@@ -33,7 +35,7 @@ fn main() {
     check: options.check,
   }
 
-  uploads = Uploads { data: options.data.path(), rules }
+  uploads = Uploads { data: options.data.path(), rules, quotas }
   with saved_state.Store = database.open_in(uploads.data) {
     database.upkeep().run(() => serve(options.listen, tokens, uploads))
   }

@@ -316,6 +316,67 @@ test "nobody can reach another user's upload" {
   })
 }
 
+// ## Quotas
+
+// test/quotas.py reaches the real quotas.
+fn main_with_small_quotas() -> u8 {
+  run(Quotas { uploads_per_user: 2, spans_per_upload: 3 }) catch _ { return 1 }
+  0
+}
+
+fn with_small_quotas(scenario: fn()) {
+  scenarios.run(main_with_small_quotas, settings: usual_settings, scenario)
+}
+
+fn has_files(name: Str) -> Bool {
+  ["txt", "marks"].any(kind => read_file_bytes("data/transcripts/ann/{name}.{kind}") is not none)
+}
+
+test "a user who has too many uploads can resume them, and has to delete one to start another" {
+  with_small_quotas(() => {
+    sign_in("a")
+    for name in ["one", "two"] { expect send("a", "OPEN {name} 5\n") == "NEED 0 5\nOK\n" }
+    expect send("a", "OPEN three 5\n") == "ERR too_many_uploads\n"
+    expect has_files("two") and not has_files("three")
+    expect send("a", "OPEN two 5\n") == "NEED 0 5\nOK\n"
+
+    sign_in("b", user: "bo")
+    expect send("b", "OPEN three 5\n") == "NEED 0 5\nOK\n"
+
+    expect send("a", "DELETE one\n") == "OK\n"
+    expect send("a", "OPEN three 5\n") == "NEED 0 5\nOK\n"
+  })
+}
+
+test "an upload that's too scattered takes its first NEED, and so can still be finished" {
+  with_small_quotas(() => {
+    text = chat + " and so on,".repeat(30)
+    sign_in("a")
+    _ = open(text)
+    expect send_piece(text, 0, 20) == "OK\n"
+    before = (open(text), file())
+    expect send_piece(text, 200, 210) == "ERR too_scattered\n"
+    expect (open(text), file()) == before
+
+    expect send_piece(text, 20, 100) == "OK\n"
+    for start in [200, 300] { expect send_piece(text, start, start + 10) == "OK\n" }
+    expect send_piece(text, 250, 260) == "ERR too_scattered\n"
+    expect resume(text) == "MASKED 9 19\nOK\n"
+    expect file() == text.replace(chat, masked_chat)
+  })
+}
+
+test "uploads that are opened at once can't pass the quota together" {
+  with_small_quotas(() => {
+    names = ["one", "two", "three"]
+    for name in names { sign_in(name) }
+    replies = simulate(only: [], () => tasks.map(names, name => send(name, "OPEN {name} 0\n")))
+
+    expect replies.sorted() == ["ERR too_many_uploads\n", "OK\n", "OK\n"]
+    for index, name in names { expect has_files(name) == (replies[index] == "OK\n") }
+  })
+}
+
 // ## Restarts and failures
 
 // Returns the start and end of each span that a reply asks for.

@@ -6,8 +6,7 @@ import ./protocol { Name, Offset, Refusal, Span }
 import ./window { Place }
 
 // These quotas keep one client from filling the server's memory by mistake.
-const max_uploads_per_user = 10_000
-const max_unwritten_spans = 100_000
+pub data Quotas { uploads_per_user: Int = 10_000, spans_per_upload: Int = 100_000 }
 
 // Each user has their own names.
 pub data Key { user: Text, name: Name }
@@ -56,18 +55,13 @@ pub const database = saved_state.Database<State>.new()
 
 pub fn State.upload(self, key: Key) -> Upload? { @uploads.get(key) }
 
-pub fn State.check_room_for_upload(self, user: Str, limit: Int = max_uploads_per_user) {
+pub fn State.check_room_for_upload(self, user: Str, limit: Int) {
   if @uploads.count_by(it => it.user, user) >= limit { fail Refusal.too_many_uploads }
 }
 
 // An upload that's too scattered still takes pieces at its first gap, so it can always be finished.
 // Held digits may come before that gap, but only within reach of it.
-pub fn State.check_room_for_piece(
-  self,
-  upload: Upload,
-  offset: Offset,
-  limit: Int = max_unwritten_spans,
-) {
+pub fn State.check_room_for_piece(self, upload: Upload, offset: Offset, limit: Int) {
   if @unwritten.count_under(upload.id) < limit { return }
   first = @unwritten.all().under(upload.id).limit(1).values()[0]
   if offset > first.start + cards.reach { fail Refusal.too_scattered }

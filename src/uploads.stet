@@ -9,23 +9,35 @@ import server/slots
 import ./cards { Rules }
 import ./files { Files }
 import ./protocol { Offset, Refusal, Span }
-import ./state { Key, Upload, database }
+import ./state { Key, Quotas, Upload, database }
 import ./window { Window }
 
 // `rules` are for the uploads that are opened from now on.
-pub data Uploads { data: Path, rules: Rules }
+pub data Uploads { data: Path, rules: Rules, quotas: Quotas }
 
 // Starts or resumes an upload, and returns the spans that it needs.
 pub fn Uploads.open(self, key: Key, size: Offset) -> List<Span> {
   with_lock(key, () => {
     // Asking in a change takes account of any earlier one that seemed to fail and is still saving.
     is_new = database.change(rules.no_caller(), (state, _) => state.upload(key) is none)
+    files = Files(@data, key)
     if is_new {
-      database.state().check_room_for_upload(key.user)
-      Files(@data, key).create(size)
+      database.state().check_room_for_upload(key.user, @quotas.uploads_per_user)
+      files.create(size)
     }
 
-    upload = database.change(rules.no_caller(), (state, _) => state.open(key, size, @rules))
+    upload = database.change(rules.no_caller(), (state, _) => {
+      // The lock is only on this name, so another upload may have taken the room meanwhile.
+      if is_new {
+        state.check_room_for_upload(key.user, @quotas.uploads_per_user)
+      }
+
+      state.open(key, size, @rules)
+    }) catch Refusal(refusal) {
+      if is_new { files.remove() }
+      fail refusal
+    }
+
     database.state().needed(upload)
   })
 }
@@ -33,7 +45,7 @@ pub fn Uploads.open(self, key: Key, size: Offset) -> List<Span> {
 pub fn Uploads.add_piece(self, key: Key, offset: Offset, piece: [u8]) {
   with_lock(key, () => {
     upload = find(key)
-    database.state().check_room_for_piece(upload, offset)
+    database.state().check_room_for_piece(upload, offset, @quotas.spans_per_upload)
     files = Files(@data, key)
     var near = window_around(files, upload, upload.span(offset, piece.size))
     near.add(offset, piece, upload.rules)

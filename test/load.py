@@ -25,6 +25,11 @@ def start_server():
     return server
 
 
+class Refused(Exception):
+    def __init__(self, reason):
+        self.reason = reason
+
+
 class Client:
     def __init__(self):
         self.socket = socket.create_connection(("127.0.0.1", PORT), timeout=120)
@@ -36,6 +41,8 @@ class Client:
         self.socket.sendall(line.encode() + b"\n" + body)
         spans = []
         while (reply := self.replies.readline()) != b"OK\n":
+            if reply.startswith(b"ERR "):
+                raise Refused(reply.split()[1].decode())
             assert reply.startswith((b"NEED ", b"MASKED ")), (line, reply)
             spans.append(tuple(map(int, reply.split()[1:])))
         return spans
