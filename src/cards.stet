@@ -43,10 +43,17 @@ pub data Verdict {
 pub fn judge(cells: [Cell], rules: Rules) -> List<Verdict> {
   claim result.size == cells.size
 
-  // However the gaps are filled, no byte of a card is cleared.
+  // However the gaps are filled, no byte of a card is cleared. All of it is in doubt until it has
+  // arrived with the bytes beside it, and then all of it is found.
   claim every text: List<u8>, start: Int, end: Int {
     if is_sought(cells, text, start, end, rules) {
-      every at in start..end { result[at].is_in_card or result[at].is_in_doubt }
+      every at in start..end {
+        if has_arrived(cells, start - 1, end + 1) {
+          result[at].is_in_card
+        } else {
+          result[at].is_in_doubt
+        }
+      }
     }
   }
 
@@ -64,6 +71,11 @@ pub fn judge(cells: [Cell], rules: Rules) -> List<Verdict> {
     every verdict in result { not verdict.is_in_doubt }
   }
 
+  // However long the text is, only a missing byte that's within reach leaves a byte in doubt.
+  claim every at, verdict in result {
+    if verdict.is_in_doubt { not has_arrived(cells, at - reach, at + reach + 1) }
+  }
+
   var verdicts = List<Verdict>(), card_end = 0, doubt_end = 0
   spec var card_start = 0
   verdicts.reserve(cells.size)
@@ -71,16 +83,28 @@ pub fn judge(cells: [Cell], rules: Rules) -> List<Verdict> {
     invariant verdicts.size == at
     invariant every text: List<u8>, start: Int, end: Int {
       if is_sought(cells, text, start, end, rules) and start < at {
-        end <= max(card_end, doubt_end)
+        end <= if has_arrived(cells, start - 1, end + 1) { card_end } else { doubt_end }
       }
     }
 
     invariant every text: List<u8>, start: Int, end: Int {
       if is_sought(cells, text, start, end, rules) {
         every done in start..min(end, at) {
-          verdicts[done].is_in_card or verdicts[done].is_in_doubt
+          if has_arrived(cells, start - 1, end + 1) {
+            verdicts[done].is_in_card
+          } else {
+            verdicts[done].is_in_doubt
+          }
         }
       }
+    }
+
+    invariant every later in at..doubt_end {
+      not has_arrived(cells, later - reach, later + reach + 1)
+    }
+
+    invariant every done, verdict in verdicts {
+      if verdict.is_in_doubt { not has_arrived(cells, done - reach, done + reach + 1) }
     }
 
     invariant card_start <= at
@@ -112,7 +136,9 @@ data Ends { card: Int = 0, doubt: Int = 0 }
 fn find_ends(cells: [Cell], start: Size, rules: Rules) -> Ends {
   require start < cells.size
   claim every text: List<u8>, end: Int {
-    if is_sought(cells, text, start, end, rules) { end <= max(result.card, result.doubt) }
+    if is_sought(cells, text, start, end, rules) {
+      end <= if has_arrived(cells, start - 1, end + 1) { result.card } else { result.doubt }
+    }
   }
 
   claim every text: List<u8> {
@@ -121,13 +147,18 @@ fn find_ends(cells: [Cell], start: Size, rules: Rules) -> Ends {
     }
   }
 
-  claim if not cells.has(:missing) { result.doubt == 0 }
+  claim result.doubt <= start + reach
+  claim if result.doubt != 0 { not has_arrived(cells, start - 1, result.doubt + 1) }
 
   var ends = Ends {}, number = Number {}
   for at in start..cells.size {
     invariant every text: List<u8>, end: Int {
       if is_sought(cells, text, start, end, rules) {
-        if end <= at { end <= max(ends.card, ends.doubt) } else { bounds(number, text, start, at) }
+        if end <= at {
+          end <= if has_arrived(cells, start - 1, end + 1) { ends.card } else { ends.doubt }
+        } else {
+          bounds(number, text, start, at)
+        }
       }
     }
 
@@ -136,7 +167,10 @@ fn find_ends(cells: [Cell], start: Size, rules: Rules) -> Ends {
       if may_be(cells, text) and number.missing == 0 { mirrors(number, text, start, at) }
     }
 
-    invariant if not cells.has(:missing) { ends.doubt == 0 and number.missing == 0 }
+    invariant (number.missing == 0) == has_arrived(cells, start, at)
+    invariant is_compact(number, at - start)
+    invariant ends.card <= at and ends.doubt <= min(at, start + reach)
+    invariant if ends.doubt != 0 { not has_arrived(cells, start - 1, ends.doubt + 1) }
 
     prove every text: List<u8>, end: Int {
       if is_sought(cells, text, start, end, rules) and at < end {
@@ -194,6 +228,10 @@ fn Number.add(edit self, cell: Cell) -> Bool {
         and mirrors(old self, text, start, at) {
       mirrors(self, text, start, at + 1)
     }
+  }
+
+  claim every size: Int {
+    if result and is_compact(old self, size) { is_compact(self, size + 1) }
   }
 
   claim @missing == old @missing + if cell is :missing { 1 } else { 0 }

@@ -72,6 +72,14 @@ pub spec fn is_sought(cells: [Cell], text: [u8], start: Int, end: Int, rules: Ru
     and every at in start..end { cells[at] is not :masked }
 }
 
+// Whether none of the cells from `start` up to `end` is missing. The range may pass the text's
+// ends.
+pub spec fn has_arrived(cells: [Cell], start: Int, end: Int) -> Bool {
+  every at, cell in cells {
+    if start <= at < end { cell is not :missing }
+  }
+}
+
 // ## For the proofs
 
 // Whether the number's bounds hold of the run text[start..end].
@@ -99,6 +107,17 @@ spec fn mirrors(number: Number, text: [u8], start: Int, end: Int) -> Bool {
     and (number.fewest == 0) == (start == end)
     and number.gap == trailing_gap(text, start, end)
     and has_sums(number, text, start, end)
+}
+
+// Whether a number of `size` cells has a digit for every few of them, which keeps it within reach.
+spec fn is_compact(number: Number, size: Int) -> Bool {
+  0 <= number.gap <= max_gap
+    and number.since_missing >= 0
+    and if number.fewest == 0 {
+      size == 0
+    } else {
+      number.fewest > 0 and size <= (max_gap + 1) * (number.fewest - 1) + 1 + number.gap
+    }
 }
 
 spec fn has_sums(number: Number, text: [u8], start: Int, end: Int) -> Bool {
