@@ -1,5 +1,5 @@
 // What a card number is, and which digits belong to one when part of the text is missing.
-part cards_spec
+part cards_spec, cards_lemmas
 
 // The most spaces and dashes in a row that may stand between two digits of a number.
 const max_gap = 3

@@ -13,12 +13,14 @@ pub spec fn is_card(text: [u8], start: Int, end: Int, rules: Rules) -> Bool {
 }
 
 pub spec fn is_within_card(text: [u8], at: Int, rules: Rules) -> Bool {
-  any start: Int, end: Int { start <= at < end and is_card(text, start, end, rules) }
+  any start in 0..=at {
+    any end in at + 1..=text.size { is_card(text, start, end, rules) }
+  }
 }
 
-spec fn is_numeral(byte: u8) -> Bool { '0' <= byte <= '9' }
+pub spec fn is_numeral(byte: u8) -> Bool { '0' <= byte <= '9' }
 
-spec fn is_joiner(byte: u8) -> Bool { byte == ' ' or byte == '-' }
+pub spec fn is_joiner(byte: u8) -> Bool { byte == ' ' or byte == '-' }
 
 // Whether text[start..end] is digits, each with at most three spaces or dashes after it.
 spec fn is_run(text: [u8], start: Int, end: Int) -> Bool {

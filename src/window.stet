@@ -1,4 +1,6 @@
 // Adds a piece to the stretch of a transcript around it, and decides what can be written to disk.
+part window_spec, window_lemmas
+
 import ./cards { Cell, Rules, Verdict }
 import ./protocol { Offset, Refusal, Span }
 
@@ -80,12 +82,34 @@ fn Window.cell(self, at: Size) -> Cell {
 // Returns a verdict for each byte. What's outside the window counts as missing, so a number that
 // crosses its border stays in doubt.
 fn Window.judge(self, rules: Rules) -> List<Verdict> {
+  claim result.size == @text.size
+
+  claim every source: List<u8> {
+    if @may_be(source) { @are_right(result, source, rules) }
+  }
+
   before = min(@start, cards.reach)
   after = min(@transcript_size - @span().end, cards.reach)
   var cells = List.filled(before + @text.size + after, Cell.missing)
-  for at in 0..@text.size { cells[before + at] = @cell(at) }
+  for at in 0..@text.size {
+    invariant cells.size == before + @text.size + after
+    invariant every index, cell in cells {
+      cell == if before <= index < before + at { @cell(index - before) } else { :missing }
+    }
 
-  copy cards.judge(cells, rules)[before..before + @text.size]
+    cells[before + at] = @cell(at)
+  }
+
+  verdicts = cards.judge(cells, rules)
+  prove every source: List<u8> {
+    if @may_be(source) {
+      @are_right(verdicts[before..before + @text.size], source, rules)
+    }
+  } by {
+    padding_hides_no_card(self, cells, verdicts, before, source, rules)
+  }
+
+  copy verdicts[before..before + @text.size]
 }
 
 fn Window.release(edit self, at: Size, verdict: Verdict) {

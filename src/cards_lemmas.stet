@@ -1,0 +1,73 @@
+// Facts about card numbers, for the proofs in window.stet.
+part of cards
+
+// A card is no longer than `reach`, and has nothing but digits, spaces and dashes.
+pub proof fn card_shape(text: [u8], start: Int, end: Int, rules: Rules) {
+  require is_card(text, start, end, rules)
+  claim end - start <= reach
+  claim is_numeral(text[start])
+  claim every at in start..end { is_numeral(text[at]) or is_joiner(text[at]) }
+
+  run_shape(text, start, end)
+}
+
+proof fn run_shape(text: [u8], start: Int, end: Int) {
+  require 0 <= start < end <= text.size, is_run(text, start, end)
+  claim end - start <= 4 * digit_count(text, start, end) - 3 + trailing_gap(text, start, end)
+  claim trailing_gap(text, start, end) <= 3
+  claim is_numeral(text[start])
+  claim every at in start..end { is_numeral(text[at]) or is_joiner(text[at]) }
+
+  if start < end - 1 { run_shape(text, start, end - 1) }
+}
+
+// A card in a text is a card in any part that includes it. A card in a part is one in the text,
+// unless it touches a place where the text was cut.
+pub proof fn card_in_part(text: [u8], from: Int, to: Int, start: Int, end: Int, rules: Rules) {
+  require 0 <= from <= start <= end <= to <= text.size
+  claim if is_card(text, start, end, rules) {
+    is_card(text[from..to], start - from, end - from, rules)
+  }
+
+  claim if (from < start or from == 0) and (end < to or to == text.size) {
+    is_card(text[from..to], start - from, end - from, rules) == is_card(text, start, end, rules)
+  }
+
+  run_in_part(text, from, to, start, end)
+}
+
+proof fn run_in_part(text: [u8], from: Int, to: Int, start: Int, end: Int) {
+  require 0 <= from <= start <= end <= to <= text.size
+
+  spec cut = text[from..to]
+  claim is_run(cut, start - from, end - from) == is_run(text, start, end)
+  claim trailing_gap(cut, start - from, end - from) == trailing_gap(text, start, end)
+  claim digit_count(cut, start - from, end - from) == digit_count(text, start, end)
+  claim luhn_sum(cut, start - from, end - from, false) == luhn_sum(text, start, end, false)
+  claim luhn_sum(cut, start - from, end - from, true) == luhn_sum(text, start, end, true)
+
+  if start < end { run_in_part(text, from, to, start, end - 1) }
+}
+
+// A byte that's within a card in a part is within one in the text, if the cuts are out of reach.
+pub proof fn within_card_in_part(text: [u8], from: Int, to: Int, at: Int, rules: Rules) {
+  require 0 <= from <= at < to <= text.size
+  require from + reach <= at or from == 0, at + reach < to or to == text.size
+  require is_within_card(text[from..to], at - from, rules)
+  claim is_within_card(text, at, rules)
+
+  prove every start: Int, end: Int {
+    if start <= at - from < end and is_card(text[from..to], start, end, rules) {
+      is_within_card(text, at, rules)
+    }
+  } by {
+    card_shape(text[from..to], start, end, rules)
+    card_in_part(text, from, to, from + start, from + end, rules)
+    card_has(text, from + start, from + end, at, rules)
+  }
+}
+
+proof fn card_has(text: [u8], start: Int, end: Int, at: Int, rules: Rules) {
+  require start <= at < end, is_card(text, start, end, rules)
+  claim is_within_card(text, at, rules)
+}
