@@ -37,9 +37,26 @@ pub fn Window.span(self) -> Span { Span { start: @start, end: @start + @text.siz
 
 // Returns the masked text of `span`, which lies inside the window, as far as it has been released.
 pub fn Window.released(self, span: Span) -> [u8] {
+  require @start <= span.start and span.end <= @start + @text.size
+
+  // It's never taken back, and it only stops short at a byte that's needed or held.
+  claim every source: List<u8>, rules: Rules {
+    if @is_true_to(source, rules) {
+      every index, byte in result { byte == masked_byte(source, span.start + index, rules) }
+    }
+  }
+
+  claim result.size <= span.size()
+  claim result.size == span.size() or @places[span.start - @start + result.size] is not :written
+
   first = span.start - @start
   var end = first
-  while end < span.end - @start and (@places[end] is :written or @marks[end]) { end += 1 }
+  while end < span.end - @start and (@places[end] is :written or @marks[end]) {
+    invariant every index in first..end { @places[index] is :written or @marks[index] }
+
+    end += 1
+  }
+
   @text[first..end]
 }
 
@@ -47,17 +64,92 @@ pub fn Window.released(self, span: Span) -> [u8] {
 pub fn Window.add(edit self, offset: Offset, piece: [u8], rules: Rules) {
   require @start <= offset and offset + piece.size <= @start + @text.size
   claim if fails { self == old self }
+  claim @follows(old self)
+
+  // It then needs just what it needed before, less the piece.
+  claim if succeeds {
+    every index, place in @places {
+      is_in_piece = offset <= @start + index < offset + piece.size
+      (place is :needed) == ((old @places)[index] is :needed and not is_in_piece)
+    }
+  }
+
+  // A piece of the transcript is never refused, and nothing that it releases can turn out wrong.
+  claim every source: List<u8> {
+    if (old self).is_true_to(source, rules) and appears_at(source, piece, offset) {
+      succeeds and @is_true_to(source, rules) and @drops_safely(old self, source, rules)
+    }
+  }
 
   first = offset - @start
+  prove every source: List<u8> {
+    if @is_true_to(source, rules) { @may_be(source) }
+  } by {
+    cells_are_true(self, source, rules)
+  }
+
   for index, byte in piece {
     if not @agrees_with(first + index, byte) { fail Refusal.conflict }
+  }
+
+  @hold(first, piece)
+  prove every source: List<u8> {
+    if (old self).is_true_to(source, rules) and appears_at(source, piece, offset) {
+      @is_true_to(source, rules)
+    }
+  }
+
+  @release_all(rules)
+}
+
+// Puts each byte of the piece that was needed in memory.
+fn Window.hold(edit self, first: Size, piece: [u8]) {
+  require first + piece.size <= @text.size
+  claim self == Window { ..old self, places: @places }
+  claim every index, place in old @places {
+    is_new = first <= index < first + piece.size and place is :needed
+    @places[index] == if is_new { :held(piece[index - first]) } else { place }
   }
 
   for index, byte in piece {
     if @places[first + index] is :needed { @places[first + index] = :held(byte) }
   }
+}
 
-  for at, verdict in @judge(rules) { @release(at, verdict) }
+// Judges the window, and writes each byte that's decided to `text`.
+fn Window.release_all(edit self, rules: Rules) {
+  claim @follows(old self)
+  claim every index, place in @places { (place is :needed) == ((old @places)[index] is :needed) }
+  claim every source: List<u8> {
+    if (old self).is_true_to(source, rules) {
+      @is_true_to(source, rules) and @drops_safely(old self, source, rules)
+    }
+  }
+
+  verdicts = @judge(rules)
+  for at, verdict in verdicts {
+    invariant @start == old @start
+      and @transcript_size == old @transcript_size
+      and @text.size == old @text.size
+    invariant every index in 0..@text.size {
+      if index < at {
+        @is_released_from(old self, index, verdicts[index])
+      } else {
+        @has_same_byte(old self, index)
+      }
+    }
+
+    @release(at, verdict)
+  }
+
+  prove every source: List<u8> {
+    if (old self).is_true_to(source, rules) {
+      @is_true_to(source, rules) and @drops_safely(old self, source, rules)
+    }
+  } by {
+    cells_are_true(old self, source, rules)
+    release_is_safe(old self, self, verdicts, source, rules)
+  }
 }
 
 fn Window.agrees_with(self, at: Size, byte: u8) -> Bool {
@@ -83,7 +175,6 @@ fn Window.cell(self, at: Size) -> Cell {
 // crosses its border stays in doubt.
 fn Window.judge(self, rules: Rules) -> List<Verdict> {
   claim result.size == @text.size
-
   claim every source: List<u8> {
     if @may_be(source) { @are_right(result, source, rules) }
   }

@@ -52,3 +52,79 @@ proof fn padding_hides_no_card(
     }
   }
 }
+
+// A window's cells are true of the transcript, and only a written digit of a card is masked.
+proof fn cells_are_true(window: Window, source: [u8], rules: Rules) {
+  require window.is_true_to(source, rules)
+  claim window.may_be(source)
+  claim every index, place in window.places {
+    if place is :written {
+      at = window.start + index
+      window.is_masked(index)
+        == (cards.is_numeral(source[at]) and cards.is_within_card(source, at, rules))
+    }
+  }
+
+  prove every index, place in window.places {
+    if place is :written {
+      window.is_masked(index)
+        == (cards.is_numeral(source[window.start + index])
+          and cards.is_within_card(source, window.start + index, rules))
+    }
+  } by {
+    prove window.is_right_at(index, source, rules)
+    prove every start: Int, end: Int {
+      if start <= window.start + index < end and cards.is_card(source, start, end, rules) {
+        source[window.start + index] != '*'
+          and (window.marks[index] or not cards.is_numeral(source[window.start + index]))
+      }
+    } by {
+      cards.card_shape(source, start, end, rules)
+      prove if cards.is_numeral(source[window.start + index]) {
+        window.has_written_digit(source, start, end)
+      }
+    }
+  }
+}
+
+// Releasing each byte by a verdict that's right keeps a window true to the transcript.
+proof fn release_is_safe(
+  before: Window,
+  after: Window,
+  verdicts: [Verdict],
+  source: [u8],
+  rules: Rules,
+) {
+  require before.is_true_to(source, rules), before.are_right(verdicts, source, rules)
+  require after.follows(before)
+  require every index, verdict in verdicts { after.is_released_from(before, index, verdict) }
+  claim after.is_true_to(source, rules) and after.drops_safely(before, source, rules)
+
+  cells_are_true(before, source, rules)
+  prove every start: Int, end: Int {
+    if cards.is_card(source, start, end, rules) and after.has_written_digit(source, start, end) {
+      after.is_marked(start, end)
+        and (after.includes(start, end) or before.has_written_digit(source, start, end))
+    }
+  } by {
+    prove if before.has_masked_cell(start, end) { before.has_written_digit(source, start, end) }
+    prove if not before.has_written_digit(source, start, end) {
+      before.covers(verdicts, start, end)
+    }
+  }
+
+  prove every index in 0..after.text.size { after.is_right_at(index, source, rules) } by {
+    prove before.is_right_at(index, source, rules)
+    prove after.is_released_from(before, index, verdicts[index])
+    prove every start: Int, end: Int {
+      if start <= after.start + index < end
+          and cards.is_card(source, start, end, rules)
+          and after.places[index] is :written
+          and cards.is_numeral(source[after.start + index]) {
+        after.marks[index]
+      }
+    } by {
+      prove after.has_written_digit(source, start, end)
+    }
+  }
+}
