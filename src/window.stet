@@ -20,12 +20,19 @@ pub data Window {
   text: List<u8>,     // what the file has, which is zeros until something is released
   marks: List<Bool>,  // whether the byte is within a card that has been found
   places: List<Place>,
-} where marks.size == text.size and places.size == text.size
+}
+  where marks.size == text.size
+    and places.size == text.size
+    and start + text.size <= transcript_size
 
 // Returns the stretch that a piece's window has to cover. That's the bytes whose verdict the piece
 // can change, and those that their verdicts depend on. It's widened to multiples of 8,
 // because marks are stored eight to a byte.
 pub fn span_around(piece: Span, transcript_size: Offset) -> Span {
+  require piece.end <= transcript_size
+  claim result.start <= max(piece.start - 2 * cards.reach, 0)
+  claim min(piece.end + 2 * cards.reach, transcript_size) <= result.end <= transcript_size
+
   margin = 2 * cards.reach
   Span {
     start: max(piece.start - margin, 0) / 8 * 8,
@@ -74,6 +81,8 @@ pub fn Window.add(edit self, offset: Offset, piece: [u8], rules: Rules) {
     }
   }
 
+  claim if succeeds { @holds_only_edges() }
+
   // A piece of the transcript is never refused, and nothing that it releases can turn out wrong.
   claim every source: List<u8> {
     if (old self).is_true_to(source, rules) and appears_at(source, piece, offset) {
@@ -119,6 +128,7 @@ fn Window.hold(edit self, first: Size, piece: [u8]) {
 // Judges the window, and writes each byte that's decided to `text`.
 fn Window.release_all(edit self, rules: Rules) {
   claim @follows(old self)
+  claim @holds_only_edges()
   claim every index, place in @places { (place is :needed) == ((old @places)[index] is :needed) }
   claim every source: List<u8> {
     if (old self).is_true_to(source, rules) {
@@ -175,6 +185,10 @@ fn Window.cell(self, at: Size) -> Cell {
 // crosses its border stays in doubt.
 fn Window.judge(self, rules: Rules) -> List<Verdict> {
   claim result.size == @text.size
+  claim every index, verdict in result {
+    if verdict.is_in_doubt { @is_near_gap(index) }
+  }
+
   claim every source: List<u8> {
     if @may_be(source) { @are_right(result, source, rules) }
   }

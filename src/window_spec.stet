@@ -11,7 +11,6 @@ pub spec fn masked_byte(source: [u8], at: Int, rules: Rules) -> u8 {
 // Whether all that the window says is right, if the transcript turns out to be `source`.
 pub spec fn Window.is_true_to(self, source: [u8], rules: Rules) -> Bool {
   source.size == @transcript_size
-    and @start + @text.size <= source.size
     and every index in 0..@text.size { @is_right_at(index, source, rules) }
     // A card's digits are only dropped from memory once the card has been found.
     and every start: Int, end: Int {
@@ -73,6 +72,22 @@ spec fn Window.includes(self, start: Int, end: Int) -> Bool {
   @start <= start and end <= @start + @text.size
 }
 
+// Whether all that's in memory is digits that are near a gap.
+spec fn Window.holds_only_edges(self) -> Bool {
+  every index, place in @places {
+    if place is :held(byte) { cards.is_numeral(byte) and @is_near_gap(index) }
+  }
+}
+
+// Whether some byte of the transcript within reach of `index` is needed, or is outside the window.
+spec fn Window.is_near_gap(self, index: Int) -> Bool {
+  at = @start + index
+  not @includes(max(at - cards.reach, 0), min(at + cards.reach + 1, @transcript_size))
+    or any other, place in @places {
+      place is :needed and index - cards.reach <= other <= index + cards.reach
+    }
+}
+
 // ## For the proofs
 
 // Whether the byte at `index` is what `release` makes of the one in `earlier`.
@@ -107,7 +122,6 @@ spec fn Window.has_same_byte(self, other: Window, index: Int) -> Bool {
 // Whether what the window knows of each byte is true of `source`.
 spec fn Window.may_be(self, source: [u8]) -> Bool {
   source.size == @transcript_size
-    and @start + @text.size <= source.size
     and every index in 0..@text.size { cards.may_stand_for(@cell(index), source[@start + index]) }
 }
 
