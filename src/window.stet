@@ -1,5 +1,5 @@
 // Adds a piece to the stretch of a transcript around it, and decides what can be written to disk.
-part window_spec, window_lemmas
+part window_spec, window_lemmas, whole_upload, whole_upload_lemmas
 
 import ./cards { Cell, Rules, Verdict }
 import ./protocol { Offset, Refusal, Span }

@@ -1,42 +1,6 @@
 import random
 import ./model { Part, short_rules, usual_rules }
 
-// Returns a window on all of a transcript that hasn't begun to arrive.
-fn empty(size: Offset) -> Window {
-  Window {
-    start: 0,
-    transcript_size: size,
-    text: List.filled(size, u8(0)),
-    marks: List.filled(size, false),
-    places: List.filled(size, Place.needed),
-  }
-}
-
-// Adds a piece as the server does, through a window on just the bytes around it.
-fn Window.add_nearby(edit self, source: [u8], piece: Span, rules: Rules) {
-  Span { start, end } = span_around(piece, @transcript_size)
-  var near = Window {
-    start,
-    transcript_size: @transcript_size,
-    text: copy @text[start..end],
-    marks: copy @marks[start..end],
-    places: copy @places[start..end],
-  }
-
-  near.add(piece.start, source[piece.start..piece.end], rules)
-  for at in start..end {
-    @text[at] = near.text[at - start]
-    @marks[at] = near.marks[at - start]
-    @places[at] = near.places[at - start]
-  }
-}
-
-fn Window.restart(edit self) {
-  for at in 0..@places.size {
-    if @places[at] is :held(_) { @places[at] = :needed }
-  }
-}
-
 fn Window.shown(self) -> Text { @text.replace([0], "_").utf8_lossy() }
 
 // Returns a piece of random size that includes a byte that's needed, if any is.
@@ -87,6 +51,21 @@ test "a card is masked even if it's only there because a lost edge came back dif
   expect window.shown() == "**** **** **** **** 0..."
 }
 
+test "a piece that was only partly saved is asked for again, and what it left does no harm" {
+  card = copy "4111111111111111.".bytes
+  save = each(Save.stopped_in_text([true, false, true]), :stopped_in_marks([false, true]))
+  events: List<Event> = [
+    :piece(0, copy card[..8], :recorded),
+    :piece(8, copy card[8..], save),
+    :restart,
+  ]
+  expect upload(17, events, usual_rules).places == empty(17).places
+
+  finished = upload(17, events + [Event.piece(0, card, :recorded)], usual_rules)
+  expect finished.shown() == "****************."
+  expect finished.marks == model.in_card(card, usual_rules)
+}
+
 test "with any pieces and restarts, no card's digit is written, and the result is the model's" (
   parts: List<Part>,
   has_short_rules: Bool,
@@ -97,7 +76,7 @@ test "with any pieces and restarts, no card's digit is written, and the result i
   expected = model.masked(source, rules)
   var rng = random.new(seed), window = empty(source.size), restarts_left = 5
   while window.choose_piece(edit rng) is some(piece) {
-    window.add_nearby(source, piece, rules)
+    window.add_nearby(piece.start, source[piece.start..piece.end], :recorded, rules)
     for at, byte in window.text { expect byte == 0 or byte == expected[at] }
     if restarts_left > 0 and rng.below(4) == 0 {
       window.restart()
@@ -117,7 +96,7 @@ test "each piece releases all that could be decided from everything that has arr
   source = List.filled_by(100, _ => words[rng.below(words.size)]).join("").into_bytes()
   var window = empty(source.size), arrived = List.filled(source.size, Cell.missing)
   while window.choose_piece(edit rng) is some(piece) {
-    window.add_nearby(source, piece, usual_rules)
+    window.add_nearby(piece.start, source[piece.start..piece.end], :recorded, usual_rules)
     for at in piece.start..piece.end { arrived[at] = Cell.of(source[at]) }
 
     for at, verdict in cards.judge(arrived, usual_rules) {
