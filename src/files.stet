@@ -81,11 +81,27 @@ pub fn Files.write_window(self, window: Window) {
   require window.start % 8 == 0
   require window.text.size % 8 == 0 or window.span().end == window.transcript_size
 
+  // The files get this window and nothing else, and its marks only once its text is synced.
+  claim if succeeds { write_part(@text, window.start, window.text) returned _ }
+  claim before write_part(path, offset, bytes) {
+    (path == @text and offset == window.start and bytes == window.text)
+      or (path == @marks
+        and offset == window.start / 8
+        and are_packed(window.marks, bytes)
+        and write_part(path: @text) returned _)
+  }
+
+  claim if succeeds and window.marks.has(true) { write_part(path: @marks) returned _ }
+
   write_part(@text, window.start, window.text)
   if window.marks.has(true) { write_part(@marks, window.start / 8, pack(window.marks)) }
 }
 
 fn write_part(path: Path, offset: Offset, bytes: [u8]) {
+  claim before io.File.write_at(_, at, written) { at == offset and written == bytes }
+  claim before io.File.sync(_) { io.File.write_at returned _ }
+  claim if succeeds { io.File.sync returned _ }
+
   file = io.open_to_write(path, create: false)
   file.write_at(offset, bytes)
   file.sync()
@@ -125,9 +141,22 @@ fn Runs.add(edit self, bits: [u8]) -> Text {
 
 fn is_set(bits: [u8], at: Size) -> Bool { (bits[at / 8] >> (at % 8)) & 1 == 1 }
 
+spec fn are_packed(marks: [Bool], bits: [u8]) -> Bool {
+  bits.size == marks.size.ceil_div(8) and every at in 0..8 * bits.size {
+    ((bits[at / 8] >> (at % 8)) & 1 == 1) == (at < marks.size and marks[at])
+  }
+}
+
 fn pack(marks: [Bool]) -> List<u8> {
+  claim are_packed(marks, result)
+
   var bits = List.filled(marks.size.ceil_div(8), u8(0))
   for at, is_marked in marks {
+    invariant bits.size == marks.size.ceil_div(8)
+    invariant every other in 0..8 * bits.size {
+      is_set(bits, other) == (other < at and marks[other])
+    }
+
     if is_marked { bits[at / 8] |= u8(1) << (at % 8) }
   }
 

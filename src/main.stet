@@ -7,9 +7,15 @@ import server/config
 import server/listener
 import server/saved_state
 import ./cards { Check, Length, Rules }
-import ./state { Quotas, database }
+import ./files { Files }
+import ./state { Quotas, State, database }
 import ./talk
 import ./uploads { Uploads }
+
+// The claims on these functions can't be bypassed.
+claim never uses Files.write_window except [Uploads.add_piece]
+claim never uses State.set_places except [Uploads.add_piece]
+claim never uses Files.save_positions except [Uploads.finish]
 
 // Masks card numbers in transcripts that arrive as unordered pieces. The variable TOKENS lists who
 // may upload, as name:token pairs with commas between them.

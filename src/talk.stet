@@ -19,6 +19,11 @@ pub const options: listener.Options = listener.Options {
 }
 
 pub fn handle_connection(edit connection: Connection, tokens: config.Tokens, uploads: Uploads) {
+  // Every request is carried out for the user whose token began the connection.
+  claim before respond(_, _, user, _) {
+    any sign_in(_, _) returned name { name == user }
+  }
+
   user = sign_in(edit connection, tokens) else return connection.send("ERR denied\n")
   connection.send("OK\n")
   loop {
@@ -50,6 +55,10 @@ fn next_line(edit connection: Connection) -> List<u8> {
 
 // Returns the user's name.
 fn sign_in(edit connection: Connection, tokens: config.Tokens) -> Text? {
+  claim if succeeds and result is some(user) {
+    auth_throttle.verify_token_text returned :valid(user)
+  }
+
   line = next_line(edit connection)
   token = try protocol.parse_sign_in(line)
   :valid(user) = auth_throttle.verify_token_text(connection.socket, token, tokens) else return none
@@ -57,6 +66,18 @@ fn sign_in(edit connection: Connection, tokens: config.Tokens) -> Text? {
 }
 
 fn respond(edit connection: Connection, uploads: Uploads, user: Str, request: Request) {
+  // A request only reaches its own user's uploads.
+  claim before Uploads.open(_, key, _) { key.user == user }
+  claim before Uploads.add_piece(_, key, _, _) { key.user == user }
+  claim before Uploads.read(_, key, _, _) { key.user == user }
+  claim before Uploads.finish(_, key) { key.user == user }
+  claim before Uploads.delete(_, key) { key.user == user }
+
+  // A damaged piece goes no further.
+  claim before Uploads.add_piece(_, _, _, piece) {
+    request is :piece(_, _, _, checksum) and sha256.sha256(piece) == checksum
+  }
+
   match request {
     :open(name, size) => send_needed(edit connection, uploads.open(Key { user, name }, size))
     :piece(name, offset, size, checksum) => {

@@ -5,11 +5,12 @@
 // again.
 import io
 import server/rules
+import server/saved_state
 import server/slots
 import ./cards { Rules }
 import ./files { Files }
 import ./protocol { Offset, Refusal, Span }
-import ./state { Key, Quotas, Upload, database }
+import ./state { Key, Quotas, State, Upload, database }
 import ./window { Window }
 
 // `rules` are for the uploads that are opened from now on.
@@ -43,6 +44,27 @@ pub fn Uploads.open(self, key: Key, size: Offset) -> List<Span> {
 }
 
 pub fn Uploads.add_piece(self, key: Key, offset: Offset, piece: [u8]) {
+  // If the window that was read is true to a transcript with this piece, so is the one that's
+  // written.
+  claim before Files.write_window(_, near) {
+    last find(key) returned upload
+      and last window_around(_, _, _) returned stored
+      and every source: List<u8> {
+        if stored.is_true_to(source, upload.rules) and appears_at(source, piece, offset) {
+          near.is_true_to(source, upload.rules)
+        }
+      }
+  }
+
+  // No byte counts as written before it's synced.
+  claim before State.set_places(_, _, _, start, places) {
+    any Files.write_window(_, near) returned _ { near.start == start and near.places == places }
+  }
+
+  // The piece has no other way to the disk or the log.
+  claim never uses files except [Files.read_window, Files.write_window, saved_state.Store]
+  claim never uses Log except [saved_state.Database.change, slots.run_when_free]
+
   with_lock(key, () => {
     upload = find(key)
     database.state().check_room_for_piece(upload, offset, @quotas.spans_per_upload)
@@ -69,6 +91,9 @@ pub fn Uploads.read(self, key: Key, offset: Offset, size: Size) -> List<u8> {
 pub type Ending = finished(positions: io.File) | incomplete(needed: List<Span>)
 
 pub fn Uploads.finish(self, key: Key) -> Ending {
+  claim before Files.save_positions(_) { last State.is_all_written(_, _) returned true }
+  claim if succeeds and result is :finished(_) { Files.save_positions returned _ }
+
   with_lock(key, () => {
     upload = find(key)
     state = database.state()
