@@ -9,6 +9,7 @@ import server/scenarios {
   send_sigterm, set_disk_fault, start, write_bytes,
 }
 import ./model { Part }
+import ./window { Event }
 
 with scenarios
 
@@ -490,6 +491,22 @@ test "whatever fails, no card reaches the disk, and sending what's asked for giv
   })
 }
 
+// The proofs are about `window.upload`, so the server's files and tables have to hold what it does.
+fn expect_server_agrees_with_proofs(text: [u8], events: [Event]) {
+  whole = window.upload(text.size, events, model.usual_rules)
+  expect file_bytes() == whole.text
+
+  bits = read_file_bytes("data/transcripts/ann/chat.marks") else panic("there's no file")
+  expect List.filled_by(text.size, at => (bits[at / 8] >> (at % 8)) & 1 == 1) == whole.marks
+
+  var is_needed = List.filled(text.size, false)
+  for (start, end) in needs_in(open(text)) {
+    for at in start..end { is_needed[at] = true }
+  }
+
+  expect is_needed == whole.places.map(place => place is :needed)
+}
+
 test "any pieces in any order, with restarts, give the model's file and positions" (
   parts: List<Part>,
   seed: u64,
@@ -502,15 +519,22 @@ test "any pieces in any order, with restarts, give the model's file and position
   text = concat([drawn, filler, drawn, filler, drawn])
   expected = model.masked(text, model.usual_rules)
   with_server(() => {
-    var rng = random.new(seed)
+    var rng = random.new(seed), events = List<Event>()
     sign_in("a")
     for _ in 0..8 {
       (low, high) = rng.choice(needs_in(open(text))) else break
       start = low + rng.below(high - low)
-      expect send_piece(text, start, min(start + 1 + rng.below(150), text.size)) == "OK\n"
+      end = min(start + 1 + rng.below(150), text.size)
+      expect send_piece(text, start, end) == "OK\n"
+      events.push(:piece(start, copy text[start..end], :recorded))
       for at, byte in file_bytes() { expect byte == 0 or byte == expected[at] }
       expect expected.starts_with(read_text(text.size))
-      if rng.below(6) == 0 { restart() }
+      if rng.below(6) == 0 {
+        restart()
+        events.push(:restart)
+      }
+
+      expect_server_agrees_with_proofs(text, events)
     }
 
     expect resume(text) == "{model.positions(text, model.usual_rules)}OK\n"
