@@ -303,6 +303,27 @@ test "whatever fails in a delete, the upload is whole or gone, and a new one inh
   })
 }
 
+test "an upload that's deleted and opened again while pieces arrive still ends up whole" {
+  with_chat(() => {
+    expect send_piece(chat, 0, 18) == "OK\n"
+    requests: List<List<u8>> = [
+      piece_request(18, chat[18..]),
+      concat(["DELETE chat\n"]),
+      concat(["OPEN chat 38\n"]),
+      piece_request(0, chat[..18]),
+    ]
+    for index in 0..4 { sign_in("client-{index}") }
+    replies = simulate(only: [], () => {
+      tasks.map_index(4, index => send("client-{index}", requests[index]))
+    })
+
+    expect replies[1] == "OK\n" and replies[2].ends_with("OK\n")
+    for index in [0, 3] { expect replies[index] is "OK\n" | "ERR unknown_upload\n" }
+    expect resume(chat) == "MASKED 9 19\nOK\n"
+    expect file() == masked_chat
+  })
+}
+
 test "nobody can reach another user's upload" {
   with_chat(() => {
     expect send_piece(chat, 0, 20) == "OK\n"
