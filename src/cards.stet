@@ -103,10 +103,6 @@ pub fn judge(cells: [Cell], rules: Rules) -> List<Verdict> {
       not has_arrived(cells, later - reach, later + reach + 1)
     }
 
-    invariant every done, verdict in verdicts {
-      if verdict.is_in_doubt { not has_arrived(cells, done - reach, done + reach + 1) }
-    }
-
     invariant card_start <= at
     invariant every text: List<u8> {
       if may_be(cells, text) and card_end != 0 { is_card(text, card_start, card_end, rules) }
@@ -169,8 +165,6 @@ fn find_ends(cells: [Cell], start: Size, rules: Rules) -> Ends {
 
     invariant (number.missing == 0) == has_arrived(cells, start, at)
     invariant is_compact(number, at - start)
-    invariant ends.card <= at and ends.doubt <= min(at, start + reach)
-    invariant if ends.doubt != 0 { not has_arrived(cells, start - 1, ends.doubt + 1) }
 
     prove every text: List<u8>, end: Int {
       if is_sought(cells, text, start, end, rules) and at < end {

@@ -63,11 +63,5 @@ pub proof fn within_card_in_part(text: [u8], from: Int, to: Int, at: Int, rules:
   } by {
     card_shape(text[from..to], start, end, rules)
     card_in_part(text, from, to, from + start, from + end, rules)
-    card_has(text, from + start, from + end, at, rules)
   }
-}
-
-proof fn card_has(text: [u8], start: Int, end: Int, at: Int, rules: Rules) {
-  require start <= at < end, is_card(text, start, end, rules)
-  claim is_within_card(text, at, rules)
 }

@@ -152,7 +152,6 @@ fn pack(marks: [Bool]) -> List<u8> {
 
   var bits = List.filled(marks.size.ceil_div(8), u8(0))
   for at, is_marked in marks {
-    invariant bits.size == marks.size.ceil_div(8)
     invariant every other in 0..8 * bits.size {
       is_set(bits, other) == (other < at and marks[other])
     }

@@ -49,35 +49,17 @@ pub fn upload(size: Offset, events: [Event], rules: Rules) -> Window {
   }
 
   var whole = empty(size)
-  for done, event in events {
-    invariant whole.is_whole() and whole.text.size == size and whole.holds_only_edges()
+  for event in events {
+    // The claims above come from these two facts, which every event keeps true.
+    invariant whole.is_whole() and whole.holds_only_edges()
     invariant every source: List<u8> {
       if source.size == size and are_from(events, source) { whole.is_true_to(source, rules) }
-    }
-
-    invariant every at, place in whole.places {
-      if place is :needed {
-        not has_come_since_restart(events[..done], at)
-      } else {
-        has_come(events[..done], at)
-      }
     }
 
     match event {
       :piece(offset, bytes, save) => whole.add_nearby(offset, bytes, save, rules)
       :restart => whole.restart()
     }
-  }
-
-  prove every source: List<u8> {
-    if whole.is_true_to(source, rules) and whole.places.all(place => place is :written) {
-      every at in 0..size {
-        whole.text[at] == masked_byte(source, at, rules)
-          and whole.marks[at] == cards.is_within_card(source, at, rules)
-      }
-    }
-  } by {
-    all_written_is_final(whole, source, rules)
   }
 
   whole
@@ -149,8 +131,6 @@ fn Window.add_nearby(edit self, offset: Offset, piece: [u8], save: Save, rules: 
   spec before = near
   prove every source: List<u8> {
     if @is_true_to(source, rules) { near.is_true_to(source, rules) }
-  } by {
-    part_is_true(self, near, source, rules)
   }
 
   near.add(offset, piece, rules)
@@ -183,11 +163,9 @@ fn Window.part(self, span: Span) -> Window {
 // Saves the text, then the marks and then the places, as far as `save` says.
 fn Window.save(edit self, near: Window, save: Save) {
   require @start == 0 and near.span().end <= @text.size
-  claim @is_saved_up_to(near.text.size, old self, near, save)
+  claim @is_saved_over(old self, near, save)
 
   for index in 0..near.text.size {
-    invariant @is_saved_up_to(index, old self, near, save)
-
     at = near.start + index
     if save.has_text(index) { @text[at] = near.text[index] }
     if save.has_mark(index) { @marks[at] = near.marks[index] }

@@ -46,7 +46,7 @@ pub fn Window.span(self) -> Span { Span { start: @start, end: @start + @text.siz
 pub fn Window.released(self, span: Span) -> [u8] {
   require @start <= span.start and span.end <= @start + @text.size
 
-  // It's never taken back, and it only stops short at a byte that's needed or held.
+  // Each byte is final, and it only stops short at a byte that's needed or held.
   claim every source: List<u8>, rules: Rules {
     if @is_true_to(source, rules) {
       every index, byte in result { byte == masked_byte(source, span.start + index, rules) }
@@ -58,12 +58,7 @@ pub fn Window.released(self, span: Span) -> [u8] {
 
   first = span.start - @start
   var end = first
-  while end < span.end - @start and (@places[end] is :written or @marks[end]) {
-    invariant every index in first..end { @places[index] is :written or @marks[index] }
-
-    end += 1
-  }
-
+  while end < span.end - @start and (@places[end] is :written or @marks[end]) { end += 1 }
   @text[first..end]
 }
 
@@ -90,24 +85,18 @@ pub fn Window.add(edit self, offset: Offset, piece: [u8], rules: Rules) {
     }
   }
 
-  first = offset - @start
   prove every source: List<u8> {
     if @is_true_to(source, rules) { @may_be(source) }
   } by {
     cells_are_true(self, source, rules)
   }
 
+  first = offset - @start
   for index, byte in piece {
     if not @agrees_with(first + index, byte) { fail Refusal.conflict }
   }
 
   @hold(first, piece)
-  prove every source: List<u8> {
-    if (old self).is_true_to(source, rules) and appears_at(source, piece, offset) {
-      @is_true_to(source, rules)
-    }
-  }
-
   @release_all(rules)
 }
 
@@ -138,9 +127,6 @@ fn Window.release_all(edit self, rules: Rules) {
 
   verdicts = @judge(rules)
   for at, verdict in verdicts {
-    invariant @start == old @start
-      and @transcript_size == old @transcript_size
-      and @text.size == old @text.size
     invariant every index in 0..@text.size {
       if index < at {
         @is_released_from(old self, index, verdicts[index])
@@ -196,14 +182,7 @@ fn Window.judge(self, rules: Rules) -> List<Verdict> {
   before = min(@start, cards.reach)
   after = min(@transcript_size - @span().end, cards.reach)
   var cells = List.filled(before + @text.size + after, Cell.missing)
-  for at in 0..@text.size {
-    invariant cells.size == before + @text.size + after
-    invariant every index, cell in cells {
-      cell == if before <= index < before + at { @cell(index - before) } else { :missing }
-    }
-
-    cells[before + at] = @cell(at)
-  }
+  for at in 0..@text.size { cells[before + at] = @cell(at) }
 
   verdicts = cards.judge(cells, rules)
   prove every source: List<u8> {

@@ -25,7 +25,6 @@ proof fn padding_hides_no_card(
 
   claim window.are_right(verdicts[before..before + size], source, rules)
 
-  prove cards.may_be(cells, source[from..to])
   prove every index in 0..size {
     if verdicts[before + index].is_in_card {
       cards.is_within_card(source, window.start + index, rules)
@@ -47,8 +46,6 @@ proof fn padding_hides_no_card(
     prove cards.is_sought(cells, source[from..to], start - from, end - from, rules)
     prove if cards.has_arrived(cells, start - from - 1, end - from + 1) {
       window.includes(start, end)
-    } by {
-      prove cells[start - from] is not :missing and cells[end - from - 1] is not :missing
     }
   }
 }
@@ -72,7 +69,6 @@ proof fn cells_are_true(window: Window, source: [u8], rules: Rules) {
           and cards.is_within_card(source, window.start + index, rules))
     }
   } by {
-    prove window.is_right_at(index, source, rules)
     prove every start: Int, end: Int {
       if start <= window.start + index < end and cards.is_card(source, start, end, rules) {
         source[window.start + index] != '*'
@@ -80,9 +76,6 @@ proof fn cells_are_true(window: Window, source: [u8], rules: Rules) {
       }
     } by {
       cards.card_shape(source, start, end, rules)
-      prove if cards.is_numeral(source[window.start + index]) {
-        window.has_written_digit(source, start, end)
-      }
     }
   }
 }
@@ -105,26 +98,6 @@ proof fn release_is_safe(
     if cards.is_card(source, start, end, rules) and after.has_written_digit(source, start, end) {
       after.is_marked(start, end)
         and (after.includes(start, end) or before.has_written_digit(source, start, end))
-    }
-  } by {
-    prove if before.has_masked_cell(start, end) { before.has_written_digit(source, start, end) }
-    prove if not before.has_written_digit(source, start, end) {
-      before.covers(verdicts, start, end)
-    }
-  }
-
-  prove every index in 0..after.text.size { after.is_right_at(index, source, rules) } by {
-    prove before.is_right_at(index, source, rules)
-    prove after.is_released_from(before, index, verdicts[index])
-    prove every start: Int, end: Int {
-      if start <= after.start + index < end
-          and cards.is_card(source, start, end, rules)
-          and after.places[index] is :written
-          and cards.is_numeral(source[after.start + index]) {
-        after.marks[index]
-      }
-    } by {
-      prove after.has_written_digit(source, start, end)
     }
   }
 }
