@@ -30,6 +30,7 @@ pub data Window {
 // because marks are stored eight to a byte.
 pub fn span_around(piece: Span, transcript_size: Offset) -> Span {
   require piece.end <= transcript_size
+  claim never panics
   claim result.start <= max(piece.start - 2 * cards.reach, 0)
   claim min(piece.end + 2 * cards.reach, transcript_size) <= result.end <= transcript_size
 
@@ -65,6 +66,7 @@ pub fn Window.released(self, span: Span) -> [u8] {
 // Adds a piece, and releases all that it decides.
 pub fn Window.add(edit self, offset: Offset, piece: [u8], rules: Rules) {
   require @start <= offset and offset + piece.size <= @start + @text.size
+  claim never panics
   claim if fails { self == old self }
   claim @follows(old self)
 
