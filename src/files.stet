@@ -64,6 +64,7 @@ pub fn Files.read_window(
   take places: List<Place>,
 ) -> Window {
   require span.start % 8 == 0, places.size == span.size()
+  claim never uses files except [files.read]
 
   text = read_part(@text, span.start, span.size())
   bits = read_part(@marks, span.start / 8, span.size().ceil_div(8))
@@ -82,6 +83,7 @@ pub fn Files.write_window(self, window: Window) {
   require window.text.size % 8 == 0 or window.span().end == window.transcript_size
 
   // The files get this window and nothing else, and its marks only once its text is synced.
+  claim never uses files except [write_part]
   claim if succeeds { write_part(@text, window.start, window.text) returned _ }
   claim before write_part(path, offset, bytes) {
     (path == @text and offset == window.start and bytes == window.text)
@@ -98,6 +100,8 @@ pub fn Files.write_window(self, window: Window) {
 }
 
 fn write_part(path: Path, offset: Offset, bytes: [u8]) {
+  claim never uses files except [io.open_to_write, io.File.write_at, io.File.sync]
+  claim before io.open_to_write(opened) { opened == path }
   claim before io.File.write_at(_, at, written) { at == offset and written == bytes }
   claim before io.File.sync(_) { io.File.write_at returned _ }
   claim if succeeds { io.File.sync returned _ }
