@@ -71,23 +71,49 @@ transcript.
 
 ## What's proved
 
-These are about the verdicts in src/cards.stet, for every text, every set of gaps and all rules:
+**About masking,** for every transcript, all rules, and any pieces in any order, with restarts and
+saves that fail partway (`upload` in src/whole_upload.stet):
 
-- However the gaps are filled, a digit that's cleared isn't in a card number. This leaves out a
-  number that includes a digit which was masked and then dropped from memory. That digits are only
-  dropped once all their cards have been found is tested.
-- However the gaps are filled, a digit that's marked as part of a card number is in one.
-- Once nothing is missing, nothing is undecided.
+- At every point, each byte of the file is zero or its final value. That's `*` for a digit of a card,
+  and the byte that was sent for anything else. This holds for every way that the missing pieces could
+  turn out, so no digit of a possible card is in the file.
+- A piece of the transcript is never refused as a conflict, and judging it can't panic. A piece that
+  is refused as a conflict leaves the text around it unchanged.
+- A byte that never came is needed, and one that has been saved since the last restart isn't.
+- Only digits are held, each within 73 bytes of one that's needed. So however long the transcript is,
+  all of it is written once nothing is needed.
+- The file then depends on the transcript alone, and so do the marks that say which bytes are within
+  a card. What `READ` takes from a window is final too.
 
-It's also proved that a piece which is refused as a conflict leaves the text around it unchanged.
+These suppose that the client sends the same bytes each time. They stop at the storage: `upload` runs
+the server's own code to choose and judge each window, but keeps the upload in plain lists. That the
+real files and tables hold what those lists do is only tested.
 
-The rest is only tested:
+**About the server's steps:**
+
+- A piece is only used if it matches its checksum.
+- A request on a connection only names uploads of the user whose token began it.
+- A piece's text is synced before its marks are written, and both are synced before the tables say
+  that its bytes are written. Adding a piece writes no other file but the store's.
+- `FINISH` only saves a list of positions after the tables have said that everything is written.
+
+The proofs of the first three trust the library's unproved code, such as the store's, and suppose that
+memory and time don't run out and that the request isn't canceled.
+
+## What's only tested
 
 - A digit is cleared as soon as it can be, which is compared with trying every way to fill the gaps.
-- The verdicts reach the file, so that any order of pieces gives the same text and positions as a
-  plain model, and no card's digits are ever written to disk or to the log.
-- Uploads resume after kills, power cuts and disk faults, and clients can work at the same time.
-- Checksums, sign-in, quotas, and that users can't reach each other's uploads.
+- After each piece and restart, the real text, marks and `NEED` lines are `upload`'s. The finished file
+  and the list of positions are a plain model's, on texts that have line breaks, zero bytes and bytes
+  outside ASCII.
+- No trace of a card reaches the store or the log. Two uploads whose cards differ in every digit give
+  the same writes and log, byte for byte, through refusals, disk faults and a restart.
+- No reply to one user depends on what another does. How long a reply takes isn't compared, and all
+  users share the disk's space.
+- Uploads resume after kills, power cuts and disk faults. That includes a write whose sync failed and
+  that's lost later, which the proofs leave out. Clients can work at the same time.
+- Parsing requests, checking tokens, and refusing a piece that conflicts.
+- Both quotas, by requests. test/quotas.py takes the built server to their real sizes.
 
 test/load.py runs the built server. At 3 GiB, with a card on every line, a shuffled upload took about 30
 seconds and 30 MB of memory.
@@ -96,6 +122,8 @@ seconds and 30 MB of memory.
 
 - **cards** judges each byte of a text that has gaps. **cards_spec** defines a card for its proofs.
 - **window** adds a piece to the stretch around it, and decides what's written and what's held.
+  **window_spec** says what a window has to hold, and **whole_upload** proves what an upload comes to.
+  The files that end in **_lemmas** have the longer steps of the proofs.
 - **state** tracks the unwritten spans in the store, and the held digits in a table that isn't saved.
 - **files** reads and writes an upload's files.
 - **uploads** carries out each request, **protocol** parses them, and **talk** handles a connection.
