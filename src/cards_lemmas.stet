@@ -56,9 +56,9 @@ pub proof fn within_card_in_part(text: [u8], from: Int, to: Int, at: Int, rules:
   require is_within_card(text[from..to], at - from, rules)
   claim is_within_card(text, at, rules)
 
-  prove every start: Int, end: Int {
-    if start <= at - from < end and is_card(text[from..to], start, end, rules) {
-      is_within_card(text, at, rules)
+  prove every start in 0..=at - from {
+    every end in at - from + 1..=to - from {
+      if is_card(text[from..to], start, end, rules) { is_within_card(text, at, rules) }
     }
   } by {
     card_shape(text[from..to], start, end, rules)
