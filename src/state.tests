@@ -3,6 +3,7 @@ import ./model { usual_rules }
 const chat = Key { user: "ann", name: "chat" }
 
 type Start = Int where 0 <= it < 20
+type Edits = List<(Start, List<Place>)>
 
 fn offsets_in(spans: [Span]) -> List<Int> {
   spans.flat_map(span => List.filled_by(span.size(), index => span.start + index))
@@ -12,7 +13,7 @@ fn are_apart(spans: [Span]) -> Bool {
   every index in 1..spans.size { spans[index - 1].end < spans[index].start }
 }
 
-test "the tables agree with a plain list of places" (edits: List<(Start, List<Place>)>) {
+test "the tables agree with a plain list of places" (edits: Edits) {
   var state = State {}, plain = List.filled(20, Place.needed)
   before = state.open(Key { user: "ann", name: "before" }, 20, usual_rules)
   var upload = state.open(chat, 20, usual_rules)
@@ -32,6 +33,31 @@ test "the tables agree with a plain list of places" (edits: List<(Start, List<Pl
   }
 
   for other in [before, after] { expect state.needed(other) == [Span { start: 0, end: 20 }] }
+}
+
+// An edge is a run of held digits.
+fn count_gaps_and_edges(places: [Place]) -> Int {
+  places
+    .chunks_by(place => (place is :needed, place is :written))
+    .count(run => run[0] is not :written)
+}
+
+// Records as many of `drawn` as fit in an upload of 20 bytes, and returns all of its places.
+fn State.edit_chat(edit self, start: Start, drawn: [Place]) -> List<Place> {
+  upload = @upload(chat) else panic("it's open")
+  @set_places(chat, upload, start, drawn.first_items(20 - start))
+  @places(upload, Span { start: 0, end: 20 })
+}
+
+// A request may have to change every row of an upload, so the quota has to bound them.
+test "neither table has more rows than the upload has gaps and edges" (edits: Edits) {
+  var state = State {}
+  _ = state.open(chat, 20, usual_rules)
+  for (start, drawn) in edits {
+    places = state.edit_chat(start, drawn)
+    expect state.unwritten.size() <= count_gaps_and_edges(places)
+    expect state.held.size() <= count_gaps_and_edges(places)
+  }
 }
 
 test "places that were worked out from an old state aren't recorded" {
