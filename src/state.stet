@@ -25,6 +25,11 @@ pub fn Upload.span(self, offset: Offset, size: Size) -> Span {
   Span { start: offset, end: offset + size }
 }
 
+// A run of digits that are held in memory.
+data Edge { start: Offset, digits: List<u8> }
+
+fn Edge.end(self) -> Int { @start + @digits.size }
+
 data UploadIndexes { user: store.Index<Text> }
 
 UploadIndexes is store.Indexes<Key, Upload> {
@@ -40,9 +45,9 @@ pub type State {
   // The spans whose bytes are needed or held, by upload and end. No two of them touch.
   unwritten: store.Table<(Int, Int), Span> = store.Table(),
 
-  // The held digits, by upload and offset. A restart empties this table, which is all that it takes
-  // to make them needed again.
-  held: store.Table<(Int, Int), u8, store.Unsaved> = store.Table(),
+  // The held digits, by upload and end. No two edges touch. A restart empties this table, which is
+  // all that it takes to make them needed again.
+  held: store.Table<(Int, Int), Edge, store.Unsaved> = store.Table(),
 }
 
 pub State is store.Tables
@@ -99,9 +104,9 @@ pub fn State.needed(self, upload: Upload) -> List<Span> {
   for row in @unwritten.all().under(upload.id) {
     span = row.value()
     var start = span.start
-    for ((_, offset), _) in @held_in(upload, span) {
-      append(edit needed, Span { start, end: offset })
-      start = offset + 1
+    for edge in @edges_touching(upload, span) {
+      append(edit needed, Span { start, end: edge.start })
+      start = edge.end()
     }
 
     append(edit needed, Span { start, end: span.end })
@@ -119,7 +124,11 @@ pub fn State.places(self, upload: Upload, span: Span) -> List<Place> {
     }
   }
 
-  for ((_, offset), digit) in @held_in(upload, span) { places[offset - span.start] = :held(digit) }
+  for edge in @edges_touching(upload, span) {
+    for offset in max(edge.start, span.start)..min(edge.end(), span.end) {
+      places[offset - span.start] = :held(edge.digits[offset - edge.start])
+    }
+  }
 
   places
 }
@@ -129,11 +138,14 @@ pub fn State.places(self, upload: Upload, span: Span) -> List<Place> {
 pub fn State.set_places(edit self, key: Key, upload: Upload, start: Offset, places: [Place]) {
   if @uploads.get(key) != upload { fail Refusal.try_later }
   @uploads.put(key, Upload { ..upload, revision: upload.revision + 1 })
+  @set_unwritten(upload, start, places)
+  @set_held(upload, start, places)
+}
 
+fn State.set_unwritten(edit self, upload: Upload, start: Offset, places: [Place]) {
   span = Span { start, end: start + places.size }
   earlier = @unwritten_touching(upload, span)
   for each in earlier { @unwritten.remove((upload.id, each.end)) }
-  for (held_key, _) in @held_in(upload, span) { @held.remove(held_key) }
 
   // The first and last of the earlier spans may reach beyond these bytes.
   var spans = List<Span>()
@@ -143,7 +155,6 @@ pub fn State.set_places(edit self, key: Key, upload: Upload, start: Offset, plac
 
   for index, place in places {
     offset = start + index
-    if place is :held(digit) { @held.insert((upload.id, offset), digit) }
     if place is not :written { append(edit spans, Span { start: offset, end: offset + 1 }) }
   }
 
@@ -154,8 +165,38 @@ pub fn State.set_places(edit self, key: Key, upload: Upload, start: Offset, plac
   for each in spans { @unwritten.insert((upload.id, each.end), each) }
 }
 
-fn State.held_in(self, upload: Upload, span: Span) -> List<((Int, Int), u8)> {
-  @held.all().from((upload.id, span.start)).before((upload.id, span.end)).to_list()
+fn State.set_held(edit self, upload: Upload, start: Offset, places: [Place]) {
+  span = Span { start, end: start + places.size }
+  earlier = @edges_touching(upload, span)
+  for each in earlier { @held.remove((upload.id, each.end())) }
+
+  // The first and last of the earlier edges may reach beyond these bytes.
+  var edges = List<Edge>()
+  if earlier.first() is some(first) and first.start < span.start {
+    append_digits(edit edges, first.start, first.digits.first_items(span.start - first.start))
+  }
+
+  for index, place in places {
+    if place is :held(digit) { append_digits(edit edges, start + index, [digit]) }
+  }
+
+  if earlier.last() is some(last) and last.end() > span.end {
+    append_digits(edit edges, span.end, last.digits.last_items(last.end() - span.end))
+  }
+
+  for each in edges { @held.insert((upload.id, each.end()), each) }
+}
+
+// Returns the edges that overlap `span` or lie right beside it.
+fn State.edges_touching(self, upload: Upload, span: Span) -> List<Edge> {
+  var found = List<Edge>()
+  for row in @held.all().under(upload.id).from((upload.id, span.start)) {
+    edge = row.value()
+    if edge.start > span.end { break }
+    found.push(edge)
+  }
+
+  found
 }
 
 // Returns the unwritten spans that overlap `span` or lie right beside it.
@@ -176,5 +217,14 @@ fn append(edit spans: List<Span>, span: Span) {
     spans[spans.size - 1] = Span { start: last.start, end: span.end }
   } else {
     spans.push(span)
+  }
+}
+
+// Adds digits to the end of an ordered list of edges, as part of the last one if they touch it.
+fn append_digits(edit edges: List<Edge>, start: Offset, digits: [u8]) {
+  if edges.last()?.end() == start {
+    edges[edges.size - 1].digits.extend(digits)
+  } else {
+    edges.push(Edge { start, digits: copy digits })
   }
 }
