@@ -389,6 +389,18 @@ test "an upload that's too scattered takes its first NEED, and so can still be f
   })
 }
 
+test "gaps with nothing but held digits between them count toward the quota" {
+  with_small_quotas(() => {
+    text = "000,".repeat(50)
+    sign_in("a")
+    _ = open(text)
+    for start in [0, 4, 8] { expect send_piece(text, start, start + 3) == "OK\n" }
+    expect send_piece(text, 100, 103) == "ERR too_scattered\n"
+    expect resume(text) == "OK\n"
+    expect file() == text
+  })
+}
+
 test "uploads that are opened at once can't pass the quota together" {
   with_small_quotas(() => {
     names = ["one", "two", "three"]
