@@ -94,3 +94,22 @@ test "an upload that's too scattered only takes pieces at its first gap" {
   expect state.check_room_for_piece(upload, 500, limit: 2) fails :too_scattered
   state.check_room_for_piece(upload, state.needed(upload)[0].start, limit: 2)
 }
+
+test "the quota is only met with that many gaps and edges, and always with three times as many" (
+  edits: Edits,
+) {
+  var state = State {}
+  upload = state.open(chat, 20, usual_rules)
+  for (start, drawn) in edits {
+    count = count_gaps_and_edges(state.edit_chat(start, drawn))
+    beyond_first_gap = 1000
+    state.check_room_for_piece(upload, beyond_first_gap, limit: count + 1)
+    if count >= 3 {
+      expect state.check_room_for_piece(
+        upload,
+        beyond_first_gap,
+        limit: count / 3,
+      ) fails :too_scattered
+    }
+  }
+}
