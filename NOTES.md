@@ -33,6 +33,8 @@
 - An upload keeps the rules that it was opened with, even if the server restarts with other flags.
 - An upload stays until its owner deletes it, finished or not. It takes its full size on disk, and an
   eighth more, from when it's opened. Disk space has no quota.
+- An upload is too scattered at 100,000 edges, or at 100,000 stretches that aren't written. An edge is
+  a run of held digits, and gaps and edges that touch make one stretch.
 - Deleting an upload that doesn't exist succeeds.
 - A connection that's silent for a minute is closed, and so is one whose request takes five minutes
   to arrive. Its uploads can be resumed.

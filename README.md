@@ -62,7 +62,7 @@ A piece's `OK` doesn't cover its undecided edges, which a restart loses. So keep
 | `conflict` | The piece differs from what arrived earlier at the same place. |
 | `incomplete` | Some of the transcript is still needed. |
 | `too_many_uploads` | You have 10,000, and have to delete one. |
-| `too_scattered` | The upload has 100,000 gaps and edges. Send its first `NEED` next. |
+| `too_scattered` | The upload has at least 100,000 gaps and edges. Send its first `NEED` next. |
 | `try_later` | The server is busy, or its disk is full or failing. Any request is safe to send again. |
 
 A name is 1 to 100 of `a-z`, `0-9`, `-` and `_`. A transcript can have up to 16 GiB, and a piece or a

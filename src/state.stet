@@ -67,7 +67,8 @@ pub fn State.check_room_for_upload(self, user: Str, limit: Int) {
 // An upload that's too scattered still takes pieces at its first gap, so it can always be finished.
 // Held digits may come before that gap, but only within reach of it.
 pub fn State.check_room_for_piece(self, upload: Upload, offset: Offset, limit: Int) {
-  if @unwritten.count_under(upload.id) < limit { return }
+  // One unwritten span can have any number of edges in it, with gaps between them.
+  if max(@unwritten.count_under(upload.id), @held.count_under(upload.id)) < limit { return }
   first = @unwritten.all().under(upload.id).limit(1).values()[0]
   if offset > first.start + cards.reach { fail Refusal.too_scattered }
 }
