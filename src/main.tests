@@ -5,8 +5,8 @@ import sha256
 import sim
 import tasks
 import server/scenarios {
-  DiskFault, checkpoint, close, count_writes_containing, read_file, read_file_bytes, power_loss,
-  send_sigterm, set_disk_fault, start, write_bytes,
+  DiskFault, checkpoint, close, count_writes_containing, main_host, read_file, read_file_bytes,
+  power_loss, send_sigterm, set_disk_fault, start, wait, write_bytes,
 }
 import ./model { Part }
 import ./window { Event }
@@ -501,6 +501,35 @@ test "an upload that doesn't fit on the disk leaves no files" {
     expect read_file_bytes("data/transcripts/ann/chat.txt") is none
     set_disk_fault(:ok)
     expect resume(chat) == "MASKED 9 19\nOK\n"
+  })
+}
+
+// Returns the names in ann's folder, even hidden ones.
+fn anns_files() -> List<Text> {
+  paths = main_host().edit_disk(disk => disk.files.keys())
+  paths.filter_map(path => copy try path.strip_prefix("data/transcripts/ann/")).sorted()
+}
+
+// Sends a request while each sync takes a second, and stops the server `delay` later.
+fn shut_down_during(request: Str, delay: Duration) -> Text {
+  set_disk_fault(:slow(1s))
+  (reply, _) = tasks.all(
+    () => write_bytes("a", request, 1m).bytes().utf8_lossy(),
+    () => {
+      wait(delay)
+      send_sigterm()
+    },
+  )
+
+  set_disk_fault(:ok)
+  reply
+}
+
+test "a shutdown that stops an OPEN leaves no files" {
+  with_server(() => {
+    sign_in("a")
+    reply = shut_down_during("OPEN chat 38\n", 500ms * each(1..24))
+    expect reply.ends_with("OK\n") or anns_files() == []
   })
 }
 
