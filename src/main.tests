@@ -510,26 +510,54 @@ fn anns_files() -> List<Text> {
   paths.filter_map(path => copy try path.strip_prefix("data/transcripts/ann/")).sorted()
 }
 
-// Sends a request while each sync takes a second, and stops the server `delay` later.
-fn shut_down_during(request: Str, delay: Duration) -> Text {
-  set_disk_fault(:slow(1s))
-  (reply, _) = tasks.all(
-    () => write_bytes("a", request, 1m).bytes().utf8_lossy(),
-    () => {
-      wait(delay)
-      send_sigterm()
-    },
-  )
-
-  set_disk_fault(:ok)
-  reply
+// The files of an unfinished upload are there exactly if the server knows of it.
+fn expect_no_stray_files() {
+  sign_in("b")
+  is_known = finish("b") != "ERR unknown_upload\n"
+  expect anns_files() == if is_known { ["chat.marks", "chat.txt"] } else { [] }
 }
 
-test "a shutdown that stops an OPEN leaves no files" {
+test "a shutdown during an OPEN leaves no stray files" {
+  with_server(() => {
+    delay = 500ms * each(1..24)
+    sign_in("a")
+    set_disk_fault(:slow(1s))
+    _ = tasks.all(
+      () => write_bytes("a", "OPEN chat 38\n", 1m),
+      () => {
+        wait(delay)
+        send_sigterm()
+      },
+    )
+
+    set_disk_fault(:ok)
+    start(usual_settings)
+    expect_no_stray_files()
+  })
+}
+
+test "an OPEN or DELETE that's canceled or fills the disk at any step leaves no stray files" {
+  set_time_limit(120s)
   with_server(() => {
     sign_in("a")
-    reply = shut_down_during("OPEN chat 38\n", 500ms * each(1..24))
-    expect reply.ends_with("OK\n") or anns_files() == []
+    is_delete = each(false, true)
+    if is_delete { _ = open(chat) }
+    simulate(only: [:cancel, :disk_full], () => {
+      _ = if is_delete { send("a", "DELETE chat\n") } else { open(chat) }
+    })
+
+    expect_no_stray_files()
+  })
+}
+
+test "an OPEN whose syncs fail from any point on only leaves files if it may have been saved" {
+  with_server(() => {
+    sign_in("a")
+    expect send("a", "DELETE chat\n") == "OK\n"  // A new store saves its own id with this change.
+    since = checkpoint()
+    reply = send_with_fault("a", "OPEN chat 38\n", :error_after(each(0..14)))
+    may_be_saved = reply.ends_with("OK\n") or since.was_logged("may or may not have been saved")
+    expect anns_files() == if may_be_saved { ["chat.marks", "chat.txt"] } else { [] }
   })
 }
 
