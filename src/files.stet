@@ -39,8 +39,13 @@ pub fn Files.create(self, size: Offset) {
   }
 }
 
+// It works even if the request has been canceled. Only the last step syncs, so that a sync that
+// fails can't keep a file from being removed.
 pub fn Files.remove(self) {
-  for path in [@positions, @text, @marks] { io.remove(path) }
+  as_cleanup(() => {
+    for path in [@positions, @text] { io.remove(path, durable: false) }
+    io.remove(@marks)
+  })
 }
 
 // The zeros are really written, where a sparse file would be quicker. If the first write to a block

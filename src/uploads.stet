@@ -3,6 +3,7 @@
 // Files are synced before the state records what's in them. So after a crash they may hold more
 // than the state says, which does no harm: it was all decided, and it's asked for and written
 // again.
+import error
 import io
 import server/rules
 import server/saved_state
@@ -34,9 +35,11 @@ pub fn Uploads.open(self, key: Key, size: Offset) -> List<Span> {
       }
 
       state.open(key, size, @rules)
-    }) catch Refusal(refusal) {
-      if is_new { files.remove() }
-      fail refusal
+    }) catch e {
+      // An upload that was saved after all needs its files.
+      may_be_saved = e is error.Error(failure) and not failure.had_no_effect()
+      if is_new and not may_be_saved { files.remove() }
+      fail e
     }
 
     database.state().needed(upload)
