@@ -561,6 +561,17 @@ test "an OPEN whose syncs fail from any point on only leaves files if it may hav
   })
 }
 
+test "an upload that's deleted after a kill during FINISH leaves no files" {
+  with_chat(() => {
+    expect send_piece(chat, 0, 38) == "OK\n"
+    simulate(only: [:crash], () => { _ = finish() })
+
+    sign_in("b")
+    expect send("b", "DELETE chat\n") == "OK\n"
+    expect anns_files() == []
+  })
+}
+
 // This runs many times, with a crash, a power loss, a full disk or a failed sync at each step.
 test "whatever fails, no card reaches the disk, and sending what's asked for gives the same file" {
   set_time_limit(120s)
