@@ -572,6 +572,23 @@ test "an upload that's deleted after a kill during FINISH leaves no files" {
   })
 }
 
+test "whatever failed in an upload's life, a DELETE that succeeds leaves no file of any name" {
+  set_time_limit(120s)
+  with_server(() => {
+    sign_in("a")
+    simulate(() => {
+      _ = open(chat)
+      _ = send_piece(chat, 0, 38)
+      _ = finish()
+      _ = send("a", "DELETE chat\n")
+    })
+
+    sign_in("b")
+    expect send("b", "DELETE chat\n") == "OK\n"
+    expect anns_files() == []
+  })
+}
+
 // This runs many times, with a crash, a power loss, a full disk or a failed sync at each step.
 test "whatever fails, no card reaches the disk, and sending what's asked for gives the same file" {
   set_time_limit(120s)
