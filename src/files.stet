@@ -3,6 +3,7 @@
 // - NAME.marks has a bit for each of those bytes, which is set if the byte is within a card. It's a
 //   file so that memory doesn't grow with the number of cards.
 // - NAME.positions lists the cards, and appears once the upload is finished.
+// - NAME.draft is that list while it's being written.
 import io
 import ./protocol { Offset, Span }
 import ./state { Key }
@@ -10,7 +11,14 @@ import ./window { Place, Window }
 
 const zeros_per_write = 4 << 20
 
-pub type Files { all_users: Path, folder: Path, text: Path, marks: Path, positions: Path }
+pub type Files {
+  all_users: Path,
+  folder: Path,
+  text: Path,
+  marks: Path,
+  positions: Path,
+  draft: Path,
+}
 
 pub fn Files.new(data: Path, key: Key) -> Files {
   all_users: Path = "{data}/transcripts"
@@ -21,6 +29,7 @@ pub fn Files.new(data: Path, key: Key) -> Files {
     text: "{folder}/{key.name}.txt",
     marks: "{folder}/{key.name}.marks",
     positions: "{folder}/{key.name}.positions",
+    draft: "{folder}/{key.name}.draft",
   }
 }
 
@@ -43,7 +52,7 @@ pub fn Files.create(self, size: Offset) {
 // fails can't keep a file from being removed.
 pub fn Files.remove(self) {
   as_cleanup(() => {
-    for path in [@positions, @text] { io.remove(path, durable: false) }
+    for path in [@positions, @draft, @text] { io.remove(path, durable: false) }
     io.remove(@marks)
   })
 }
@@ -116,15 +125,33 @@ fn write_part(path: Path, offset: Offset, bytes: [u8]) {
   file.sync()
 }
 
-// Saves a line for each run of marks, and opens the result. Cards that overlap make one run.
+// Saves the list of positions, and opens the result. io.save_with would hide its draft under a name
+// that `remove` doesn't know.
 pub fn Files.save_positions(self) -> io.File {
-  io.save_with(@positions, add => {
-    var runs = Runs {}
-    io.open(@marks).read_with(bits => add(runs.add(bits)))
-    add(runs.add([0]))  // This ends a run that reaches the last bit.
-  })
+  {
+    @write_draft()
+    io.rename(@draft, @positions)
+  } catch failure {
+    as_cleanup(() => io.remove(@draft, durable: false))
+    fail failure
+  }
 
   io.open(@positions)
+}
+
+// Writes a line for each run of marks. Cards that overlap make one run.
+fn Files.write_draft(self) {
+  io.remove(@draft, durable: false)  // An earlier draft may have blocks whose sync failed.
+  file = io.open_to_write(@draft, durable: false)
+  var runs = Runs {}, size = 0
+  io.open(@marks).read_with(bits => {
+    lines = runs.add(bits)
+    file.write_at(size, lines)
+    size += lines.size
+  })
+
+  file.write_at(size, runs.add([0]))  // This ends a run that reaches the last bit.
+  file.sync()
 }
 
 // Finds the runs of set bits in marks that are read a chunk at a time.
