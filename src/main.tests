@@ -227,6 +227,18 @@ test "a card at an edge can be read as soon as it's masked, and stays so through
   })
 }
 
+test "a masked digit that was lost in a restart has to come back as a digit" {
+  with_server(() => {
+    text = "4111 1111 1111 1111 0002"
+    sign_in("a")
+    _ = open(text)
+    expect send_piece(text, 0, 20) == "OK\n"
+    restart()
+    expect send_piece("4111 some text here 0002", 0, 24) == "ERR conflict\n"
+    expect resume(text) == "MASKED 0 24\nOK\n"
+  })
+}
+
 // ## Finishing
 
 fn finish(connection: Str = "a") -> Text { send(connection, "FINISH chat\n") }
