@@ -80,6 +80,9 @@ pub fn Window.add(edit self, offset: Offset, piece: [u8], rules: Rules) {
 
   claim if succeeds { @holds_only_edges() }
 
+  // No mask is ever taken off, even by a piece of some other transcript.
+  claim if (old self).holds_only_edges() { @keeps_masks(old self) }
+
   // A piece of the transcript is never refused, and nothing that it releases can turn out wrong.
   claim every source: List<u8> {
     if (old self).is_true_to(source, rules) and appears_at(source, piece, offset) {

@@ -59,6 +59,13 @@ spec fn Window.follows(self, earlier: Window) -> Bool {
     }
 }
 
+// Whether each asterisk that `earlier` has within a card is still there.
+spec fn Window.keeps_masks(self, earlier: Window) -> Bool {
+  @text.size == earlier.text.size and every index, byte in earlier.text {
+    if byte == '*' and earlier.marks[index] { @text[index] == '*' }
+  }
+}
+
 // Whether `self` only dropped a card's digit if `earlier` had, or if all of the card is in view.
 spec fn Window.drops_safely(self, earlier: Window, source: [u8], rules: Rules) -> Bool {
   every start: Int, end: Int {
