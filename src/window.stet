@@ -123,6 +123,7 @@ fn Window.hold(edit self, first: Size, piece: [u8]) {
 fn Window.release_all(edit self, rules: Rules) {
   claim @follows(old self)
   claim @holds_only_edges()
+  claim if (old self).holds_digits_under_masks() { @keeps_masks(old self) }
   claim every index, place in @places { (place is :needed) == ((old @places)[index] is :needed) }
   claim every source: List<u8> {
     if (old self).is_true_to(source, rules) {
@@ -155,9 +156,10 @@ fn Window.release_all(edit self, rules: Rules) {
 
 fn Window.agrees_with(self, at: Size, byte: u8) -> Bool {
   match @places[at] {
-    :needed => true
     :held(earlier) => byte == earlier
-    :written => if @is_masked(at) { byte.is_digit() } else { byte == @text[at] }
+    :needed if not @marks[at] => true
+    // A marked byte is in the file, even if it's needed again after a restart or a failed save.
+    :needed | :written => if @is_masked(at) { byte.is_digit() } else { byte == @text[at] }
   }
 }
 

@@ -97,6 +97,12 @@ spec fn Window.is_near_gap(self, index: Int) -> Bool {
 
 // ## For the proofs
 
+spec fn Window.holds_digits_under_masks(self) -> Bool {
+  every index, place in @places {
+    if place is :held(byte) and @is_masked(index) { cards.is_numeral(byte) }
+  }
+}
+
 // Whether the byte at `index` is what `release` makes of the one in `earlier`.
 spec fn Window.is_released_from(self, earlier: Window, index: Int, verdict: Verdict) -> Bool {
   if not (0 <= index < @text.size == earlier.text.size) { return false }
