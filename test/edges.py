@@ -1,5 +1,6 @@
 #!/usr/bin/env python3
 """Has the built server hold as many digits as an upload's quota allows, and then let go of them."""
+import concurrent.futures
 import sys
 
 sys.dont_write_bytecode = True
@@ -34,7 +35,7 @@ def check_delete(client):
 
 server = start_server()
 try:
-    check_delete(Client())
-    check_largest_pieces(Client())
+    with concurrent.futures.ThreadPoolExecutor() as pool:
+        list(pool.map(lambda check: check(Client()), [check_delete, check_largest_pieces]))
 finally:
     server.kill()
