@@ -8,6 +8,7 @@ import io
 import server/rules
 import server/saved_state
 import server/slots
+import server/store
 import ./cards { Rules }
 import ./files { Files }
 import ./protocol { Offset, Refusal, Span }
@@ -108,6 +109,9 @@ pub fn Uploads.finish(self, key: Key) -> Ending {
 
 // Succeeds even if there's no such upload, so that a second try removes what a crash left.
 pub fn Uploads.delete(self, key: Key) {
+  // It has to work when memory is short, so it only takes out a few rows at a time.
+  claim before store.Table.remove_range(_, _, limit) { limit <= 500 }
+
   with_lock(key, () => {
     database.change(rules.no_caller(), (state, tx) => {
       tx.allow_when_full()
