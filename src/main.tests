@@ -6,7 +6,7 @@ import sim
 import tasks
 import server/scenarios {
   DiskFault, checkpoint, close, count_writes_containing, main_host, read_file, read_file_bytes,
-  power_loss, send_sigterm, set_disk_fault, start, wait, write_bytes,
+  power_loss, send_sigterm, set_disk_fault, start, stored_rows, wait, write_bytes,
 }
 import ./model { Part }
 import ./window { Event }
@@ -336,6 +336,20 @@ test "an upload that's deleted and opened again while pieces arrive still ends u
   })
 }
 
+test "two users can delete at once, and no row of either upload stays" {
+  with_chat(() => {
+    sign_in("b", user: "bo")
+    _ = open(chat, "b")
+    connections = ["a", "b"]
+    for name in connections { expect send_piece(chat, 5, 20, name) == "OK\n" }
+    expect stored_rows("unwritten").size == 8
+    replies = simulate(only: [], () => tasks.map(connections, name => send(name, "DELETE chat\n")))
+
+    expect replies == ["OK\n", "OK\n"]
+    expect stored_rows("unwritten") == [] and stored_rows("deleted") == []
+  })
+}
+
 test "nobody can reach another user's upload" {
   with_chat(() => {
     expect send_piece(chat, 0, 20) == "OK\n"
@@ -584,7 +598,7 @@ test "an upload that's deleted after a kill during FINISH leaves no files" {
   })
 }
 
-test "whatever failed in an upload's life, a DELETE that succeeds leaves no file of any name" {
+test "whatever failed in an upload's life, a DELETE that succeeds leaves no file or row" {
   set_time_limit(120s)
   with_server(() => {
     sign_in("a")
@@ -598,6 +612,7 @@ test "whatever failed in an upload's life, a DELETE that succeeds leaves no file
     sign_in("b")
     expect send("b", "DELETE chat\n") == "OK\n"
     expect anns_files() == []
+    for name in ["uploads", "unwritten", "deleted"] { expect stored_rows(name) == [] }
   })
 }
 

@@ -8,6 +8,8 @@ import ./window { Place }
 // These quotas keep one client from filling the server's memory by mistake.
 pub data Quotas { uploads_per_user: Int = 10_000, spans_per_upload: Int = 100_000 }
 
+const rows_per_removal = 500
+
 // Each user has their own names.
 pub data Key { user: Text, name: Name }
 pub Key is Ordered
@@ -48,6 +50,9 @@ pub type State {
   // The held digits, by upload and end. No two edges touch. A restart empties this table, which is
   // all that it takes to make them needed again.
   held: store.Table<(Int, Int), Edge, store.Unsaved> = store.Table(),
+
+  // The deleted uploads that may still have spans or edges, by id.
+  deleted: store.Table<Int, Upload> = store.Table(),
 }
 
 pub State is store.Tables
@@ -90,11 +95,21 @@ pub fn State.open(edit self, key: Key, size: Offset, rules: Rules) -> Upload {
   upload
 }
 
+// Its spans and edges stay until `remove_leftovers` has removed them.
 pub fn State.delete(edit self, key: Key) {
   upload = @uploads.get(key) else return
   @uploads.remove(key)
-  _ = @unwritten.remove_range(:under(upload.id))
-  _ = @held.remove_range(:under(upload.id))
+  @deleted.insert(upload.id, upload)
+}
+
+pub fn State.has_leftovers(self) -> Bool { @deleted.size() > 0 }
+
+// Removes some of the spans and edges of a deleted upload.
+pub fn State.remove_leftovers(edit self) {
+  id = @deleted.all().limit(1).keys().first() else return
+  _ = @unwritten.remove_range(:under(id), rows_per_removal)
+  _ = @held.remove_range(:under(id), rows_per_removal)
+  if @unwritten.count_under(id) + @held.count_under(id) == 0 { @deleted.remove(id) }
 }
 
 pub fn State.is_all_written(self, upload: Upload) -> Bool { @unwritten.count_under(upload.id) == 0 }

@@ -73,8 +73,28 @@ test "deleting an upload drops its held digits, and leaves other uploads alone" 
   other = state.open(Key { user: "bo", name: "chat" }, 2, usual_rules)
   state.set_places(chat, upload, 0, [:held('4'), :needed])
   state.delete(chat)
+  state.remove_leftovers()
+  expect not state.has_leftovers()
   expect state.held.size() == 0
   expect state.unwritten.all().keys() == [(other.id, 2)]
+}
+
+test "a deleted upload's rows go a batch at a time, and a new one with its name keeps its own" {
+  edges = 2 * rows_per_removal + 1
+  var state = State {}
+  upload = state.open(chat, 2 * edges, usual_rules)
+  places = List.filled_by(2 * edges, at => if at % 2 == 0 { Place.held('4') } else { :written })
+  state.set_places(chat, upload, 0, places)
+  state.delete(chat)
+  again = state.open(chat, 2, usual_rules)
+  for rows_left in [rows_per_removal + 1, 1, 0] {
+    expect state.has_leftovers()
+    state.remove_leftovers()
+    expect state.held.size() == rows_left and state.unwritten.count_under(upload.id) == rows_left
+  }
+
+  expect not state.has_leftovers()
+  expect state.needed(again) == [Span { start: 0, end: 2 }]
 }
 
 test "a user's quota of uploads doesn't affect another's" {

@@ -120,6 +120,14 @@ pub fn Uploads.delete(self, key: Key) {
 
     Files(@data, key).remove()
   })
+
+  // This also finishes any earlier delete that was cut off.
+  while database.state().has_leftovers() {
+    database.change(rules.no_caller(), (state, tx) => {
+      tx.allow_when_full()
+      state.remove_leftovers()
+    })
+  }
 }
 
 fn find(key: Key) -> Upload {

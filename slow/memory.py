@@ -1,15 +1,17 @@
 #!/usr/bin/env python3
-"""Fills the built server's memory with scattered uploads, and then deletes them to make room."""
+"""Fills the built server's memory with scattered uploads, and then deletes them to make room. Run it
+in an empty folder, with the built server's path in PROGRAM and a free port in PORT."""
 import os
 import sys
 
 sys.dont_write_bytecode = True
+sys.path.insert(0, os.path.join(os.path.dirname(__file__), "..", "test"))
 from load import Client, Refused, start_server
 
 # Only its digits are sent, which makes 18 edges.
 BLOCK = b"x" + b" " * 8 + b"0 " * 18 + b" x"
 BLOCKS = 5000
-NAMES = [f"upload-{number}" for number in range(8)]
+NAMES = [f"upload-{number}" for number in range(20)]
 
 
 def scatter(client, name):
@@ -21,7 +23,7 @@ def scatter(client, name):
         return refused.reason
 
 
-os.environ["STET_MEMORY"] = "24M"
+os.environ["STET_MEMORY"] = "64M"
 server = start_server()
 try:
     client = Client()
