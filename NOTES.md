@@ -6,9 +6,22 @@
   pass Luhn's check.
 - **Can a card number be part of a longer string of digits?** Here it can't touch another digit,
   since most long order numbers would otherwise be masked by chance. So a card that's followed by a
-  space and its expiry date is masked, but one that runs straight into its security code isn't.
+  space and its expiry date is masked, but one that runs straight into its security code isn't. Nor is
+  one in a URL, as in `card%204111111111111111`.
 - **How far apart may its digits be?** Here up to three spaces or dashes, as in `4111 - 1111`. A
-  line break, a dot or any character outside ASCII ends a number.
+  line break, a tab, a dot or any character outside ASCII ends a number. So a card that was pasted
+  with no-break spaces or en dashes stays readable, and so does every card in a UTF-16 transcript.
+  `FINISH` still says `OK`.
+- **Should the server check that the pieces all come from one transcript?** It keeps no checksum of a
+  lost edge, since that would give its digits away, and a piece's checksum doesn't cover its offset.
+  So it trusts the client: another transcript of the same name and size resumes the first, and the
+  result is a mix. An id that the client gives in `OPEN` would catch that.
+- **Is a token only held by someone who may see the cards?** Here it is. `conflict` tells its holder
+  whether a guess at a held digit is right, so ten tries for each digit read a card that's still
+  undecided. Not comparing held digits would stop that, and would let a wrong piece pass unnoticed.
+- **Should each user have a quota of disk and memory?** Here they don't. Each `OPEN` can take 18 GiB of
+  disk, and each of a user's 10,000 uploads 5 MB or more of memory if it's scattered. When either runs
+  out, other users' uploads fail too.
 
 ## Rules that must always hold
 1. The masked file and the list of positions are the same whatever the sizes and order of the pieces.
@@ -28,11 +41,12 @@
 - A digit is masked once a whole card around it has arrived, with the byte on each side. It waits for
   that even in the rare case where every way to fill a small gap would make some card.
 - A masked digit is also held, and so asked for after a restart, while a second card could include it.
-- The server keeps no checksum or other trace of a lost edge, since that would give its digits away.
-  So it trusts the client to send the same bytes again.
 - An upload keeps the rules that it was opened with, even if the server restarts with other flags.
 - An upload stays until its owner deletes it, finished or not. It takes its full size on disk, and an
-  eighth more, from when it's opened. Disk space has no quota.
+  eighth more, from when it's opened.
+- If the server dies during a first `OPEN` or a `DELETE`, or can't tell whether it saved one, files
+  may stay with no upload. The next `OPEN` or `DELETE` of that name removes them.
+- `FINISH` trusts an upload's files. It doesn't notice if something else has changed or cut them.
 - An upload is too scattered at 100,000 edges, or at 100,000 stretches that aren't written. An edge is
   a run of held digits, and gaps and edges that touch make one stretch.
 - Deleting an upload that doesn't exist succeeds.

@@ -59,7 +59,7 @@ A piece's `OK` doesn't cover its undecided edges, which a restart loses. So keep
 | `unknown_upload`, `other_size` | You have no such upload, or it has a different size. |
 | `out_of_range` | The bytes go past the end of the transcript. |
 | `checksum` | The piece was damaged. |
-| `conflict` | The piece differs from what arrived earlier at the same place. |
+| `conflict` | The piece differs from what the server still has at that place. Any digit matches a mask. |
 | `incomplete` | Some of the transcript is still needed. |
 | `too_many_uploads` | You have 10,000, and have to delete one. |
 | `too_scattered` | The upload has at least 100,000 gaps and edges. Send its first `NEED` next. |
@@ -85,9 +85,10 @@ saves that fail partway (`upload` in src/whole_upload.stet):
 - The file then depends on the transcript alone, and so do the marks that say which bytes are within
   a card. What `READ` takes from a window is final too.
 
-These suppose that the client sends the same bytes each time. They stop at the storage: `upload` runs
-the server's own code to choose and judge each window, but keeps the upload in plain lists. That the
-real files and tables hold what those lists do is only tested.
+These suppose that the client sends the same bytes each time. Even if it doesn't, judging a piece
+never takes a card's mask off. The proofs stop at the storage: `upload` runs the server's own code
+to choose and judge each window, but keeps the upload in plain lists. That the real files and tables
+hold what those lists do is only tested.
 
 **About the server's steps:**
 
@@ -108,14 +109,18 @@ memory and time don't run out and that the request isn't canceled.
   outside ASCII.
 - No trace of a card reaches the store or the log. Two uploads whose cards differ in every digit give
   the same writes and log, byte for byte, through refusals, disk faults and a restart.
-- No reply to one user depends on what another does. How long a reply takes isn't compared, and all
-  users share the disk's space.
+- No reply to one user depends on what another does, while the disk and the memory that they share
+  have room. How long a reply takes isn't compared.
 - Uploads resume after kills, power cuts and disk faults. That includes a write whose sync failed and
   that's lost later, which the proofs leave out. Clients can work at the same time.
+- A `DELETE` that succeeds leaves no file, whatever failed before it. Nor does an `OPEN` that's
+  stopped by a shutdown or a full disk before the upload is saved.
 - Parsing requests, checking tokens, and refusing a piece that conflicts.
-- Both quotas, by requests. test/quotas.py takes the built server to their real sizes.
+- Both quotas, by requests. test/quotas.py takes the built server to their real sizes, and
+  test/edges.py fills and deletes an upload that holds over a million digits. slow/memory.py
+  deletes uploads that have filled the server's memory.
 
-test/load.py runs the built server. At 3 GiB, with a card on every line, a shuffled upload took about 30
+test/load.py runs the built server. At 3 GiB, with a card on every line, a shuffled upload took 30 to 60
 seconds and 30 MB of memory.
 
 ## The code
