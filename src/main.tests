@@ -286,6 +286,56 @@ test "an upload keeps the rules that it was opened with" {
   })
 }
 
+// ## Pasted cards
+
+// Sends a whole text in place of any earlier one, and returns the reply to FINISH.
+fn upload_anew(text: [u8]) -> Text {
+  expect send("a", "DELETE chat\n") == "OK\n"
+  resume(text)
+}
+
+const pasted = "pay 4111\u{2013}1111\u{2013}1111\u{2013}1111 ok"
+const masked_pasted = "pay ****\u{2013}****\u{2013}****\u{2013}**** ok"
+
+test "a card with en dashes or no-break spaces is masked, and its position is in bytes" {
+  (between, size) = each(("\u{2013}", 25), ("\u{a0}", 22), (" \u{2013} ", 31))
+  with_server(() => {
+    sign_in("a")
+    expect resume(pasted.replace("\u{2013}", between)) == "MASKED 4 {size}\nOK\n"
+    expect file() == masked_pasted.replace("\u{2013}", between)
+  })
+}
+
+test "a card's digits are held while the middle of one of its dashes is missing" {
+  with_server(() => {
+    sign_in("a")
+    _ = open(pasted)
+    for (start, end) in [(0, 16), (17, 32)] { expect send_piece(pasted, start, end) == "OK\n" }
+    expect read_text(32) == "pay "
+    expect not file_bytes().any(byte => byte.is_digit())
+
+    restart()
+    expect open(pasted) == "NEED 4 4\nNEED 11 4\nNEED 16 1\nNEED 18 4\nNEED 25 4\nOK\n"
+    expect resume(pasted) == "MASKED 4 25\nOK\n"
+    expect file() == masked_pasted
+  })
+}
+
+fn card_split_by(middle: [u8]) -> List<u8> { concat(["4111 1111", middle, "1111 1111"]) }
+
+test "a card may have three narrow spaces in a row, but not a fourth space or anything else" {
+  with_server(() => {
+    sign_in("a")
+    expect resume(card_split_by("\u{202f}".repeat(3))) == "MASKED 0 27\nOK\n"
+
+    middles: List<[u8]> = ["\u{a0}\u{a0}\u{a0}\u{a0}", "\t", ".", [0xa0], [0xe2, 0x80], "\u{2016}"]
+    for middle in middles {
+      expect upload_anew(card_split_by(middle)) == "OK\n"
+      expect file_bytes() == card_split_by(middle)
+    }
+  })
+}
+
 // ## Deleting
 
 test "a deleted upload is gone, with its files" {
