@@ -11,7 +11,16 @@ pub const reach = max_length + (max_length - 1) * max_gap
 
 pub type Length = Int where 1 <= it <= max_length
 pub type Check = luhn | any
-pub data Rules { min_digits: Length, max_digits: Length, check: Check }
+
+pub data Rules {
+  min_digits: Length,
+  max_digits: Length,
+  check: Check,
+
+  // Whether the spaces and dashes that take several bytes count too. They don't in an upload that
+  // was saved without this field.
+  has_wide_separators: Bool = false,
+}
 
 // What's known about one byte of a transcript.
 pub type Cell =

@@ -39,6 +39,7 @@ fn run(quotas: Quotas) {
     min_digits: options.min_digits,
     max_digits: options.max_digits,
     check: options.check,
+    has_wide_separators: true,
   }
 
   uploads = Uploads { data: options.data.path(), rules, quotas }

@@ -2,10 +2,19 @@
 // with. It shares none of the server's code.
 import ./cards { Rules }
 
-pub const usual_rules = Rules { min_digits: 13, max_digits: 19, check: :luhn }
+pub const usual_rules = Rules {
+  min_digits: 13,
+  max_digits: 19,
+  check: :luhn,
+  has_wide_separators: true,
+}
 
 // With such short numbers, a generated text is full of cards that overlap.
-pub const short_rules = Rules { min_digits: 2, max_digits: 4, check: :luhn }
+pub const short_rules = Rules { ..usual_rules, min_digits: 2, max_digits: 4 }
+
+// The spaces and dashes outside ASCII.
+pub const wide_separators =
+  "\u{a0}\u{2007}\u{2009}\u{202f}\u{2010}\u{2011}\u{2012}\u{2013}\u{2014}\u{2015}\u{2212}"
 
 fn passes_luhn(digits: [u8]) -> Bool {
   doubled = [0, 2, 4, 6, 8, 1, 3, 5, 7, 9]
@@ -18,11 +27,25 @@ fn passes_luhn(digits: [u8]) -> Bool {
   total % 10 == 0
 }
 
+// Returns the text with a plain space for each of its spaces and dashes.
+fn with_plain_spaces(written: [u8], rules: Rules) -> List<u8> {
+  var plain = written.replace("-", " ")
+  if rules.has_wide_separators {
+    for separator in wide_separators.chars { plain = plain.replace("{separator}", " ") }
+  }
+
+  plain
+}
+
 fn is_card(written: [u8], rules: Rules) -> Bool {
   digits = written.filter(byte => byte.is_digit())
   rules.min_digits <= digits.size <= rules.max_digits
-    and not written.replace("-", " ").contains("    ")
     and (rules.check is :any or passes_luhn(digits))
+    and is_spaced_digits(with_plain_spaces(written, rules))
+}
+
+fn is_spaced_digits(plain: [u8]) -> Bool {
+  plain.all(byte => byte is '0'..='9' | ' ') and not plain.contains("    ")
 }
 
 // Returns the start and end of every card number.
@@ -33,7 +56,10 @@ pub fn find_cards(text: [u8], rules: Rules) -> List<(Int, Int)> {
     var digit_count = 0
     for last in start..text.size {
       if text[last].is_digit() { digit_count += 1 }
-      if text[last] is not '0'..='9' | ' ' | '-' or digit_count > rules.max_digits { break }
+      if text[last] is not '0'..='9' | ' ' | '-' | 0x80..=0xff or digit_count > rules.max_digits {
+        break
+      }
+
       ends_group = text[last].is_digit() and text.get(last + 1) is not some('0'..='9')
       if ends_group and is_card(text[start..=last], rules) { found.push((start, last + 1)) }
     }
@@ -82,6 +108,14 @@ pub type Part =
   | non_ascii(u8)
   | card
   | spaced_card
+  | wide_separator(u8)
+  | cut_separator(u8)
+  | pasted_card(u8)
+
+fn wide_separator(choice: u8) -> List<u8> {
+  separators = wide_separators.char_list()
+  "{separators[Int(choice) % separators.size]}".into_bytes()
+}
 
 pub fn text_of(parts: [Part]) -> List<u8> {
   var text = List<u8>()
@@ -99,6 +133,16 @@ pub fn text_of(parts: [Part]) -> List<u8> {
       :non_ascii(bits) => text.push(bits | 0x80)
       :card => text.extend("378282246310005")
       :spaced_card => text.extend(" 4111 1111-1111 1111 ")
+      :wide_separator(choice) => text.extend(wide_separator(choice))
+      :cut_separator(choice) => {
+        var bytes = wide_separator(choice)
+        _ = bytes.remove(Int(choice) % bytes.size)
+        text.extend(bytes)
+      }
+      :pasted_card(choice) => {
+        gap = concat([wide_separator(choice), wide_separator(choice / 11), "-"])
+        text.extend(concat([" 5555", gap, "5555", wide_separator(choice), "5555", gap, "4444 "]))
+      }
     }
   }
 

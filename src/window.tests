@@ -32,6 +32,27 @@ test "a masked digit stays in memory while it could be in a second card" {
   expect window.shown() == "**** **** **** **** ****"
 }
 
+test "the longest way to write a card is masked wherever it's cut, with a restart in between" {
+  card = "4\u{2013}\u{202f}\u{2212}".repeat(18) + "2"
+  source = "{"x".repeat(400)}{card}{"x".repeat(400)}".into_bytes()
+  rules = Rules { ..usual_rules, min_digits: 19 }
+  cut = 400 + each(1..=181)
+  (first, second) = each(((0, cut), (cut, source.size)), ((cut, source.size), (0, cut)))
+  var window = empty(source.size)
+  window.add_nearby(first.0, source[first.0..first.1], :recorded, rules)
+  expect not window.text.any(byte => byte.is_digit())
+
+  window.restart()
+  window.add_nearby(second.0, source[second.0..second.1], :recorded, rules)
+  expect not window.text.any(byte => byte.is_digit())
+
+  for at, byte in source {
+    if window.places[at] is :needed { window.add_nearby(at, [byte], :recorded, rules) }
+  }
+
+  expect window.text == source.map(byte => if byte.is_digit() { '*' } else { byte })
+}
+
 test "a piece that contradicts an earlier one changes nothing" {
   var window = empty(40)
   window.add(0, "a*4111111111111111, 12", usual_rules)
@@ -90,9 +111,13 @@ test "with any pieces and restarts, no card's digit is written, and the result i
 }
 
 // cards.tests shows that `judge` leaves no more in doubt than it has to.
-test "each piece releases all that could be decided from everything that has arrived" (seed: u64) {
+test "each piece releases all that could be decided from everything that has arrived" (
+  seed: u64,
+  has_wide_gaps: Bool,
+) {
   var rng = random.new(seed)
   words = ["0", "0   ", "0 - ", "0   ", "18 ", "4111 ", "7-"]
+    + if has_wide_gaps { ["0\u{2013}\u{202f}\u{2212}", "0\u{a0}\u{2009}\u{2010}"] } else { [] }
   source = List.filled_by(100, _ => words[rng.below(words.size)]).join("").into_bytes()
   var window = empty(source.size), arrived = List.filled(source.size, Cell.missing)
   while window.choose_piece(edit rng) is some(piece) {
