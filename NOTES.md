@@ -8,10 +8,6 @@
   since most long order numbers would otherwise be masked by chance. So a card that's followed by a
   space and its expiry date is masked, but one that runs straight into its security code isn't. Nor is
   one in a URL, as in `card%204111111111111111`.
-- **How far apart may its digits be?** Here up to three spaces or dashes, as in `4111 - 1111`. A
-  line break, a tab, a dot or any character outside ASCII ends a number. So a card that was pasted
-  with no-break spaces or en dashes stays readable, and so does every card in a UTF-16 transcript.
-  `FINISH` still says `OK`.
 - **Should the server check that the pieces all come from one transcript?** It keeps no checksum of a
   lost edge, since that would give its digits away, and a piece's checksum doesn't cover its offset.
   So it trusts the client: another transcript of the same name and size resumes the first, and the
@@ -26,7 +22,8 @@
 ## Rules that must always hold
 1. The masked file and the list of positions are the same whatever the sizes and order of the pieces.
 2. A digit that might still belong to a card number is never written to disk.
-3. Every card number is masked. The file keeps its length, and every other byte is left alone.
+3. Every card number is masked. The file keeps its length, and every other byte is left alone. That
+   holds with any of README.md's spaces and dashes, even if a piece ends inside one.
 4. Text is released as soon as the missing pieces can't change it, and only undecided edges stay in
    memory.
 5. After a crash the server asks again for exactly what it lost, and it never calls a transcript
@@ -42,6 +39,8 @@
   that even in the rare case where every way to fill a small gap would make some card.
 - A masked digit is also held, and so asked for after a restart, while a second card could include it.
 - An upload keeps the rules that it was opened with, even if the server restarts with other flags.
+  One that was opened when only ASCII's space and dash counted still counts no others, until it's
+  deleted and sent again.
 - An upload stays until its owner deletes it, finished or not. It takes its full size on disk, and an
   eighth more, from when it's opened.
 - If the server dies during a first `OPEN` or a `DELETE`, or can't tell whether it saved one, files

@@ -5,7 +5,10 @@ writes each stretch of masked text as soon as the missing pieces can't change it
 undecided digits at the edges in memory. If a restart loses those, it asks for them again.
 
 A card number is 13 to 19 digits that pass Luhn's check, with up to three spaces or dashes between
-any two of them, and no digit right before or after. Each of its digits becomes `*`.
+any two of them, and no digit right before or after. Each of its digits becomes `*`. Besides ASCII's
+space and dash, these count, in UTF-8 and in any mix: U+00A0, U+2007, U+2009, U+202F, U+2010 to
+U+2015, and U+2212. Anything else ends a number, such as a tab, a dot, a line break or an incomplete
+character.
 
 ## Running it
 
@@ -80,7 +83,7 @@ saves that fail partway (`upload` in src/whole_upload.stet):
 - A piece of the transcript is never refused as a conflict, and judging it can't panic. A piece that
   is refused as a conflict leaves the text around it unchanged.
 - A byte that never came is needed, and one that has been saved since the last restart isn't.
-- Only digits are held, each within 73 bytes of one that's needed. So however long the transcript is,
+- Only digits are held, each within 181 bytes of one that's needed. So however long the transcript is,
   all of it is written once nothing is needed.
 - The file then depends on the transcript alone, and so do the marks that say which bytes are within
   a card. What `READ` takes from a window is final too.

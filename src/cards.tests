@@ -62,6 +62,14 @@ expect shown("4111111111111111 ?") == "**************** ?"
 expect shown("4111 11??? ok") == "4111 11??? ok"  // The gap is too small to hold the rest.
 expect shown("00000000000000000000?") == "00000000000000000000?"
 
+test "a gap only joins two digits while three separators could fill it" {
+  (has_wide_separators, widest) = each((true, 9), (false, 3))
+  size = each(1..=12)
+  only_longest = Rules { ..usual_rules, min_digits: 19, has_wide_separators }
+  expect shown("0{"?".repeat(size)}{"0".repeat(18)}", only_longest).starts_with("_")
+    == (size <= widest)
+}
+
 test "the byte that's `reach` away can decide a digit" {
   longest = "0\u{2013}\u{2013}\u{2013}".repeat(18) + "0"
   only_longest = Rules { ..usual_rules, min_digits: 19 }

@@ -449,7 +449,7 @@ test "a user who has too many uploads can resume them, and has to delete one to 
 
 test "an upload that's too scattered takes its first NEED, and so can still be finished" {
   with_small_quotas(() => {
-    text = chat + " and so on,".repeat(30)
+    text = chat + " and so on,".repeat(50)
     sign_in("a")
     _ = open(text)
     expect send_piece(text, 0, 20) == "OK\n"
@@ -458,8 +458,8 @@ test "an upload that's too scattered takes its first NEED, and so can still be f
     expect (open(text), file()) == before
 
     expect send_piece(text, 20, 100) == "OK\n"
-    for start in [200, 300] { expect send_piece(text, start, start + 10) == "OK\n" }
-    expect send_piece(text, 250, 260) == "ERR too_scattered\n"
+    for start in [400, 500] { expect send_piece(text, start, start + 10) == "OK\n" }
+    expect send_piece(text, 450, 460) == "ERR too_scattered\n"
     expect resume(text) == "MASKED 9 19\nOK\n"
     expect file() == text.replace(chat, masked_chat)
   })
@@ -467,11 +467,11 @@ test "an upload that's too scattered takes its first NEED, and so can still be f
 
 test "gaps with nothing but held digits between them count toward the quota" {
   with_small_quotas(() => {
-    text = "000,".repeat(50)
+    text = "000,".repeat(75)
     sign_in("a")
     _ = open(text)
     for start in [0, 4, 8] { expect send_piece(text, start, start + 3) == "OK\n" }
-    expect send_piece(text, 100, 103) == "ERR too_scattered\n"
+    expect send_piece(text, 200, 203) == "ERR too_scattered\n"
     expect resume(text) == "OK\n"
     expect file() == text
   })

@@ -50,12 +50,13 @@ proof fn padding_hides_no_card(
   }
 }
 
-// A window's cells are true of the transcript, and only a written digit of a card is masked.
+// A window's cells are true of the transcript, and of the bytes in the file, only a card's digits
+// are masked.
 proof fn cells_are_true(window: Window, source: [u8], rules: Rules) {
   require window.is_true_to(source, rules)
   claim window.may_be(source)
   claim every index, place in window.places {
-    if place is :written {
+    if place is :written or window.marks[index] {
       at = window.start + index
       window.is_masked(index)
         == (cards.is_numeral(source[at]) and cards.is_within_card(source, at, rules))
@@ -63,7 +64,7 @@ proof fn cells_are_true(window: Window, source: [u8], rules: Rules) {
   }
 
   prove every index, place in window.places {
-    if place is :written {
+    if place is :written or window.marks[index] {
       window.is_masked(index)
         == (cards.is_numeral(source[window.start + index])
           and cards.is_within_card(source, window.start + index, rules))
