@@ -6,7 +6,7 @@ import sim
 import tasks
 import server/scenarios {
   DiskFault, checkpoint, close, count_writes_containing, main_host, read_file, read_file_bytes,
-  power_loss, send_sigterm, set_disk_fault, start, stored_rows, wait, write_bytes,
+  power_loss, send_sigterm, set_disk_fault, start, stored_rows, wait, write_bytes, write_file,
 }
 import ./model { Part }
 import ./window { Event }
@@ -333,6 +333,32 @@ test "a card may have three narrow spaces in a row, but not a fourth space or an
       expect upload_anew(card_split_by(middle)) == "OK\n"
       expect file_bytes() == card_split_by(middle)
     }
+  })
+}
+
+// ## Older uploads
+
+// The data folder of a build that only knew ASCII's space and dash, less the store's spare room.
+// In it, "chat" has had the first 16 bytes of `pasted`, and "wide" is a finished UTF-16 transcript.
+const older_data = embed "../test/older_data/"
+
+fn with_older_data(scenario: fn()) {
+  scenarios.run(main, autostart: false, () => {
+    for (name, bytes) in older_data { write_file("data/{name}", bytes) }
+    start(usual_settings)
+    sign_in("a")
+    scenario()
+  })
+}
+
+test "an older upload keeps its old separators, until it's deleted and sent again" {
+  with_older_data(() => {
+    expect open(pasted) == "NEED 16 16\nOK\n"
+    expect resume(pasted) == "OK\n"
+    expect file() == pasted
+
+    expect upload_anew(pasted) == "MASKED 4 25\nOK\n"
+    expect file() == masked_pasted
   })
 }
 

@@ -1,0 +1,2 @@
+
+3398625994 2125 9 2 1674

@@ -1,0 +1,2 @@
+G½)ωμ#¶­†*<3ÿUHΞ†wn\ζGά- T
+[}
