@@ -111,6 +111,27 @@ test "an upload keeps its size through a restart, and each user has their own na
   })
 }
 
+const payment = "pay 4111 1111 1111 1111 ok"
+
+test "another transcript with the same name and size doesn't resume a finished one" {
+  with_server(() => {
+    sign_in("a")
+    expect send("a", "OPEN chat 26 mon\n") == "NEED 0 26\nOK\n"
+    expect send_piece(payment, 0, 26) == "OK\n"
+    expect finish() == "MASKED 4 19\nOK\n"
+
+    if each(false, true) { restart() }
+    expect send("a", "OPEN chat 26 tue\n") == "ERR other_transcript\n"
+    expect send("a", "OPEN chat 26\n") == "ERR other_transcript\n"
+    expect send("a", "OPEN chat 27 tue\n") == "ERR other_size\n"
+    expect send("a", "OPEN chat 26 mon\n") == "OK\n"
+
+    expect send("a", "DELETE chat\n") == "OK\n"
+    expect send("a", "OPEN chat 26 tue\n") == "NEED 0 26\nOK\n"
+    expect send("a", "OPEN chat 26 Tue!\n") == "ERR bad_request\n"
+  })
+}
+
 // ## Pieces
 
 test "each stretch is released as soon as it's decided" {
