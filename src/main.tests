@@ -132,6 +132,64 @@ test "another transcript with the same name and size doesn't resume a finished o
   })
 }
 
+type Label = unlabeled | mon | tue
+type Visit = open(label: Label, is_longer: Bool) | send_all | restart | delete
+
+fn open_as(label: Label, size: Int, connection: Str = "a") -> Text {
+  send(connection, "OPEN chat {size}{if label is :unlabeled { "" } else { " {label.name}" }}\n")
+}
+
+test "an OPEN only resumes an upload with its size and id, and otherwise changes nothing" (
+  visits: List<Visit>,
+) {
+  set_time_limit(120s)
+  with_server(() => {
+    var opened: (Label, Int)? = none, is_sent = false
+    sign_in("a")
+    for visit in visits.first_items(12) {
+      match visit {
+        :open(label, is_longer) => {
+          size = if is_longer { 27 } else { 26 }
+          (first_label, first_size) = opened else (label, size)
+          opened = (first_label, first_size)
+          before = (stored_rows("uploads"), read_file_bytes("data/transcripts/ann/chat.txt"))
+          reply = open_as(label, size)
+          if (label, size) == opened {
+            expect reply == if is_sent { "OK\n" } else { "NEED 0 {size}\nOK\n" }
+          } else {
+            expect reply
+              == if size != first_size { "ERR other_size\n" } else { "ERR other_transcript\n" }
+            expect (stored_rows("uploads"), read_file_bytes("data/transcripts/ann/chat.txt"))
+              == before
+          }
+        }
+        :send_all => if opened is some((_, size)) {
+          expect send_piece("{payment}!", 0, size) == "OK\n"
+          is_sent = true
+        }
+        :restart => restart()
+        :delete => {
+          expect send("a", "DELETE chat\n") == "OK\n"
+          opened = none
+          is_sent = false
+        }
+      }
+    }
+  })
+}
+
+test "of several transcripts that are opened at once under one name, just one gets it" {
+  with_server(() => {
+    for label in Label.all { sign_in(label.name) }
+    replies =
+      simulate(only: [], () => tasks.map(Label.all, label => open_as(label, 26, label.name)))
+
+    refusal = "ERR other_transcript\n"
+    expect replies.sorted() == [refusal, refusal, "NEED 0 26\nOK\n"]
+    expect Label.all.map(label => open_as(label, 26, label.name)) == replies
+  })
+}
+
 // ## Pieces
 
 test "each stretch is released as soon as it's decided" {
@@ -372,8 +430,9 @@ fn with_older_data(scenario: fn()) {
   })
 }
 
-test "an older upload keeps its old separators, until it's deleted and sent again" {
+test "an older upload has no id, and keeps its old separators until it's deleted and sent again" {
   with_older_data(() => {
+    expect open_as(:mon, 32) == "ERR other_transcript\n"
     expect open(pasted) == "NEED 16 16\nOK\n"
     expect resume(pasted) == "OK\n"
     expect file() == pasted
