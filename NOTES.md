@@ -8,10 +8,6 @@
   since most long order numbers would otherwise be masked by chance. So a card that's followed by a
   space and its expiry date is masked, but one that runs straight into its security code isn't. Nor is
   one in a URL, as in `card%204111111111111111`.
-- **Should the server check that the pieces all come from one transcript?** It keeps no checksum of a
-  lost edge, since that would give its digits away, and a piece's checksum doesn't cover its offset.
-  So it trusts the client: another transcript of the same name and size resumes the first, and the
-  result is a mix. An id that the client gives in `OPEN` would catch that.
 - **Is a token only held by someone who may see the cards?** Here it is. `conflict` tells its holder
   whether a guess at a held digit is right, so ten tries for each digit read a card that's still
   undecided. Not comparing held digits would stop that, and would let a wrong piece pass unnoticed.
@@ -30,6 +26,7 @@
    finished while any of it is missing.
 6. A damaged piece changes nothing.
 7. Nobody can read or change another person's upload.
+8. `OPEN` never resumes an upload that has a different id.
 
 ## Other rules
 - Every stretch of digit groups that passes the rules is masked, so a group beside a card is masked
@@ -41,6 +38,7 @@
 - An upload keeps the rules that it was opened with, even if the server restarts with other flags.
   One that was opened when only ASCII's space and dash counted still counts no others, until it's
   deleted and sent again.
+- An upload that was opened before there were ids has none.
 - An upload stays until its owner deletes it, finished or not. It takes its full size on disk, and an
   eighth more, from when it's opened.
 - If the server dies during a first `OPEN` or a `DELETE`, or can't tell whether it saved one, files

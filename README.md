@@ -24,7 +24,7 @@ This sends a transcript from bash, with its second half first:
     exec 3<>/dev/tcp/127.0.0.1/9000
     {
       echo 'AUTH change-this-long-token'
-      echo 'OPEN chat 33'
+      echo 'OPEN chat 33 2027-01-08'
       piece 16 '11 1111-1111, thx'
       piece 0 'Use card 4111 11'
       echo 'FINISH chat'
@@ -47,7 +47,7 @@ are in bytes. Requests may be pipelined, and several connections may work on one
 | Request | What it does | Lines before `OK` |
 |-|-|-|
 | `AUTH token` | Signs in. It has to come first. | |
-| `OPEN name size` | Starts an upload, or resumes it. | `NEED offset size` for each span to send |
+| `OPEN name size id` | Starts an upload, or resumes it. The id may be left out. | `NEED offset size` for each span to send |
 | `PIECE name offset size sha256` | Adds the `size` bytes that follow the line. The checksum is in hex. Pieces may overlap or repeat. | |
 | `READ name offset size` | Reads masked text, up to the first byte that isn't released. | `TEXT n`, then n bytes and a newline |
 | `FINISH name` | Lists the cards. If anything is missing, it sends the `NEED` lines and `ERR incomplete`. | `MASKED offset size` for each card |
@@ -56,10 +56,17 @@ are in bytes. Requests may be pipelined, and several connections may work on one
 A piece's `OK` doesn't cover its undecided edges, which a restart loses. So keep the transcript until
 `FINISH` succeeds, and send whatever that asks for.
 
+**Give each transcript an id of its own,** such as its export's date. Without one, another text with
+the same name and size resumes the first, and gets its result or a mix of the two. An upload keeps
+its id for life. Only `OPEN` checks it, so wait for that `OK` before you send pieces or `FINISH`.
+**Don't use a checksum of the text as the id.** The id is saved, and someone who has it and the
+masked file could try digits until they match.
+
 | Reason | Meaning |
 |-|-|
 | `denied`, `bad_request` | The token or the line is wrong. The server closes the connection. |
 | `unknown_upload`, `other_size` | You have no such upload, or it has a different size. |
+| `other_transcript` | The upload has that size, but a different id. Having no id differs from every id. |
 | `out_of_range` | The bytes go past the end of the transcript. |
 | `checksum` | The piece was damaged. |
 | `conflict` | The piece differs from what the server still has at that place. Any digit matches a mask. |
@@ -68,7 +75,7 @@ A piece's `OK` doesn't cover its undecided edges, which a restart loses. So keep
 | `too_scattered` | The upload has at least 100,000 gaps and edges. Send its first `NEED` next. |
 | `try_later` | The server is busy, or its disk is full or failing. Any request is safe to send again. |
 
-A name is 1 to 100 of `a-z`, `0-9`, `-` and `_`. A transcript can have up to 16 GiB, and a piece or a
+A name or an id is 1 to 100 of `a-z`, `0-9`, `-` and `_`. A transcript can have up to 16 GiB, and a piece or a
 read up to 1 MiB. The first `OPEN` fills the whole file with zeros, so it takes a while for a large
 transcript.
 

@@ -21,7 +21,7 @@ pub type Name = Text where 1 <= it.size <= 100 and it.bytes.all(is_name_byte)
 fn is_name_byte(byte: u8) -> Bool { byte is 'a'..='z' | '0'..='9' | '-' | '_' }
 
 pub type Request =
-  | open(name: Name, size: Offset)
+  | open(name: Name, size: Offset, transcript_id: Name?)
   // Its bytes follow the line.
   | piece(name: Name, offset: Offset, size: PieceSize, sha256: List<u8>)
   | read(name: Name, offset: Offset, size: PieceSize)
@@ -31,6 +31,7 @@ pub type Request =
 // The reply is ERR and the name of the case.
 pub type Refusal =
   | other_size        // An upload with that name has a different size.
+  | other_transcript  // It has a different id. Having none differs from every id.
   | unknown_upload    // This user has no upload with that name.
   | out_of_range      // The bytes go past the end of the transcript.
   | checksum          // The piece doesn't have the SHA-256 that came with it.
@@ -45,7 +46,8 @@ pub fn parse_sign_in(line: [u8]) -> Str? { (try line.utf8()).strip_prefix("AUTH 
 
 pub fn parse_request(line: [u8]) -> Request? {
   match (try line.utf8()).words().list() {
-    ["OPEN", name, size] => :open(try Name.of(name), try parse_offset(size))
+    ["OPEN", name, size] => :open(try Name.of(name), try parse_offset(size), none)
+    ["OPEN", name, size, id] => :open(try Name.of(name), try parse_offset(size), try Name.of(id))
     ["PIECE", name, offset, size, sha256] if sha256.size == 64 => :piece(
       try Name.of(name),
       try parse_offset(offset),

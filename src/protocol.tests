@@ -1,6 +1,7 @@
-expect parse_request("OPEN monday-2 17179869184") == :open("monday-2", 16 << 30)
+expect parse_request("OPEN monday-2 17179869184") == :open("monday-2", 16 << 30, none)
+expect parse_request("OPEN day 26 mon") == :open("day", 26, "mon")
 
-test "a line with a bad name, size or checksum isn't a request" {
+test "a line with a bad name, size, id or checksum isn't a request" {
   expect parse_request(
     each(
       "OPEN ../a 1",
@@ -11,6 +12,9 @@ test "a line with a bad name, size or checksum isn't a request" {
       "OPEN a 17179869185",
       "OPEN a 99999999999999999999999",
       "OPEN a",
+      "OPEN a 1 Tue!",
+      "OPEN a 1 {"a".repeat(101)}",
+      "OPEN a 1 mon tue",
       "PIECE a 0 0 {"0".repeat(64)}",
       "PIECE a 0 1048577 {"0".repeat(64)}",
       "PIECE a 0 1 {"0".repeat(62)}",

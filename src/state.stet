@@ -17,8 +17,9 @@ pub Key is Ordered
 pub data Upload {
   id: Int,
   size: Offset,
-  rules: Rules,       // They're fixed when it's opened, so that all its pieces are judged alike.
+  rules: Rules,  // They're fixed when it's opened, so that all its pieces are judged alike.
   revision: Int = 0,  // how many pieces have been recorded
+  transcript_id: Name? = none,  // the client's label for the text, if it gave one
 }
 
 // Returns the `size` bytes at `offset`, if they're all in the transcript.
@@ -79,13 +80,27 @@ pub fn State.check_room_for_piece(self, upload: Upload, offset: Offset, limit: I
 }
 
 // Starts an upload, unless it has been started already.
-pub fn State.open(edit self, key: Key, size: Offset, rules: Rules) -> Upload {
+pub fn State.open(
+  edit self,
+  key: Key,
+  size: Offset,
+  rules: Rules,
+  transcript_id: Name? = none,
+) -> Upload {
+  // It never resumes another transcript's upload.
+  claim if succeeds {
+    result.size == size and result.transcript_id == transcript_id
+  }
+
+  claim if succeeds and (old self).upload(key) is some(earlier) { result == earlier }
+
   if @uploads.get(key) is some(earlier) {
     if earlier.size != size { fail Refusal.other_size }
+    if earlier.transcript_id != transcript_id { fail Refusal.other_transcript }
     return earlier
   }
 
-  upload = Upload { id: @next_id, size, rules }
+  upload = Upload { id: @next_id, size, rules, transcript_id }
   @next_id += 1
   @uploads.insert(key, upload)
   if size > 0 {

@@ -67,7 +67,7 @@ fn sign_in(edit connection: Connection, tokens: config.Tokens) -> Text? {
 
 fn respond(edit connection: Connection, uploads: Uploads, user: Str, request: Request) {
   // A request only reaches its own user's uploads.
-  claim before Uploads.open(_, key, _) { key.user == user }
+  claim before Uploads.open(_, key, _, _) { key.user == user }
   claim before Uploads.add_piece(_, key, _, _) { key.user == user }
   claim before Uploads.read(_, key, _, _) { key.user == user }
   claim before Uploads.finish(_, key) { key.user == user }
@@ -79,7 +79,8 @@ fn respond(edit connection: Connection, uploads: Uploads, user: Str, request: Re
   }
 
   match request {
-    :open(name, size) => send_needed(edit connection, uploads.open(Key { user, name }, size))
+    :open(name, size, id) =>
+      send_needed(edit connection, uploads.open(Key { user, name }, size, id))
     :piece(name, offset, size, checksum) => {
       piece = connection.read_exact(size)
       if sha256.sha256(piece) != checksum { fail Refusal.checksum }

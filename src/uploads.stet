@@ -11,7 +11,7 @@ import server/slots
 import server/store
 import ./cards { Rules }
 import ./files { Files }
-import ./protocol { Offset, Refusal, Span }
+import ./protocol { Name, Offset, Refusal, Span }
 import ./state { Key, Quotas, State, Upload, database }
 import ./window { Window }
 
@@ -19,7 +19,11 @@ import ./window { Window }
 pub data Uploads { data: Path, rules: Rules, quotas: Quotas }
 
 // Starts or resumes an upload, and returns the spans that it needs.
-pub fn Uploads.open(self, key: Key, size: Offset) -> List<Span> {
+pub fn Uploads.open(self, key: Key, size: Offset, transcript_id: Name?) -> List<Span> {
+  claim before State.needed(_, upload) {
+    upload.size == size and upload.transcript_id == transcript_id
+  }
+
   with_lock(key, () => {
     // Asking in a change takes account of any earlier one that seemed to fail and is still saving.
     is_new = database.change(rules.no_caller(), (state, _) => state.upload(key) is none)
@@ -35,7 +39,7 @@ pub fn Uploads.open(self, key: Key, size: Offset) -> List<Span> {
         state.check_room_for_upload(key.user, @quotas.uploads_per_user)
       }
 
-      state.open(key, size, @rules)
+      state.open(key, size, @rules, transcript_id)
     }) catch e {
       // An upload that was saved after all needs its files.
       may_be_saved = e is error.Error(failure) and not failure.had_no_effect()
