@@ -365,6 +365,20 @@ test "an upload keeps the rules that it was opened with" {
   })
 }
 
+test "a UTF-16 transcript is refused once all of it has come, and UTF-8's mark does no harm" {
+  with_server(() => {
+    text = concat([[0xff, 0xfe], payment.bytes.flat_map(byte => [byte, 0])])
+    sign_in("a")
+    _ = open(text)
+    expect send_piece(text, 1, 54) == "OK\n"
+    expect finish() == "NEED 0 1\nERR incomplete\n"
+    expect resume(text) == "ERR utf16\n"
+    expect anns_files() == ["chat.marks", "chat.txt"]
+
+    expect upload_anew("\u{feff}{payment}") == "MASKED 7 19\nOK\n"
+  })
+}
+
 // ## Pasted cards
 
 // Sends a whole text in place of any earlier one, and returns the reply to FINISH.
