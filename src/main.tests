@@ -379,6 +379,17 @@ test "a UTF-16 transcript is refused once all of it has come, and UTF-8's mark d
   })
 }
 
+test "just the first two bytes say whether a transcript is UTF-16" {
+  with_server(() => {
+    sign_in("a")
+    choices: List<[u8]> = [[], [0xff], [0xfe], [0], [0xff, 0xfe]]
+    text = concat([choices[each(0..4)], choices[each(0..5)], each("", payment)])
+    ending = model.ending(text, model.usual_rules)
+    expect resume(text) == ending
+    expect anns_files().has("chat.positions") == ending.ends_with("OK\n")
+  })
+}
+
 // ## Pasted cards
 
 // Sends a whole text in place of any earlier one, and returns the reply to FINISH.
@@ -453,6 +464,14 @@ test "an older upload has no id, and keeps its old separators until it's deleted
 
     expect upload_anew(pasted) == "MASKED 4 25\nOK\n"
     expect file() == masked_pasted
+  })
+}
+
+test "an older UTF-16 upload is refused too, and its list is left as it was" {
+  with_older_data(() => {
+    write_file("data/transcripts/ann/wide.positions", "earlier")
+    expect send("a", "FINISH wide\n") == "ERR utf16\n"
+    expect read_file("data/transcripts/ann/wide.positions") == "earlier"
   })
 }
 
@@ -852,7 +871,7 @@ test "any pieces in any order, with restarts, give the model's file and position
       expect_server_agrees_with_proofs(text, events)
     }
 
-    expect resume(text) == "{model.positions(text, model.usual_rules)}OK\n"
+    expect resume(text) == model.ending(text, model.usual_rules)
     expect file_bytes() == expected and read_text(text.size) == expected
   })
 }

@@ -94,6 +94,12 @@ pub fn positions(text: [u8], rules: Rules) -> Text {
   lines
 }
 
+// Returns the whole reply to FINISH.
+pub fn ending(text: [u8], rules: Rules) -> Text {
+  is_utf16 = text.starts_with([0xff, 0xfe]) or text.starts_with([0xfe, 0xff])
+  if is_utf16 { "ERR utf16\n" } else { "{positions(text, rules)}OK\n" }
+}
+
 // What generated texts are built from, since random bytes would seldom hold a card.
 pub type Part =
   | digit(u8)
