@@ -71,6 +71,7 @@ masked file could try digits until they match.
 | `checksum` | The piece was damaged. |
 | `conflict` | The piece differs from what the server still has at that place. Any digit matches a mask. |
 | `incomplete` | Some of the transcript is still needed. |
+| `utf16` | The transcript begins with the bytes FF FE or FE FF. **Its file isn't masked.** Delete it, convert it to UTF-8 and send it again. |
 | `too_many_uploads` | You have 10,000, and have to delete one. |
 | `too_scattered` | The upload has at least 100,000 gaps and edges. Send its first `NEED` next. |
 | `try_later` | The server is busy, or its disk is full or failing. Any request is safe to send again. |
@@ -78,6 +79,11 @@ masked file could try digits until they match.
 A name or an id is 1 to 100 of `a-z`, `0-9`, `-` and `_`. A transcript can have up to 16 GiB, and a piece or a
 read up to 1 MiB. The first `OPEN` fills the whole file with zeros, so it takes a while for a large
 transcript.
+
+## Limits
+
+- UTF-16 that doesn't begin with FF FE or FE FF goes unnoticed. Its cards stay readable, and `FINISH`
+  says `OK`.
 
 ## What's proved
 

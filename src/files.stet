@@ -125,6 +125,11 @@ fn write_part(path: Path, offset: Offset, bytes: [u8]) {
   file.sync()
 }
 
+// Returns whether the text begins with one of UTF-16's byte order marks.
+pub fn Files.is_utf16(self, size: Offset) -> Bool {
+  size >= 2 and read_part(@text, 0, 2) is [0xff, 0xfe] | [0xfe, 0xff]
+}
+
 // Saves the list of positions, and opens the result. io.save_with would hide its draft under a name
 // that `remove` doesn't know.
 pub fn Files.save_positions(self) -> io.File {

@@ -100,6 +100,7 @@ pub type Ending = finished(positions: io.File) | incomplete(needed: List<Span>)
 
 pub fn Uploads.finish(self, key: Key) -> Ending {
   claim before Files.save_positions(_) { last State.is_all_written(_, _) returned true }
+  claim before Files.save_positions(_) { last Files.is_utf16(_, _) returned false }
   claim if succeeds and result is :finished(_) { Files.save_positions returned _ }
 
   with_lock(key, () => {
@@ -107,7 +108,9 @@ pub fn Uploads.finish(self, key: Key) -> Ending {
     state = database.state()
     if not state.is_all_written(upload) { return Ending.incomplete(state.needed(upload)) }
 
-    Ending.finished(Files(@data, key).save_positions())
+    files = Files(@data, key)
+    if files.is_utf16(upload.size) { fail Refusal.utf16 }
+    Ending.finished(files.save_positions())
   })
 }
 
