@@ -6,7 +6,8 @@ import sim
 import tasks
 import server/scenarios {
   DiskFault, checkpoint, close, count_writes_containing, main_host, read_file, read_file_bytes,
-  power_loss, send_sigterm, set_disk_fault, start, stored_rows, wait, write_bytes, write_file,
+  power_loss, send_sigterm, set_disk_fault, start, stored_rows, remove_file, wait, write_bytes,
+  write_file,
 }
 import ./model { Part }
 import ./window { Event }
@@ -387,6 +388,27 @@ test "just the first two bytes say whether a transcript is UTF-16" {
     ending = model.ending(text, model.usual_rules)
     expect resume(text) == ending
     expect anns_files().has("chat.positions") == ending.ends_with("OK\n")
+  })
+}
+
+// ## Damaged files
+
+fn path_of(kind: Str) -> Text { "data/transcripts/ann/chat.{kind}" }
+
+test "an upload whose file is cut or removed can't be finished, but can be deleted" {
+  with_server(() => {
+    sign_in("a")
+    expect resume(payment) == "MASKED 4 19\nOK\n"
+    match each(0..3) {
+      0 => write_file(path_of("marks"), "")
+      1 => remove_file(path_of("txt"))
+      else => write_file(path_of("txt"), file_bytes()[..25])
+    }
+
+    expect finish() == "ERR damaged\n"
+    expect read_file(path_of("positions")) == "MASKED 4 19\n"
+    expect send("a", "DELETE chat\n") == "OK\n"
+    expect anns_files() == []
   })
 }
 
