@@ -412,6 +412,71 @@ test "an upload whose file is cut or removed can't be finished, but can be delet
   })
 }
 
+type Damage = removed | emptied | cut | grown
+
+// Returns whether that changed the file.
+fn damage_file(kind: Str, damage: Damage) -> Bool {
+  bytes = read_file_bytes(path_of(kind)) else panic("there's no file")
+  match damage {
+    :removed => remove_file(path_of(kind))
+    :emptied => write_file(path_of(kind), "")
+    :cut => write_file(path_of(kind), bytes[..max(bytes.size - 1, 0)])
+    :grown => write_file(path_of(kind), concat([bytes, [0]]))
+  }
+
+  read_file_bytes(path_of(kind)) != bytes
+}
+
+test "FINISH says damaged exactly if a file is missing or has another length, and saves nothing" {
+  set_time_limit(120s)
+  texts: List<[u8]> = ["", "4111111111111111", payment, [0xff, 0xfe, '4', 0]]
+  text = texts[each(0..4)]
+  with_server(() => {
+    sign_in("a")
+    _ = open(text)
+    if text.size > 0 { expect send_piece(text, 0, text.size) == "OK\n" }
+    if each(false, true) { _ = finish() }
+    if damage_file(each("txt", "marks"), each(Damage.all)) {
+      before = (anns_files(), read_file(path_of("positions")))
+      expect resume(text) == "ERR damaged\n"
+      expect (anns_files(), read_file(path_of("positions"))) == before
+    } else {
+      expect finish() == "OK\n"
+    }
+
+    expect upload_anew(payment) == "MASKED 4 19\nOK\n"
+  })
+}
+
+test "a damaged upload is incomplete first, and no piece makes its file seem whole again" {
+  with_chat(() => {
+    expect send_piece(chat, 0, 30) == "OK\n"
+    expect damage_file(each("txt", "marks"), each(Damage.removed, :emptied, :cut))
+    expect send_piece(chat, 30, 38) == "ERR try_later\n"
+    expect finish() == "NEED 30 8\nERR incomplete\n"
+  })
+}
+
+test "a file that's cut while FINISH writes its list is noticed too" {
+  with_server(() => {
+    sign_in("a")
+    _ = open(payment)
+    expect send_piece(payment, 0, 26) == "OK\n"
+    kind = each("txt", "marks")
+    set_disk_fault(:slow(1s))
+    (reply, _) = tasks.all(
+      () => send("a", "FINISH chat\n"),
+      () => {
+        wait(500ms)
+        expect anns_files().has("chat.draft") and damage_file(kind, :emptied)
+      },
+    )
+
+    expect reply == "ERR damaged\n"
+    expect anns_files() == ["chat.marks", "chat.txt"]
+  })
+}
+
 // ## Pasted cards
 
 // Sends a whole text in place of any earlier one, and returns the reply to FINISH.
