@@ -27,6 +27,7 @@
 6. A damaged piece changes nothing.
 7. Nobody can read or change another person's upload.
 8. `OPEN` never resumes an upload that has a different id.
+9. `FINISH` never says `OK` when the text or its marks are missing or cut.
 
 ## Other rules
 - Every stretch of digit groups that passes the rules is masked, so a group beside a card is masked
@@ -43,7 +44,8 @@
   eighth more, from when it's opened.
 - If the server dies during a first `OPEN` or a `DELETE`, or can't tell whether it saved one, files
   may stay with no upload. The next `OPEN` or `DELETE` of that name removes them.
-- `FINISH` trusts an upload's files. It doesn't notice if something else has changed or cut them.
+- A piece or a read gets `try_later` where an upload's file is missing or cut. So an upload that's
+  damaged before it's complete may stay `incomplete` until it's deleted.
 - An upload is too scattered at 100,000 edges, or at 100,000 stretches that aren't written. An edge is
   a run of held digits, and gaps and edges that touch make one stretch.
 - Deleting an upload that doesn't exist succeeds.

@@ -34,7 +34,7 @@ This sends a transcript from bash, with its second half first:
 
 The replies end with `MASKED 9 19` and `OK`, and the file reads `Use card **** **** ****-****, thx`.
 The list is also saved beside it, as `chat.positions`. Until that exists, the text may have zero
-bytes where nothing has been released.
+bytes where nothing has been released. Only pass a file on once `FINISH` has said `OK`.
 
 The connection isn't encrypted, so reach it from other machines through a TLS or SSH tunnel. Turn off
 swap and core dumps too, or the system could put the server's memory on disk.
@@ -71,10 +71,14 @@ masked file could try digits until they match.
 | `checksum` | The piece was damaged. |
 | `conflict` | The piece differs from what the server still has at that place. Any digit matches a mask. |
 | `incomplete` | Some of the transcript is still needed. |
+| `damaged` | The upload's `.txt` or `.marks` file is missing or has the wrong length. Delete the upload and send it again. |
 | `utf16` | The transcript begins with the bytes FF FE or FE FF. **Its file isn't masked.** Delete it, convert it to UTF-8 and send it again. |
 | `too_many_uploads` | You have 10,000, and have to delete one. |
 | `too_scattered` | The upload has at least 100,000 gaps and edges. Send its first `NEED` next. |
 | `try_later` | The server is busy, or its disk is full or failing. Any request is safe to send again. |
+
+`FINISH` checks for `incomplete`, then `damaged`, then `utf16`. With the last two it sends no other
+line, saves no list, and leaves an earlier list as it was.
 
 A name or an id is 1 to 100 of `a-z`, `0-9`, `-` and `_`. A transcript can have up to 16 GiB, and a piece or a
 read up to 1 MiB. The first `OPEN` fills the whole file with zeros, so it takes a while for a large
@@ -84,6 +88,8 @@ transcript.
 
 - UTF-16 that doesn't begin with FF FE or FE FF goes unnoticed. Its cards stay readable, and `FINISH`
   says `OK`.
+- `FINISH` only checks the lengths of an upload's files. It doesn't notice if something else has
+  changed their bytes.
 
 ## What's proved
 

@@ -5,7 +5,7 @@
 // - NAME.positions lists the cards, and appears once the upload is finished.
 // - NAME.draft is that list while it's being written.
 import io
-import ./protocol { Offset, Span }
+import ./protocol { Offset, Refusal, Span }
 import ./state { Key }
 import ./window { Place, Window }
 
@@ -125,6 +125,15 @@ fn write_part(path: Path, offset: Offset, bytes: [u8]) {
   file.sync()
 }
 
+// Fails unless the text and the marks are as long as `create` made them.
+pub fn Files.check_lengths(self, size: Offset) {
+  if not (has_length(@text, size) and has_length(@marks, size.ceil_div(8))) { fail Refusal.damaged }
+}
+
+fn has_length(path: Path, length: Int) -> Bool {
+  io.stat(path) is some(stat) and stat.kind is :file and stat.size == length
+}
+
 // Returns whether the text begins with one of UTF-16's byte order marks.
 pub fn Files.is_utf16(self, size: Offset) -> Bool {
   size >= 2 and read_part(@text, 0, 2) is [0xff, 0xfe] | [0xfe, 0xff]
@@ -132,9 +141,10 @@ pub fn Files.is_utf16(self, size: Offset) -> Bool {
 
 // Saves the list of positions, and opens the result. io.save_with would hide its draft under a name
 // that `remove` doesn't know.
-pub fn Files.save_positions(self) -> io.File {
+pub fn Files.save_positions(self, size: Offset) -> io.File {
   {
     @write_draft()
+    @check_lengths(size)  // A long list takes a while, and a file could have been cut meanwhile.
     io.rename(@draft, @positions)
   } catch failure {
     as_cleanup(() => io.remove(@draft, durable: false))

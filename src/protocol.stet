@@ -37,6 +37,7 @@ pub type Refusal =
   | checksum          // The piece doesn't have the SHA-256 that came with it.
   | conflict          // The piece differs from what arrived earlier at the same place.
   | incomplete        // Some of the transcript is still needed.
+  | damaged           // The upload's text or marks are missing, or have the wrong length.
   | utf16             // The transcript begins as UTF-16 does, so its cards aren't masked.
   | too_many_uploads  // This user has to delete one first.
   | too_scattered     // The upload has so many gaps that the first has to be filled next.

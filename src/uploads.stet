@@ -99,8 +99,9 @@ pub fn Uploads.read(self, key: Key, offset: Offset, size: Size) -> List<u8> {
 pub type Ending = finished(positions: io.File) | incomplete(needed: List<Span>)
 
 pub fn Uploads.finish(self, key: Key) -> Ending {
-  claim before Files.save_positions(_) { last State.is_all_written(_, _) returned true }
-  claim before Files.save_positions(_) { last Files.is_utf16(_, _) returned false }
+  claim before Files.save_positions(_, _) { last State.is_all_written(_, _) returned true }
+  claim before Files.save_positions(_, _) { Files.check_lengths returned _ }
+  claim before Files.save_positions(_, _) { last Files.is_utf16(_, _) returned false }
   claim if succeeds and result is :finished(_) { Files.save_positions returned _ }
 
   with_lock(key, () => {
@@ -109,8 +110,9 @@ pub fn Uploads.finish(self, key: Key) -> Ending {
     if not state.is_all_written(upload) { return Ending.incomplete(state.needed(upload)) }
 
     files = Files(@data, key)
+    files.check_lengths(upload.size)
     if files.is_utf16(upload.size) { fail Refusal.utf16 }
-    Ending.finished(files.save_positions())
+    Ending.finished(files.save_positions(upload.size))
   })
 }
 
