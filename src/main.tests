@@ -68,6 +68,31 @@ fn with_chat(scenario: fn()) {
   })
 }
 
+// ## Starting
+
+fn start_with_user(name: Str) { start(["{tokens},{name}:token-of-cy-0123456789"]) }
+
+test "the server doesn't start with a user whose name can't be a folder's, and says which" {
+  name = each("night/ann", "/", "ann/", "../bo", ".", "..")
+  with_server(() => {
+    send_sigterm()
+    since = checkpoint()
+    start_with_user(name)
+    expect since.exit_codes() == [2] and since.output() == ""
+    expect since.was_logged("the name {name} ") and not since.was_logged("token-of")
+  })
+}
+
+test "a user whose name just has dots in it can upload" {
+  name = each("ann.lee", ".ann", "...")
+  with_server(() => {
+    start_with_user(name)
+    sign_in("c", user: "cy")
+    expect resume(chat, "c") == "MASKED 9 19\nOK\n"
+    expect read_file("data/transcripts/{name}/chat.txt") == masked_chat
+  })
+}
+
 // ## Connections
 
 test "a client without a token is turned away" {
