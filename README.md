@@ -15,8 +15,9 @@ character.
     stet build
     TOKENS=ann:change-this-long-token tmp/main --listen 127.0.0.1:9000 --data data
 
-`TOKENS` lists who may upload, as `name:token` pairs with commas between them. `--min-digits N`,
-`--max-digits N` (1 to 19) and `--check luhn|any` change the rules for new uploads.
+`TOKENS` lists who may upload, as `name:token` pairs with commas between them. The server won't
+start if a name has a slash or is `.` or `..`. `--min-digits N`, `--max-digits N` (1 to 19) and
+`--check luhn|any` change the rules for new uploads.
 
 This sends a transcript from bash, with its second half first:
 

@@ -1,6 +1,7 @@
 // Starts the server. README.md describes its flags and its protocol.
 import cli
 import net
+import settings
 import system
 import tasks
 import server/config
@@ -34,7 +35,7 @@ fn main() { run(Quotas {}) }
 fn run(quotas: Quotas) {
   system.private_file_modes()  // so that this machine's other users can't read what it saves
   options = cli.read<Options>("seams")
-  tokens = config.tokens_from_env("TOKENS")
+  tokens = read_tokens()
   rules = Rules {
     min_digits: options.min_digits,
     max_digits: options.max_digits,
@@ -46,6 +47,21 @@ fn run(quotas: Quotas) {
   with saved_state.Store = database.open_in(uploads.data) {
     database.upkeep().run(() => serve(options.listen, tokens, uploads))
   }
+}
+
+// Each user's files go in a folder with the user's name.
+fn read_tokens() -> config.Tokens {
+  tokens = config.tokens_from_env("TOKENS")
+  for name in tokens.names() {
+    if system.FileName.of(name) is none {
+      fail settings.invalid(
+        "TOKENS",
+        "the name {name} has a slash or is . or .., so it can't be a folder's",
+      )
+    }
+  }
+
+  tokens
 }
 
 fn serve(address: net.Address, tokens: config.Tokens, uploads: Uploads) {
