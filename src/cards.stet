@@ -308,8 +308,6 @@ fn Number.readings_with(self, cells: [Cell], at: Size, rules: Rules) -> Readings
 
   prove every text: List<u8>, start: Int {
     if 0 <= start <= at < text.size { adds_one_character(text, start, at + 1, rules) }
-  } by {
-    last_character(text, start, at + 1, rules)
   }
 
   var readings = Readings {}

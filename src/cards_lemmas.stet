@@ -23,7 +23,6 @@ proof fn run_shape(text: [u8], start: Int, end: Int, rules: Rules) {
   decreases end
 
   last = last_start(text, start, end, rules)
-  last_character(text, start, end, rules)
   if start < last { run_shape(text, start, last, rules) }
 }
 
@@ -32,17 +31,12 @@ spec fn last_start(text: [u8], start: Int, end: Int, rules: Rules) -> Int {
   end - max(joiner_size(text, start, end, rules), 1)
 }
 
-// Whether the digits of text[start..end] are those before its last character, and that if it's one.
+// Whether the last character of text[start..end] adds one digit if it is one, and otherwise none.
 spec fn adds_one_character(text: [u8], start: Int, end: Int, rules: Rules) -> Bool {
   0 <= start < end <= text.size
     and digit_count(text, start, end)
       == digit_count(text, start, last_start(text, start, end, rules))
         + if is_numeral(text[end - 1]) { 1 } else { 0 }
-}
-
-proof fn last_character(text: [u8], start: Int, end: Int, rules: Rules) {
-  require 0 <= start < end <= text.size
-  claim adds_one_character(text, start, end, rules) by { unfold digit_count(text, start, end) 3 }
 }
 
 proof fn prefix_is_on_the_way(text: [u8], start: Int, middle: Int, end: Int, rules: Rules) {
@@ -52,7 +46,6 @@ proof fn prefix_is_on_the_way(text: [u8], start: Int, middle: Int, end: Int, rul
 
   if middle < end {
     last = last_start(text, start, end, rules)
-    last_character(text, start, end, rules)
     if middle <= last { prefix_is_on_the_way(text, start, middle, last, rules) }
   }
 }
@@ -82,7 +75,6 @@ proof fn run_in_part(text: [u8], from: Int, to: Int, start: Int, end: Int, rules
 
   decreases end
 
-  prove joiner_size(cut, start - from, end - from, rules) == joiner_size(text, start, end, rules)
   if start < end {
     run_in_part(text, from, to, start, last_start(text, start, end, rules), rules)
   }

@@ -137,6 +137,8 @@ fn Window.add_nearby(edit self, offset: Offset, piece: [u8], save: Save, rules: 
   @save(near, save)
 
   proof margin_is_wide_enough(old self, self, before, near, save, offset, offset + piece.size)
+
+  // However far the save got, the whole upload is still true to the transcript.
   prove every source: List<u8> {
     if (old self).is_true_to(source, rules) and appears_at(source, piece, offset) {
       @is_true_to(source, rules)

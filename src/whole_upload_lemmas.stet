@@ -45,9 +45,7 @@ proof fn saving_is_safe(
   require later.is_saved_over(earlier, near, save)
   claim later.is_true_to(source, rules)
 
-  prove every at in 0..later.text.size { later.is_right_at(at, source, rules) } by {
-    prove earlier.is_right_at(at, source, rules)
-  }
+  prove every at in 0..later.text.size { later.is_right_at(at, source, rules) }
 }
 
 // A held digit that's near the piece is judged with all of its reach in view. Any other is still
