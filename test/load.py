@@ -101,12 +101,14 @@ def check_large_result(size):
             assert file.read(MAX_PIECE) == expected, offset
 
 
-def check_slowest_piece():
+def check_slowest_piece(name, gap):
     """Every digit starts seven cards, which all overlap."""
+    unit = b"0" + gap.encode()
+    text = unit * (MAX_PIECE // len(unit))
     client = Client()
-    client.ask(f"OPEN zeros {MAX_PIECE}")
-    client.send_piece("zeros", 0, b"0 " * (MAX_PIECE // 2))
-    assert client.ask("FINISH zeros") == [(0, MAX_PIECE - 1)]
+    client.ask(f"OPEN {name} {len(text)}")
+    client.send_piece(name, 0, text)
+    assert client.ask(f"FINISH {name}") == [(0, len(text) - len(unit) + 1)]
 
 
 def main():
@@ -130,7 +132,8 @@ def main():
         print(f"sent {size} bytes in {time.monotonic() - began:.1f} s, and {lost} of them twice")
         check_large_result(size)
 
-        check_slowest_piece()
+        check_slowest_piece("narrow", " ")
+        check_slowest_piece("wide", "\u2013\u202f\u2212")
         server.terminate()
         assert server.wait(10) == 0
     finally:
