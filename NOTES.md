@@ -1,20 +1,5 @@
 # Notes
 
-## Open questions
-- **Who gives the length and check digit rules?** SPEC.md calls them "given" and gives none. Here
-  the operator does, by flags, so an uploader can't weaken them. The default is 13 to 19 digits that
-  pass Luhn's check.
-- **Can a card number be part of a longer string of digits?** Here it can't touch another digit,
-  since most long order numbers would otherwise be masked by chance. So a card that's followed by a
-  space and its expiry date is masked, but one that runs straight into its security code isn't. Nor is
-  one in a URL, as in `card%204111111111111111`.
-- **Is a token only held by someone who may see the cards?** Here it is. `conflict` tells its holder
-  whether a guess at a held digit is right, so ten tries for each digit read a card that's still
-  undecided. Not comparing held digits would stop that, and would let a wrong piece pass unnoticed.
-- **Should each user have a quota of disk and memory?** Here they don't. Each `OPEN` can take 18 GiB of
-  disk, and each of a user's 10,000 uploads 5 MB or more of memory if it's scattered. When either runs
-  out, other users' uploads fail too.
-
 ## Rules that must always hold
 1. The masked file and the list of positions are the same whatever the sizes and order of the pieces.
 2. A digit that might still belong to a card number is never written to disk.
@@ -37,8 +22,6 @@
   that even in the rare case where every way to fill a small gap would make some card.
 - A masked digit is also held, and so asked for after a restart, while a second card could include it.
 - An upload keeps the rules that it was opened with, even if the server restarts with other flags.
-  One that was opened when only ASCII's space and dash counted still counts no others, until it's
-  deleted and sent again.
 - An upload that was opened before there were ids has none.
 - An upload stays until its owner deletes it, finished or not. It takes its full size on disk, and an
   eighth more, from when it's opened.

@@ -81,21 +81,33 @@ masked file could try digits until they match.
 `FINISH` checks for `incomplete`, then `damaged`, then `utf16`. With the last two it sends no other
 line, saves no list, and leaves an earlier list as it was.
 
-A name or an id is 1 to 100 of `a-z`, `0-9`, `-` and `_`. A transcript can have up to 16 GiB, and a piece or a
-read up to 1 MiB. The first `OPEN` fills the whole file with zeros, so it takes a while for a large
-transcript.
+A name or an id is 1 to 100 of `a-z`, `0-9`, `-` and `_`. A transcript can have up to 16 GiB, and a
+piece or a read up to 1 MiB. The first `OPEN` fills the whole file with zeros, so it takes a while for
+a large transcript.
 
 ## Limits
 
+- The operator gives the length and check digit rules, by flags. An uploader can't change them.
+- A card can't touch another digit, since most long order numbers would otherwise be masked by chance.
+  So one that runs straight into its security code stays readable, and so does one in a URL, as in
+  `card%204111111111111111`.
+- An upload that was opened when only ASCII's space and dash counted keeps that rule. Delete it and
+  send it again to have the others count.
 - UTF-16 that doesn't begin with FF FE or FE FF goes unnoticed. Its cards stay readable, and `FINISH`
   says `OK`.
 - `FINISH` only checks the lengths of an upload's files. It doesn't notice if something else has
   changed their bytes.
+- A token's holder is trusted with the cards in their own uploads. `conflict` says whether a guess at
+  a held digit is right, so they can read a card that's still undecided.
+- Users have no quota of disk or memory. Each `OPEN` can take 18 GiB of disk, and each of a user's
+  10,000 uploads 5 MB or more of memory if it's scattered. When either runs out, other users' uploads
+  fail too.
 
 ## What's proved
 
-**About masking,** for every transcript, all rules, and any pieces in any order, with restarts and
-saves that fail partway (`upload` in src/whole_upload.stet):
+**About masking,** for every transcript, all rules, and any pieces in any order, even those that end
+inside a space or a dash, with restarts and saves that fail partway (`upload` in
+src/whole_upload.stet):
 
 - At every point, each byte of the file is zero or its final value. That's `*` for a digit of a card,
   and the byte that was sent for anything else. This holds for every way that the missing pieces could
@@ -119,17 +131,19 @@ hold what those lists do is only tested.
 - A request on a connection only names uploads of the user whose token began it.
 - A piece's text is synced before its marks are written, and both are synced before the tables say
   that its bytes are written. Adding a piece writes no other file but the store's.
-- `FINISH` only saves a list of positions after the tables have said that everything is written.
+- `OPEN` only says what's needed of an upload that has the size and the id that it was given.
+- `FINISH` only saves a list of positions after the tables have said that everything is written, and
+  its checks for damage and UTF-16 have passed. What those two checks find is only tested.
 
-The proofs of the first three trust the library's unproved code, such as the store's, and suppose that
-memory and time don't run out and that the request isn't canceled.
+These proofs trust the library's unproved code, such as the store's, and suppose that memory and time
+don't run out and that the request isn't canceled.
 
 ## What's only tested
 
 - A digit is cleared as soon as it can be, which is compared with trying every way to fill the gaps.
 - After each piece and restart, the real text, marks and `NEED` lines are `upload`'s. The finished file
-  and the list of positions are a plain model's, on texts that have line breaks, zero bytes and bytes
-  outside ASCII.
+  and the list of positions are a plain model's, on texts that have line breaks, zero bytes, and wide
+  spaces and dashes, both whole and cut.
 - No trace of a card reaches the store or the log. Two uploads whose cards differ in every digit give
   the same writes and log, byte for byte, through refusals, disk faults and a restart.
 - No reply to one user depends on what another does, while the disk and the memory that they share
@@ -138,13 +152,16 @@ memory and time don't run out and that the request isn't canceled.
   that's lost later, which the proofs leave out. Clients can work at the same time.
 - A `DELETE` that succeeds leaves no file, whatever failed before it. Nor does an `OPEN` that's
   stopped by a shutdown or a full disk before the upload is saved.
-- Parsing requests, checking tokens, and refusing a piece that conflicts.
+- An upload keeps its id through pieces and restarts. One that an earlier build saved has none, and
+  keeps its old spaces and dashes.
+- `FINISH` notices a file that's missing, cut or too long, and a transcript that begins as UTF-16.
+- Parsing requests, checking tokens and users' names, and refusing a piece that conflicts.
 - Both quotas, by requests. test/quotas.py takes the built server to their real sizes, and
   test/edges.py fills and deletes an upload that holds over a million digits. slow/memory.py
   deletes uploads that have filled the server's memory.
 
-test/load.py runs the built server. At 3 GiB, with a card on every line, a shuffled upload took 30 to 60
-seconds and 30 MB of memory.
+test/load.py runs the built server. At 3 GiB, with a card on every line, a shuffled upload took 30 to 110
+seconds, by how busy the machine was, and 30 MB of memory.
 
 ## The code
 
