@@ -13,6 +13,11 @@
 7. Nobody can read or change another person's upload.
 8. `OPEN` never resumes an upload that has a different id.
 9. `FINISH` never says `OK` when the text or its marks are missing or cut.
+10. `send` only succeeds, and COPY only appears, when the server's text is FILE with just the digits in
+    the listed positions masked.
+11. `send` never changes FILE, and never puts a card's digit or the token in a file or a message.
+12. `send` never deletes an upload, and its memory doesn't grow with FILE's size or the number of cards.
+13. A command that fails prints nothing on standard output, and leaves no partial file.
 
 ## Other rules
 - Every stretch of digit groups that passes the rules is masked, so a group beside a card is masked
@@ -34,3 +39,11 @@
 - Deleting an upload that doesn't exist succeeds.
 - A connection that's silent for a minute is closed, and so is one whose request takes five minutes
   to arrive. Its uploads can be resumed.
+- SENT leaves out a piece whose `OK` never arrived, even if the server kept it.
+- A FILE that changes while it's being compared fails with `differs`, even if it was only touched.
+- A command connects again once the server has been silent for half of `--wait`, but at least 3 and at
+  most 15 seconds. `OPEN` and `FINISH` get a second more for each 64 MiB, and each silence in a row
+  doubles the time.
+- A message never quotes the server, so a refusal that README.md doesn't list counts as `bad_reply`.
+- If COPY or COPY.positions is a link, the file that it leads to is replaced. Like the server's files,
+  a new one can only be read by its owner.
