@@ -53,6 +53,7 @@ are in bytes. Requests may be pipelined, and several connections may work on one
 | `READ name offset size` | Reads masked text, up to the first byte that isn't released. | `TEXT n`, then n bytes and a newline |
 | `FINISH name` | Lists the cards. If anything is missing, it sends the `NEED` lines and `ERR incomplete`. | `MASKED offset size` for each card |
 | `DELETE name` | Removes an upload and its files. | |
+| `LIST` | Lists your uploads, in byte order of their names. `needed` is how many bytes `OPEN` would ask for now. | `UPLOAD name size needed id` for each, with no id if it has none |
 
 A piece's `OK` doesn't cover its undecided edges, which a restart loses. So keep the transcript until
 `FINISH` succeeds, and send whatever that asks for.

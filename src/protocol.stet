@@ -27,6 +27,18 @@ pub type Request =
   | read(name: Name, offset: Offset, size: PieceSize)
   | finish(name: Name)
   | delete(name: Name)
+  | list
+
+// What LIST says of an upload. `needed` is how many bytes OPEN would ask for.
+pub data Summary { name: Name, size: Offset, needed: Offset, transcript_id: Name? }
+
+pub fn Summary.line(self) -> Text {
+  "UPLOAD {@name} {@size} {@needed}{id_suffix(@transcript_id)}\n"
+}
+
+fn id_suffix(transcript_id: Name?) -> Text {
+  if transcript_id is some(id) { " {id}" } else { "" }
+}
 
 // The reply is ERR and the name of the case.
 pub type Refusal =
@@ -60,6 +72,7 @@ pub fn parse_request(line: [u8]) -> Request? {
       :read(try Name.of(name), try parse_offset(offset), try parse_piece_size(size))
     ["FINISH", name] => :finish(try Name.of(name))
     ["DELETE", name] => :delete(try Name.of(name))
+    ["LIST"] => :list
     else => none
   }
 }

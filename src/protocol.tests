@@ -15,6 +15,7 @@ test "a line with a bad name, size, id or checksum isn't a request" {
       "OPEN a 1 Tue!",
       "OPEN a 1 {"a".repeat(101)}",
       "OPEN a 1 mon tue",
+      "LIST bo",
       "PIECE a 0 0 {"0".repeat(64)}",
       "PIECE a 0 1048577 {"0".repeat(64)}",
       "PIECE a 0 1 {"0".repeat(62)}",

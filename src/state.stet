@@ -66,6 +66,11 @@ pub const database = saved_state.Database<State>.new()
 
 pub fn State.upload(self, key: Key) -> Upload? { @uploads.get(key) }
 
+// Returns the names of a user's uploads, in byte order.
+pub fn State.names(self, user: Str) -> List<Name> {
+  @uploads.all_with_key(it => it.user, user).keys().map(key => key.name)
+}
+
 pub fn State.check_room_for_upload(self, user: Str, limit: Int) {
   if @uploads.count_by(it => it.user, user) >= limit { fail Refusal.too_many_uploads }
 }

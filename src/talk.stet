@@ -72,6 +72,7 @@ fn respond(edit connection: Connection, uploads: Uploads, user: Str, request: Re
   claim before Uploads.read(_, key, _, _) { key.user == user }
   claim before Uploads.finish(_, key) { key.user == user }
   claim before Uploads.delete(_, key) { key.user == user }
+  claim before Uploads.list(_, owner) { owner == user }
 
   // A damaged piece goes no further.
   claim before Uploads.add_piece(_, _, _, piece) {
@@ -98,6 +99,7 @@ fn respond(edit connection: Connection, uploads: Uploads, user: Str, request: Re
       }
     }
     :delete(name) => uploads.delete(Key { user, name })
+    :list => connection.send(uploads.list(user).map(summary => summary.line()).join(""))
   }
 
   connection.send("OK\n")

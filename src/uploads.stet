@@ -5,13 +5,14 @@
 // again.
 import error
 import io
+import tasks
 import server/rules
 import server/saved_state
 import server/slots
 import server/store
 import ./cards { Rules }
 import ./files { Files }
-import ./protocol { Name, Offset, Refusal, Span }
+import ./protocol { Name, Offset, Refusal, Span, Summary }
 import ./state { Key, Quotas, State, Upload, database }
 import ./window { Window }
 
@@ -137,6 +138,23 @@ pub fn Uploads.delete(self, key: Key) {
       state.remove_leftovers()
     })
   }
+}
+
+// It takes no locks, so it doesn't wait for a long OPEN or FINISH.
+pub fn Uploads.list(self, user: Str) -> List<Summary> {
+  claim before State.upload(_, key) { key.user == user }
+
+  var summaries = List<Summary>()
+  for name in database.state().names(user) {
+    // Scattered uploads take a while to add up, and others may change or delete them meanwhile.
+    if not tasks.yield_now() { fail Refusal.try_later }
+    state = database.state()
+    upload = state.upload(Key { user, name }) else continue
+    needed = state.needed(upload).sum(span => span.size())
+    summaries.push(Summary { name, size: upload.size, needed, transcript_id: upload.transcript_id })
+  }
+
+  summaries
 }
 
 fn find(key: Key) -> Upload {
