@@ -1,4 +1,4 @@
-// Starts the server. README.md describes its flags and its protocol.
+// Starts the server, or runs a command against one. README.md describes both, and the protocol.
 import cli
 import net
 import settings
@@ -8,6 +8,7 @@ import server/config
 import server/listener
 import server/saved_state
 import ./cards { Check, Length, Rules }
+import ./commands
 import ./files { Files }
 import ./state { Quotas, State, database }
 import ./talk
@@ -18,23 +19,41 @@ claim never uses Files.write_window except [Uploads.add_piece]
 claim never uses State.set_places except [Uploads.add_piece]
 claim never uses Files.save_positions except [Uploads.finish]
 
-// Masks card numbers in transcripts that arrive as unordered pieces. The variable TOKENS lists who
-// may upload, as name:token pairs with commas between them.
+// Masks card numbers in transcripts that arrive as unordered pieces. With no command it's the
+// server, and the variable TOKENS lists who may upload, as name:token pairs with commas between
+// them. A command signs in to a server with the token in the variable TOKEN.
 data Options {
-  listen: net.Address,      // where clients connect
-  data: cli.File,           // the folder for the masked transcripts and the server's records
+  listen: net.Address?,     // where clients connect (required for the server)
+  data: cli.File?,          // the folder for the transcripts and records (required for the server)
   min_digits: Length = 13,  // the fewest digits in a card number
   max_digits: Length = 19,  // the most digits in a card number
   check: Check = :luhn,     // which check digit a card number has to end with
+  command: commands.Command?,
 } where min_digits <= max_digits, "--min-digits is above --max-digits"
 
-Options is cli.Cli { check as "--check" }
+Options is cli.Cli { check as "--check", command as "COMMAND" }
 
-fn main() { run(Quotas {}) }
+pub fn main() -> u8 { run(Quotas {}) }
 
-fn run(quotas: Quotas) {
+fn run(quotas: Quotas) -> u8 {
   system.private_file_modes()  // so that this machine's other users can't read what it saves
   options = cli.read<Options>("seams")
+  command = options.command else {
+    run_server(options, quotas)
+    return 0
+  }
+
+  if (options.listen is not none or options.data is not none)
+      or (options.min_digits, options.max_digits, options.check) != (13, 19, :luhn) {
+    fail cli.invalid("seams", "a command can't take the server's options")
+  }
+
+  commands.run(command)
+}
+
+fn run_server(options: Options, quotas: Quotas) {
+  address = options.listen else fail cli.invalid("seams", "--listen is needed")
+  data = options.data else fail cli.invalid("seams", "--data is needed")
   tokens = read_tokens()
   rules = Rules {
     min_digits: options.min_digits,
@@ -43,9 +62,9 @@ fn run(quotas: Quotas) {
     has_wide_separators: true,
   }
 
-  uploads = Uploads { data: options.data.path(), rules, quotas }
+  uploads = Uploads { data: data.path(), rules, quotas }
   with saved_state.Store = database.open_in(uploads.data) {
-    database.upkeep().run(() => serve(options.listen, tokens, uploads))
+    database.upkeep().run(() => serve(address, tokens, uploads))
   }
 }
 

@@ -719,8 +719,7 @@ test "a LIST beside a piece and a delete shows the upload as it was at some mome
 
 // test/quotas.py reaches the real quotas.
 fn main_with_small_quotas() -> u8 {
-  run(Quotas { uploads_per_user: 2, spans_per_upload: 3 }) catch _ { return 1 }
-  0
+  run(Quotas { uploads_per_user: 2, spans_per_upload: 3 }) catch _ { 1 }
 }
 
 fn with_small_quotas(scenario: fn()) {

@@ -77,6 +77,19 @@ pub fn parse_request(line: [u8]) -> Request? {
   }
 }
 
+pub fn parse_summary(line: Str) -> Summary? {
+  words = line.words().list()
+  (["UPLOAD", name, size, needed] | ["UPLOAD", name, size, needed, _]) = words else return none
+  summary = Summary {
+    name: try Name.of(name),
+    size: try parse_offset(size),
+    needed: try parse_offset(needed),
+    transcript_id: if words.get(4) is some(id) { try Name.of(id) } else { none },
+  }
+
+  if summary.needed <= summary.size { summary } else { none }
+}
+
 fn parse_offset(word: Str) -> Offset? { Offset.of(try word.parse_digits(10)) }
 
 fn parse_piece_size(word: Str) -> PieceSize? { PieceSize.of(try word.parse_digits(10)) }

@@ -1,0 +1,51 @@
+// Why a command fails, and what it tells its user. No message quotes the server or FILE, since
+// either could hold a card or the token.
+import ./protocol { Refusal }
+
+// A command keeps trying after these.
+pub table Trouble | meaning: Str {
+  unreachable     | "the server couldn't be reached"
+  dropped         | "the server dropped the connection"
+  silent          | "the server didn't answer in time"
+  try_later       | "the server is busy, or its disk is full or failing"
+  checksum        | "a piece was damaged on its way"
+  incomplete      | "the server wouldn't finish the upload, but asked for nothing"
+}
+
+// These end a command.
+pub type Failure =
+  | gave_up(Trouble)
+  | refused(Refusal)
+  | no_token
+  | denied
+  | bad_request
+  | bad_reply
+  | interrupted
+
+// Gives the reason, and then says what to do next.
+pub fn Failure.message(self) -> Text {
+  match self {
+    :gave_up(trouble) =>
+      "gave_up: The last trouble was {trouble.name}: {trouble.meaning}. Check --to and the server, "
+        + "and run this again, with a longer --wait if the server is slow."
+    :refused(refusal) => "{refusal.name}: {advice(refusal)}"
+    :no_token => "no_token: Set the variable TOKEN to your token, on one line."
+    :denied => "denied: The server doesn't know this token. Check the variable TOKEN."
+    :bad_request => "bad_request: The server didn't understand a request. Ask its operator whether it's up to date."
+    :bad_reply =>
+      "bad_reply: A reply made no sense. Check that --to is the masking server's address."
+    :interrupted => "interrupted: Run this again to carry on."
+  }
+}
+
+table advice(refusal: Refusal) -> Str {
+  :other_size       => "An upload with this name has another size. Use another name, or delete it."
+  :other_transcript => "An upload with this name has another id. Use another name, or delete it."
+  :unknown_upload   => "The upload was deleted meanwhile. Run this again to send it anew."
+  :out_of_range     => "The upload was replaced meanwhile. Use another name, or delete it."
+  :conflict         => "The upload has other text than FILE. Delete it, and send FILE again."
+  :damaged          => "The server's files are damaged. Delete the upload, and send FILE again."
+  :utf16            => "UTF-16 can't be masked. Delete any upload of it, and send a copy that's in UTF-8."
+  :too_many_uploads => "You have as many uploads as you may. Delete one, and run this again."
+  :too_scattered or :checksum or :incomplete or :try_later => "Run this again to carry on."
+}

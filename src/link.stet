@@ -1,0 +1,138 @@
+// A command's connection to the server. It signs in, and connects again after trouble until too
+// long has passed without progress.
+import backoff
+import net
+import settings
+import tasks
+import ./failure { Failure, Trouble }
+import ./protocol { Refusal }
+
+const bytes_per_read = 256 << 10
+
+pub type Link {
+  server: settings.Peer,
+  token: settings.Secret,
+  wait: Duration,  // how long to go on without progress
+  deadline: MonotonicTime,
+  troubles: List<Trouble> = [],  // those since the last progress
+  socket: net.Conn? = none,
+  patience: Duration = 0s,  // how long the server may be silent during this request
+  input: List<u8> = [],
+  consumed: Size = 0,  // how much of `input` has been used
+}
+
+pub fn Link.new(server: settings.Peer, wait: Duration) -> Link {
+  token = settings.secret("TOKEN") else fail Failure.no_token
+
+  // A second line would be taken for a request.
+  if token.expose().has('\n') { fail Failure.no_token }
+  Link { server, token, wait, deadline: Clock.monotonic() + wait }
+}
+
+pub fn Link.note_progress(edit self) {
+  @deadline = Clock.monotonic() + @wait
+  @troubles.clear()
+}
+
+// Runs `work` on a connection that's signed in. After any trouble it pauses, and runs it on a new
+// one.
+pub fn Link.keep_trying<T: Owned>(edit self, work: fn(edit Link) -> T fails Trouble | Failure) -> T
+    fails Failure {
+  loop {
+    began = Clock.monotonic()
+    return ({
+      if @socket is none { @connect() }
+      work(edit self)
+    }) catch Trouble(trouble) {
+      @socket = none
+
+      // A try that the deadline cut off at once doesn't show that the server has gone silent.
+      was_cut_off = trouble is :silent and @deadline - began < 500ms
+      if @troubles.is_empty() or not was_cut_off { @troubles.push(trouble) }
+      @pause()
+      continue
+    }
+  }
+}
+
+fn Link.pause(edit self) {
+  delay = backoff.delay_after(@troubles.size, 50ms, 2s)
+  if tasks.sleep(min(delay, @time_left())) is not :woke { fail Failure.interrupted }
+  if @time_left() == 0s { fail Failure.gave_up(@troubles[@troubles.size - 1]) }
+}
+
+fn Link.time_left(self) -> Duration { max(@deadline - Clock.monotonic(), 0s) }
+
+fn Link.connect(edit self) {
+  @socket = tasks.limit_waits(@time_left(), () => net.connect(@server.host, @server.port)) catch e {
+    fail if e.cause is :timed_out | :stopped { Trouble.silent } else { Trouble.unreachable }
+  }
+
+  @input.clear()
+  @consumed = 0
+  @request("AUTH {@token.expose()}\n")
+  @read_ok()
+}
+
+// Sends a request. `extra_time` is for one that the server may be slow to answer.
+pub fn Link.request(edit self, bytes: [u8], extra_time: Duration = 0s) {
+  // A dead connection looks like a slow server, so each silence in a row gets twice as long. The
+  // deadline comes long before the last doubling.
+  silences = min(@troubles.count(trouble => trouble is :silent), 20)
+  @patience = (max(3s, min(@wait / 2, 15s)) + extra_time) * (1 << silences)
+
+  socket = @socket else panic("requests are only made in keep_trying")
+  (ending, _) = tasks.limit_waits(@time_left(), () => net.write_counted(socket, bytes, @patience))
+  match ending {
+    :sent => {}
+    :closed | :malformed => fail Trouble.dropped
+    :timed_out | :canceled => fail Trouble.silent
+  }
+}
+
+// Returns a reply's next line, or none at its OK. It fails if the reply ends with ERR.
+pub fn Link.read_line(edit self) -> Text? {
+  loop {
+    rest = @input[@consumed..]
+    if rest.first_items(protocol.max_line_size).find('\n') is some(size) {
+      line = copy rest[..size].utf8() else fail Failure.bad_reply
+      @consumed += size + 1
+      if line.strip_prefix("ERR ") is some(reason) { fail_for(reason) }
+      return if line == "OK" { none } else { line }
+    }
+
+    if rest.size >= protocol.max_line_size { fail Failure.bad_reply }
+    @receive()
+  }
+}
+
+pub fn Link.read_ok(edit self) {
+  if @read_line() is not none { fail Failure.bad_reply }
+}
+
+fn Link.receive(edit self) {
+  @input.remove_range(0, @consumed)
+  @consumed = 0
+  socket = @socket else panic("replies are only read in keep_trying")
+  ending = tasks.limit_waits(@time_left(), () => {
+    net.read_or_idle(socket, edit @input, bytes_per_read, @patience)
+  })
+
+  match ending {
+    :ok(_) => {}
+    :closed | :malformed => fail Trouble.dropped
+    :timed_out | :canceled => fail Trouble.silent
+  }
+}
+
+fn fail_for(reason: Str) -> never {
+  match Refusal.from_name(reason) {
+    some(:try_later) => fail Trouble.try_later
+    some(:checksum) => fail Trouble.checksum
+    some(:incomplete) => fail Trouble.incomplete
+    some(refusal) => fail Failure.refused(refusal)
+    none if reason == "denied" => fail Failure.denied
+    none if reason == "bad_request" => fail Failure.bad_request
+    none => fail Failure.bad_reply
+  }
+}
