@@ -1,5 +1,6 @@
 // Why a command fails, and what it tells its user. No message quotes the server or FILE, since
 // either could hold a card or the token.
+import system { FsError }
 import ./protocol { Refusal }
 
 // A command keeps trying after these.
@@ -21,6 +22,9 @@ pub type Failure =
   | bad_request
   | bad_reply
   | interrupted
+  | unreadable(FsError)
+  | differs
+  | temp_file(FsError)
 
 // Gives the reason, and then says what to do next.
 pub fn Failure.message(self) -> Text {
@@ -35,6 +39,13 @@ pub fn Failure.message(self) -> Text {
     :bad_reply =>
       "bad_reply: A reply made no sense. Check that --to is the masking server's address."
     :interrupted => "interrupted: Run this again to carry on."
+    :unreadable(why) =>
+      "unreadable: FILE can't be read ({why.name}). Name a regular file that you may read."
+    :differs => "differs: The server's text isn't FILE's, so don't pass it on. Once nothing is "
+      + "writing FILE, delete the upload and send it again, or use another name."
+    :temp_file(why) =>
+      "temp_file: The list of positions can't be stored ({why.name}). Set TMPDIR to "
+        + "a folder that has room, and run this again."
   }
 }
 

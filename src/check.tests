@@ -1,0 +1,79 @@
+import io
+import system { FakeDisk, FakeEnv }
+
+with Fs, Disk, FileInfo, FileControl = FakeDisk.new(), Env = FakeEnv {}
+
+// Compares `text` with a file that has `original`, and returns whether it passed and what was kept.
+fn compare_by(
+  read_size: Size,
+  text: [u8],
+  original: [u8],
+  listed: [Span],
+  batch_size: Size = 2,
+) -> (Bool, List<u8>) {
+  Fs.files["chat.log"] = copy original
+  var positions = Positions(batch_size), kept = List<u8>()
+  for position in listed { positions.add(position) }
+  expect positions.count() == listed.size and io.list_names("/tmp") == []
+
+  compare(
+    "chat.log",
+    text.size,
+    positions,
+    span => copy text[span.start..span.end].first_items(read_size),
+    bytes => kept.extend(bytes),
+  ) catch Failure(:differs) {
+    return (false, kept)
+  }
+
+  (true, kept)
+}
+
+type Byte = digit | other_digit | asterisk | letter
+
+table byte_of(byte: Byte) -> u8 {
+  :digit       => '4'
+  :other_digit => '1'
+  :asterisk    => '*'
+  :letter      => 'x'
+}
+
+test "just FILE with its listed digits masked passes, wherever reads and batches end" (
+  drawn: List<(Byte, Bool)>,
+  change: (u8, Byte)?,
+  read_size: u8,
+  batch_size: u8,
+) {
+  original = drawn.map(((byte, _)) => byte_of(byte))
+  masked = drawn.map(((byte, is_listed)) => {
+    byte_of(if is_listed and byte is :digit | :other_digit { :asterisk } else { byte })
+  })
+
+  var listed = List<Span>(), start = 0
+  for run in drawn.chunks_by(((_, is_listed)) => is_listed) {
+    if run[0].1 { listed.push(Span { start, end: start + run.size }) }
+    start += run.size
+  }
+
+  var text = copy masked
+  if change is some((at, byte)) and text.size > 0 { text[Int(at) % text.size] = byte_of(byte) }
+  (has_passed, kept) = compare_by(1 + read_size % 9, text, original, listed, 1 + batch_size % 3)
+  expect has_passed == (text == masked)
+  expect if has_passed { kept == text } else { masked.starts_with(kept) }
+}
+
+test "a FILE that's longer or shorter than the text differs" {
+  expect compare_by(9, "hello", each("hello!", "hell", ""), []) == (false, [])
+}
+
+test "a server that has no text to give differs" {
+  expect compare_by(0, "hello", "hello", []) == (false, [])
+}
+
+test "no digit of FILE's card is kept when the server's number only differs at its end" {
+  gap = "\u{2013}".repeat(3)
+  all_but_last = "x".repeat(300) + "4{gap}" + "1{gap}".repeat(14)
+  (has_passed, kept) =
+    compare_by(1 + 7 * each(0..60), "{all_but_last}2 ok", "{all_but_last}1 ok", [])
+  expect not has_passed and not kept.any(byte => byte.is_digit())
+}
