@@ -1,8 +1,12 @@
 // These tests run the real main as a command on the machine "desk". It talks to the real server, or
 // to one that the test plays line by line.
+import codec
+import file_details
+import sha256
+import system
 import server/scenarios {
-  CommandResult, HostProcess, TestHost, checkpoint, close, host, kill, listen_at, start, wait,
-  write_bytes,
+  CommandResult, HostProcess, TestHost, checkpoint, close, host, kill, listen_at, read_file,
+  remove_file, start, wait, write_bytes, write_file,
 }
 import ./main
 
@@ -20,8 +24,21 @@ const server_settings: List<Text> = [
 
 fn desk() -> TestHost { host("desk") }
 
+const chat = "Use card 4111 1111 1111-1111, thx"
+const masked_chat = "Use card **** **** ****-****, thx"
+const text_on_server = "data/transcripts/ann/chat.txt"
+
+fn set_modified(path: Path, seconds: Int) {
+  time = system.FileTime.from_seconds(seconds, 999_999_999)
+  desk().run_function(() => file_details.set_times(path, time, time) catch e { panic("{e}") })
+}
+
 fn with_server(scenario: fn()) {
-  scenarios.run(main.main, settings: server_settings, scenario)
+  scenarios.run(main.main, settings: server_settings, () => {
+    desk().write_file("chat.log", chat)
+    set_modified("chat.log", 1799400000)
+    scenario()
+  })
 }
 
 fn run_on_desk(arguments: Str) -> CommandResult {
@@ -58,7 +75,7 @@ fn now() -> Duration { Duration.from_ms(checkpoint().at) }
 
 // Runs `scenario` with no real server, once the command has connected to the test and signed in.
 fn with_played_server(arguments: Str, scenario: fn(HostProcess)) {
-  scenarios.run(main.main, autostart: false, () => {
+  scenarios.run(main.main, autostart: false, files: [("chat.log", chat)], () => {
     listen_at("played", 8090)
     command = scenarios.start_command("TOKEN={token} {arguments} --to 127.0.0.1:8090")
     expect answer("") == "AUTH {token}\n"
@@ -124,6 +141,154 @@ test "a token that's wrong, missing or on two lines ends a command at once, and 
     began = now()
     expect reason(desk().run_command("{setting} list --to server:8090")) == expected
     expect now() - began < 1s
+  })
+}
+
+// ## Sending
+
+fn piece_request(offset: Int, piece: Str) -> Text {
+  "PIECE chat {offset} {piece.size} {codec.hex(sha256.sha256(piece))}\n{piece}"
+}
+
+fn sent(size: Int) -> CommandResult { printed("chat: 33 bytes, {size} sent, 1 masked\n") }
+
+const send_chat = "send --name chat --id mon chat.log"
+
+test "send uploads a file once, with its modification time as the id" {
+  with_server(() => {
+    expect run_on_desk("send --name chat chat.log") == sent(33)
+    expect read_file(text_on_server) == masked_chat
+    expect run_on_desk("send --name chat chat.log") == sent(0)
+    expect run_on_desk("list") == printed("UPLOAD chat 33 0 1799400000\n")
+  })
+}
+
+test "send carries on with an upload, and sends again what a restart lost" {
+  (has_restarted, size) = each((false, 17), (true, 23))
+  with_server(() => {
+    _ = by_protocol("OPEN chat 33 mon\n" + piece_request(0, chat[..16]))
+    if has_restarted { start(server_settings) }
+    expect run_on_desk(send_chat) == sent(size)
+  })
+}
+
+test "another file that's sent with the same name, size and id differs" {
+  with_server(() => {
+    send_day = "send --name day --id mon day.log"
+    desk().write_file("day.log", "pay 4111 1111 1111 1112 ok")
+    expect run_on_desk(send_day) == printed("day: 26 bytes, 26 sent, 0 masked\n")
+    desk().write_file("day.log", "pay 4111 1111 1111 1111 ok")
+    expect reason(run_on_desk(send_day)) == "differs"
+    expect run_on_desk("list") == printed("UPLOAD day 26 0 mon\n")
+  })
+}
+
+test "a file that's missing, a folder or UTF-16 is refused before anything is opened" {
+  (file, expected) = each(
+    ("missing", "unreadable"),
+    (".", "unreadable"),
+    ("/dev/null", "unreadable"),
+    ("little", "utf16"),
+    ("big", "utf16"),
+  )
+  with_server(() => {
+    desk().write_file("little", concat([[0xff, 0xfe], chat.bytes.flat_map(byte => [byte, 0])]))
+    desk().write_file("big", [0xfe, 0xff])
+    expect reason(run_on_desk("send --name chat {file}")) == expected
+    expect run_on_desk("list") == printed("")
+  })
+}
+
+// The requests of an undisturbed `send_chat` after it has signed in, and the replies to them.
+fn usual_talk() -> List<(Text, Text)> {
+  [
+    ("OPEN chat 33 mon\n", "NEED 0 33\nOK\n"),
+    (piece_request(0, chat), "OK\n"),
+    ("FINISH chat\n", "MASKED 9 19\nOK\n"),
+    ("READ chat 0 33\n", "TEXT 33\n{masked_chat}\nOK\n"),
+    ("OPEN chat 33 mon\n", "OK\n"),
+  ]
+}
+
+// Plays the usual talk up to the request with this index, which is left unanswered.
+fn play_until(last: Int) {
+  talk = usual_talk()
+  for index in 0..=last {
+    expect answer(if index == 0 { "OK\n" } else { talk[index - 1].1 }) == talk[index].0
+  }
+}
+
+// Plays the rest of the usual talk, for as long as the command goes on.
+fn play_from(first: Int) {
+  for (_, reply) in usual_talk()[first..] {
+    if answer(reply) == "" { return }
+  }
+}
+
+test "send gives FINISH just what it asks for, and reads on from a short text" {
+  with_played_server(send_chat, command => {
+    play_until(2)
+    expect answer("NEED 9 4\nNEED 14 2\nERR incomplete\n") == piece_request(9, "4111")
+    expect answer("OK\n") == piece_request(14, "11")
+    expect answer("OK\n") == "FINISH chat\n"
+    expect answer("MASKED 9 19\nOK\n") == "READ chat 0 33\n"
+    expect answer("TEXT 11\n{masked_chat[..11]}\nOK\n") == "READ chat 11 22\n"
+    expect answer("TEXT 22\n{masked_chat[11..]}\nOK\n") == "OPEN chat 33 mon\n"
+    _ = answer("OK\n")
+    expect result_of(command) == sent(39)
+  })
+}
+
+test "send fails at once if a reply is a refusal, makes no sense or doesn't fit FILE" {
+  (step, reply, expected) = each(
+    (0, "ERR other_size\n", "other_size"),
+    (0, "NEED 0 34\nOK\n", "bad_reply"),
+    (0, "NEED 0 0\nOK\n", "bad_reply"),
+    (0, "NEED 0 9\nNEED 8 25\nOK\n", "bad_reply"),
+    (0, "NEED 17179869184 1\nOK\n", "bad_reply"),
+    (1, "ERR conflict\n", "conflict"),
+    (1, "NEED 0 33\nOK\n", "bad_reply"),
+    (2, "NEED 0 33\nOK\n", "bad_reply"),
+    (2, "MASKED 9 19\nERR incomplete\n", "bad_reply"),
+    (2, "MASKED 9 25\nOK\n", "bad_reply"),
+    (2, "MASKED 19 9\nMASKED 9 9\nOK\n", "bad_reply"),
+    (2, "MASKED 9 18\nOK\n", "differs"),
+    (2, "OK\n", "differs"),
+    (3, "ERR unknown_upload\n", "unknown_upload"),
+    (3, "OK\n", "bad_reply"),
+    (3, "TEXT 34\n{masked_chat}!\nOK\n", "bad_reply"),
+    (3, "TEXT 32\n{masked_chat}\nOK\n", "bad_reply"),
+    (3, "TEXT 33\n{chat}\nOK\n", "differs"),
+    (3, "TEXT 0\n\nOK\n", "differs"),
+    (4, "ERR other_size\n", "other_size"),
+    (4, "NEED 0 33\nOK\n", "differs"),
+  )
+  with_played_server(send_chat, command => {
+    play_until(step)
+    if answer(reply) != "" { play_from(step + 1) }
+    expect command.exit_code() is not none
+    expect reason(result_of(command)) == expected
+  })
+}
+
+type Change = rewritten | replaced | grown | cut
+
+test "a FILE that changes while it's sent or read back differs" {
+  with_played_server(send_chat, command => {
+    step = each(1..=3)
+    play_until(step)
+    match each(Change.all) {
+      :rewritten => write_file("chat.log", chat.replace("thx", "bye"))
+      :replaced => {
+        remove_file("chat.log")
+        write_file("chat.log", chat.replace("thx", "bye"))
+      }
+      :grown => write_file("chat.log", "{chat}!")
+      :cut => write_file("chat.log", chat[..32])
+    }
+
+    play_from(step)
+    expect reason(result_of(command)) == "differs"
   })
 }
 

@@ -23,6 +23,7 @@ pub type Failure =
   | bad_reply
   | interrupted
   | unreadable(FsError)
+  | too_large
   | differs
   | temp_file(FsError)
 
@@ -41,6 +42,7 @@ pub fn Failure.message(self) -> Text {
     :interrupted => "interrupted: Run this again to carry on."
     :unreadable(why) =>
       "unreadable: FILE can't be read ({why.name}). Name a regular file that you may read."
+    :too_large => "too_large: FILE is over 16 GiB. Split it between two lines, and send each part."
     :differs => "differs: The server's text isn't FILE's, so don't pass it on. Once nothing is "
       + "writing FILE, delete the upload and send it again, or use another name."
     :temp_file(why) =>

@@ -110,6 +110,12 @@ pub fn Link.read_ok(edit self) {
   if @read_line() is not none { fail Failure.bad_reply }
 }
 
+pub fn Link.read_exact(edit self, size: Size) -> List<u8> {
+  while @input.size - @consumed < size { @receive() }
+  @consumed += size
+  copy @input[@consumed - size..@consumed]
+}
+
 fn Link.receive(edit self) {
   @input.remove_range(0, @consumed)
   @consumed = 0

@@ -23,7 +23,7 @@ pub fn Positions.batch_count(self) -> Int { @saved_batches + 1 }
 // It has to come after all those that were added before it.
 pub fn Positions.add(edit self, position: Span) {
   if @last_batch.size == @batch_size {
-    @save_batch() catch e { fail Failure.temp_file(e.reason) }
+    @save_batch() catch io.Error(e) { fail Failure.temp_file(e.reason) }
   }
 
   @last_batch.push(position)
@@ -45,8 +45,11 @@ fn Positions.save_batch(edit self) {
 // `load` adds just this name to the program's limits. Listing the whole temporary folder in
 // package.stet would give it to the server too.
 fn create_unnamed_file() -> io.File {
-  path = settings.load(() => Path.read("{io.temp_folder()}/seams-{Random.below(1 << 62)}"))
-    else fail io.error(io.temp_folder(), :invalid)
+  path = settings.load(() => {
+    folder = if Env.get("TMPDIR") is some(given) and given != "" { "{given}" } else { "/tmp" }
+    Path.read("{folder}/seams-{Random.below(1 << 62)}")
+  }) else panic("it isn't empty, and has no zero byte")
+
   file = io.create_new(path, replacing: none)
   as_cleanup(() => io.remove(path, durable: false))
   file

@@ -90,6 +90,13 @@ pub fn parse_summary(line: Str) -> Summary? {
   if summary.needed <= summary.size { summary } else { none }
 }
 
+// Reads a NEED or a MASKED line.
+pub fn parse_span(line: Str, prefix: Str) -> Span? {
+  (offset, size) = (try line.strip_prefix(prefix)).cut(' ')
+  start = try parse_offset(offset)
+  Span { start, end: try Offset.of(start + try parse_offset(try size)) }
+}
+
 fn parse_offset(word: Str) -> Offset? { Offset.of(try word.parse_digits(10)) }
 
 fn parse_piece_size(word: Str) -> PieceSize? { PieceSize.of(try word.parse_digits(10)) }

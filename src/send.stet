@@ -1,0 +1,82 @@
+// Uploads a transcript, and checks what the server made of it.
+import ./check
+import ./client
+import ./failure { Failure, Trouble }
+import ./link { Link }
+import ./positions { Positions }
+import ./protocol { Name, Offset, Span }
+import ./transcript { Transcript }
+
+pub data Report { size: Offset, sent: Int, masked: Int }
+
+pub fn send(edit server: Link, name: Name, given_id: Name?, path: Path) -> Report {
+  transcript = Transcript.open(path)
+  size = Offset.of(transcript.opened_as.size) else fail Failure.too_large
+  refuse_utf16(transcript)
+  id = given_id else "{transcript.opened_as.modified.seconds}"
+  target = client.Target { name, size, id }
+
+  var sent = 0
+  positions = server.keep_trying(link => upload(edit link, target, transcript, edit sent))
+  verify(edit server, target, path, positions, _ => {})
+  Report { size, sent, masked: positions.count() }
+}
+
+fn refuse_utf16(transcript: Transcript) {
+  start = transcript.read(Span { start: 0, end: min(transcript.opened_as.size, 2) })
+  if start is [0xff, 0xfe] | [0xfe, 0xff] { fail Failure.refused(:utf16) }
+}
+
+// Sends what the server asks for until it finishes the upload. The pieces go in order, so even an
+// upload that's too scattered takes them.
+fn upload(
+  edit link: Link,
+  target: client.Target,
+  transcript: Transcript,
+  edit sent: Int,
+) -> Positions {
+  refuse_utf16(transcript)  // It may have been written anew while the server was away.
+  var needed = client.open(edit link, target)
+  loop {
+    for span in needed {
+      for start in span.start..span.end by protocol.max_piece_size {
+        piece = transcript.read(Span { start, end: min(start + protocol.max_piece_size, span.end) })
+        client.send_piece(edit link, target.name, start, piece)
+        sent += piece.size
+        link.note_progress()
+      }
+    }
+
+    match client.finish(edit link, target) {
+      :finished(positions) => return positions
+      :incomplete(more) => needed = more
+    }
+  }
+}
+
+fn verify<E>(
+  edit server: Link,
+  target: client.Target,
+  path: Path,
+  positions: Positions,
+  keep: fn([u8]) fails E,
+) fails E | Failure {
+  check.compare(
+    path,
+    target.size,
+    positions,
+    span => read_back(edit server, target.name, span),
+    keep,
+  )
+
+  // Only OPEN checks the size and the id, and the upload may have been replaced since the last one.
+  if not server.keep_trying(link => client.open(edit link, target)).is_empty() {
+    fail Failure.differs
+  }
+}
+
+fn read_back(edit server: Link, name: Name, span: Span) -> List<u8> {
+  text = server.keep_trying(link => client.read(edit link, name, span))
+  server.note_progress()
+  text
+}
