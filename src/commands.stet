@@ -2,8 +2,10 @@
 import cli
 import io
 import settings
+import sockets
 import system
 import ./client
+import ./copies { Copies }
 import ./link { Link }
 import ./protocol { Name }
 import ./send
@@ -19,6 +21,7 @@ pub data SendOptions {
   to: settings.Peer,  // the server
   name: Name,         // the upload's name
   id: Name?,          // the transcript's id, in place of FILE's modification time
+  out: cli.File?,     // where to save the masked text, with its positions in COPY.positions
   wait: Wait = 300,   // how long to keep trying without progress
 }
 
@@ -36,14 +39,23 @@ pub data DeleteOptions {
 pub Command is cli.Cli
 
 pub SendOptions is cli.Cli {
-  name as "--name NAME", id as "--id ID", wait as "--wait SECONDS"
+  name as "--name NAME", id as "--id ID", out as "--out COPY", wait as "--wait SECONDS"
 }
 
 pub ListOptions is cli.Cli { wait as "--wait SECONDS" }
 pub DeleteOptions is cli.Cli { name as "--name NAME", wait as "--wait SECONDS" }
 
-pub fn run(command: Command) -> u8 {
-  output = carry_out(command) catch failure {
+// `positions_path` is COPY.positions, if there's a COPY.
+pub fn run(command: Command, positions_path: Path?) -> u8 {
+  // A signal cancels the work, so that it removes its draft.
+  (exit_code, signal) =
+    sockets.until_signal([:int, :term, :hup], 5s, () => run_and_print(command, positions_path))
+  if exit_code != 0 and signal is some(received) { Signals.exit_with_signal(received) }
+  exit_code
+}
+
+fn run_and_print(command: Command, positions_path: Path?) -> u8 {
+  output = carry_out(command, positions_path) catch failure {
     return io.report(1, "seams: {system.unquoted_line(failure.message())}")
   }
 
@@ -55,11 +67,16 @@ pub fn run(command: Command) -> u8 {
 }
 
 // Returns what to print, so that a command that fails prints nothing.
-fn carry_out(command: Command) -> Text {
+fn carry_out(command: Command, positions_path: Path?) -> Text {
   match command {
     :send(file, options) => {
       var server = Link(options.to, Duration.from_seconds(options.wait))
-      report = send.send(edit server, options.name, options.id, file.path())
+      out = options.out.map(text => Copies {
+        text: text.path(),
+        positions: positions_path else panic("there's a COPY"),
+      })
+
+      report = send.send(edit server, options.name, options.id, file.path(), out)
       "{options.name}: {report.size} bytes, {report.sent} sent, {report.masked} masked\n"
     }
     :list(options) => {

@@ -2,11 +2,12 @@
 // to one that the test plays line by line.
 import codec
 import file_details
+import io
 import sha256
 import system
 import server/scenarios {
-  CommandResult, HostProcess, TestHost, checkpoint, close, host, kill, listen_at, read_file,
-  remove_file, start, wait, write_bytes, write_file,
+  CommandResult, HostProcess, TestHost, checkpoint, close, host, kill, listen_at, main_host,
+  read_file, remove_file, start, wait, write_bytes, write_file,
 }
 import ./main
 
@@ -30,7 +31,7 @@ const text_on_server = "data/transcripts/ann/chat.txt"
 
 fn set_modified(path: Path, seconds: Int) {
   time = system.FileTime.from_seconds(seconds, 999_999_999)
-  desk().run_function(() => file_details.set_times(path, time, time) catch e { panic("{e}") })
+  desk().run_function(() => file_details.set_times(path, time, time))
 }
 
 fn with_server(scenario: fn()) {
@@ -178,7 +179,9 @@ test "another file that's sent with the same name, size and id differs" {
     desk().write_file("day.log", "pay 4111 1111 1111 1112 ok")
     expect run_on_desk(send_day) == printed("day: 26 bytes, 26 sent, 0 masked\n")
     desk().write_file("day.log", "pay 4111 1111 1111 1111 ok")
-    expect reason(run_on_desk(send_day)) == "differs"
+    before = files_on(desk())
+    expect reason(run_on_desk("{send_day} --out safe.txt")) == "differs"
+    expect files_on(desk()) == before
     expect run_on_desk("list") == printed("UPLOAD day 26 0 mon\n")
   })
 }
@@ -263,11 +266,12 @@ test "send fails at once if a reply is a refusal, makes no sense or doesn't fit 
     (4, "ERR other_size\n", "other_size"),
     (4, "NEED 0 33\nOK\n", "differs"),
   )
-  with_played_server(send_chat, command => {
+  with_played_server("{send_chat} --out safe.txt", command => {
     play_until(step)
     if answer(reply) != "" { play_from(step + 1) }
     expect command.exit_code() is not none
     expect reason(result_of(command)) == expected
+    expect files_on(main_host()) == [("chat.log", chat)]
   })
 }
 
@@ -289,6 +293,115 @@ test "a FILE that changes while it's sent or read back differs" {
 
     play_from(step)
     expect reason(result_of(command)) == "differs"
+  })
+}
+
+// ## Copies
+
+const save_chat = "send --name chat --out safe.txt chat.log"
+
+// Returns each of a machine's files and what it holds, even if it's hidden.
+fn files_on(machine: TestHost) -> List<(Text, Text)> {
+  machine.edit_disk(disk => disk.files.map((path, bytes) => (path, bytes.utf8_lossy()))).sorted()
+}
+
+fn saved_files() -> List<(Text, Text)> {
+  [("chat.log", chat), ("safe.txt", masked_chat), ("safe.txt.positions", "MASKED 9 19\n")]
+}
+
+fn write_earlier_copies(machine: TestHost) {
+  for path in ["safe.txt", "safe.txt.positions"] { machine.write_file(path, "earlier") }
+}
+
+test "send saves the masked text and its positions, in place of any earlier files" {
+  with_server(() => {
+    if each(false, true) { write_earlier_copies(desk()) }
+    for size in [33, 0] {
+      expect run_on_desk(save_chat) == sent(size)
+      expect files_on(desk()) == saved_files()
+    }
+
+    desk().write_file("empty", "")
+    expect run_on_desk("send --name none --out safe.txt empty")
+      == printed("none: 0 bytes, 0 sent, 0 masked\n")
+    expect desk().read_file("safe.txt") == "" and desk().read_file("safe.txt.positions") == ""
+  })
+}
+
+test "a file with a later time is another transcript, until the first is deleted" {
+  with_server(() => {
+    expect run_on_desk(save_chat) == sent(33)
+    set_modified("chat.log", 1799400000 + 86400)
+    expect reason(run_on_desk(save_chat)) == "other_transcript"
+    expect files_on(desk()) == saved_files() and read_file(text_on_server) == masked_chat
+    expect run_on_desk("list") == printed("UPLOAD chat 33 0 1799400000\n")
+
+    for _ in 0..2 { expect run_on_desk("delete --name chat") == printed("") }
+    expect run_on_desk(save_chat) == sent(33)
+  })
+}
+
+test "a text that's cut or changed on the server leaves the copies as they were" {
+  (text, expected) = each((masked_chat[..32], "damaged"), ("X{masked_chat[1..]}", "differs"))
+  with_server(() => {
+    expect run_on_desk(save_chat) == sent(33)
+    write_file(text_on_server, text)
+    expect reason(run_on_desk(save_chat)) == expected
+    expect files_on(desk()) == saved_files()
+  })
+}
+
+test "copies that would replace FILE are refused before anything is opened" {
+  arguments = each(
+    "--out chat.log chat.log",
+    "--out ./chat.log link",
+    "--out link chat.log",
+    "--out hard chat.log",
+    "--out safe safe.positions",
+    "--out b .b.af63df4c8601f1a5.saving~",
+  )
+  with_server(() => {
+    for path in ["safe.positions", ".b.af63df4c8601f1a5.saving~"] { desk().write_file(path, chat) }
+    desk().run_function(() => {
+      file_details.make_symlink("chat.log", "link")
+      file_details.make_hard_link("chat.log", "hard")
+    })
+
+    before = files_on(desk())
+    expect reason(run_on_desk("send --name chat {arguments}")) == "same_file"
+    expect files_on(desk()) == before and run_on_desk("list") == printed("")
+  })
+}
+
+test "a FILE that becomes a link to COPY during the upload isn't replaced either" {
+  with_played_server("{send_chat} --out safe.txt", command => {
+    play_until(2)
+    main_host().run_function(() => {
+      io.rename("chat.log", "safe.txt")
+      file_details.make_symlink("safe.txt", "chat.log")
+    })
+
+    play_from(2)
+    expect reason(result_of(command)) == "same_file" and read_file("safe.txt") == chat
+  })
+}
+
+test "if either copy can't be saved, neither appears" {
+  (folder, out) = each(("safe.txt", "safe.txt"), ("safe.txt.positions", "safe.txt"), ("a", "b/c"))
+  with_server(() => {
+    desk().write_file("{folder}/kept", "")
+    before = files_on(desk())
+    expect reason(run_on_desk("send --name chat --out {out} chat.log")) == "cant_save"
+    expect files_on(desk()) == before
+  })
+}
+
+test "a send that's interrupted at any request leaves no draft" {
+  with_played_server("{send_chat} --out safe.txt", command => {
+    play_until(each(0..=4))
+    command.signal(each(:int, :term, :hup))
+    expect command.wait_for_exit(1s) is some(code) and code > 128 and command.stdout() == ""
+    expect files_on(main_host()) == [("chat.log", chat)]
   })
 }
 

@@ -24,7 +24,9 @@ pub type Failure =
   | interrupted
   | unreadable(FsError)
   | too_large
+  | same_file
   | differs
+  | cant_save(FsError)
   | temp_file(FsError)
 
 // Gives the reason, and then says what to do next.
@@ -43,6 +45,11 @@ pub fn Failure.message(self) -> Text {
     :unreadable(why) =>
       "unreadable: FILE can't be read ({why.name}). Name a regular file that you may read."
     :too_large => "too_large: FILE is over 16 GiB. Split it between two lines, and send each part."
+    :same_file =>
+      "same_file: Saving COPY or COPY.positions would replace FILE. Give --out another name."
+    :cant_save(why) =>
+      "cant_save: COPY or COPY.positions can't be saved ({why.name}). Check that --out "
+        + "is in a folder that you may write and that has room, and run this again."
     :differs => "differs: The server's text isn't FILE's, so don't pass it on. Once nothing is "
       + "writing FILE, delete the upload and send it again, or use another name."
     :temp_file(why) =>

@@ -48,7 +48,16 @@ fn run(quotas: Quotas) -> u8 {
     fail cli.invalid("seams", "a command can't take the server's options")
   }
 
-  commands.run(command)
+  commands.run(command, positions_path())
+}
+
+// Returns send's COPY.positions. The limits can't name a file beside an argument's, so `load` adds
+// this one name to them. The alternative is to let the program, and so the server, edit any file.
+fn positions_path() -> Path? {
+  settings.load(() => {
+    :send(_, options) = try cli.given<Options>().command else return none
+    Path.read("{(try options.out).text()}.positions")
+  })
 }
 
 fn run_server(options: Options, quotas: Quotas) {

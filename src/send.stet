@@ -1,6 +1,7 @@
 // Uploads a transcript, and checks what the server made of it.
 import ./check
 import ./client
+import ./copies { Copies }
 import ./failure { Failure, Trouble }
 import ./link { Link }
 import ./positions { Positions }
@@ -9,16 +10,23 @@ import ./transcript { Transcript }
 
 pub data Report { size: Offset, sent: Int, masked: Int }
 
-pub fn send(edit server: Link, name: Name, given_id: Name?, path: Path) -> Report {
+pub fn send(edit server: Link, name: Name, given_id: Name?, path: Path, out: Copies?) -> Report {
   transcript = Transcript.open(path)
   size = Offset.of(transcript.opened_as.size) else fail Failure.too_large
   refuse_utf16(transcript)
+  out?.check_spares(path)
   id = given_id else "{transcript.opened_as.modified.seconds}"
   target = client.Target { name, size, id }
 
   var sent = 0
   positions = server.keep_trying(link => upload(edit link, target, transcript, edit sent))
-  verify(edit server, target, path, positions, _ => {})
+  if out is some(copies) {
+    copies.check_spares(path)  // An upload takes a while, and files can be moved meanwhile.
+    copies.save(positions, add => verify(edit server, target, path, positions, add))
+  } else {
+    verify(edit server, target, path, positions, _ => {})
+  }
+
   Report { size, sent, masked: positions.count() }
 }
 
