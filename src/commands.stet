@@ -19,8 +19,8 @@ pub type Wait = Int where 1 <= it <= 86_400
 
 pub data SendOptions {
   to: settings.Peer,  // the server
-  name: Name,         // the upload's name
-  id: Name?,          // the transcript's id, in place of FILE's modification time
+  name: Name,         // the upload's name, which is 1 to 100 of a-z, 0-9, - and _
+  id: Name?,          // an id in the same form, in place of FILE's modification time
   out: cli.File?,     // where to save the masked text, with its positions in COPY.positions
   wait: Wait = 300,   // how long to keep trying without progress
 }
@@ -32,7 +32,7 @@ pub data ListOptions {
 
 pub data DeleteOptions {
   to: settings.Peer,  // the server
-  name: Name,         // the upload's name
+  name: Name,         // the upload's name, which is 1 to 100 of a-z, 0-9, - and _
   wait: Wait = 300,   // how long to keep trying
 }
 

@@ -5,6 +5,7 @@ import file_details
 import io
 import sha256
 import system
+import tasks
 import server/scenarios {
   CommandResult, HostProcess, TestHost, checkpoint, close, host, kill, listen_at, main_host,
   read_file, remove_file, start, wait, write_bytes, write_file,
@@ -183,6 +184,14 @@ test "another file that's sent with the same name, size and id differs" {
     expect reason(run_on_desk("{send_day} --out safe.txt")) == "differs"
     expect files_on(desk()) == before
     expect run_on_desk("list") == printed("UPLOAD day 26 0 mon\n")
+  })
+}
+
+test "a file that only differs in masked digits has the same masked text, so it passes" {
+  with_server(() => {
+    expect run_on_desk(send_chat) == sent(33)
+    desk().write_file("chat.log", "Use card 5555 5555 5555-4444, thx")
+    expect run_on_desk(send_chat) == sent(0)
   })
 }
 
@@ -476,5 +485,139 @@ test "a refusal or a reply that makes no sense ends a command at once, and isn't
     _ = answer(reply)
     expect command.exit_code() is not none
     expect reason(result_of(command)) == expected
+  })
+}
+
+test "send gives up on a server that never answers, or that puts off or spoils every piece" {
+  (reply, trouble) =
+    each(("", "silent"), ("ERR try_later\n", "try_later"), ("ERR checksum\n", "checksum"))
+  with_played_server("{send_chat} --wait 2", command => {
+    began = now()
+    if reply != "" {
+      play_until(1)
+      while command.exit_code() is none {
+        _ = answer(reply)
+        listen_at("played", 8090)
+        if answer("") != "" and answer("OK\n") != "" { _ = answer("NEED 0 33\nOK\n") }
+      }
+    }
+
+    result = result_of(command)
+    expect reason(result) == "gave_up" and result.stderr.contains("trouble was {trouble}")
+    expect 1800ms <= now() - began < 4s
+  })
+}
+
+test "after trouble at any request, send resumes where it can" {
+  step = each(0..=4)
+  reply = each("ERR try_later\n", "ERR checksum\n", "ERR incomplete\n", "O", "")
+  with_played_server("{send_chat} --out safe.txt", command => {
+    play_until(step)
+    _ = write_bytes("played", reply, if reply == "O" { 100ms } else { 20s })
+    resumed = if step < 3 { 0 } else { step }
+    expect accept_again() == usual_talk()[resumed].0
+    play_from(resumed)
+
+    // The played server asks for the piece again, even if it had accepted it.
+    expect result_of(command) == sent(if step == 2 { 66 } else { 33 })
+    expect files_on(main_host()) == saved_files()
+  })
+}
+
+test "each piece that's accepted and each text that's read back starts the wait again" {
+  with_played_server("{send_chat} --wait 2", command => {
+    play_until(0)
+    _ = answer("NEED 0 1\nNEED 2 1\nNEED 4 1\nOK\n")
+    var replies: List<Text> = ["OK\n", "OK\n", "OK\n"]
+    for index in 0..3 {
+      replies.push("TEXT 11\n{masked_chat[11 * index..11 * index + 11]}\nOK\n")
+    }
+
+    for reply in replies {
+      wait(1500ms)
+      if answer(reply) == "FINISH chat\n" { _ = answer("MASKED 9 19\nOK\n") }
+    }
+
+    _ = answer("OK\n")
+    expect result_of(command) == sent(3)
+  })
+}
+
+test "send gives up on a server whose disk stays full, and carries on when it's run again" {
+  with_server(() => {
+    _ = by_protocol("OPEN chat 33 mon\n")
+    main_host().set_disk_fault(:full)
+    began = now()
+    result = run_on_desk("{send_chat} --wait 2")
+    expect reason(result) == "gave_up" and result.stderr.contains("try_later")
+    expect 2s <= now() - began < 2200ms
+
+    main_host().set_disk_fault(:ok)
+    expect run_on_desk(send_chat) == sent(33)
+  })
+}
+
+test "several sends of one file can run at once" {
+  with_server(() => {
+    results = simulate(only: [], () => tasks.map_index(3, _ => run_on_desk(save_chat)))
+    for result in results { expect result == sent(33) or result == sent(0) }
+    expect results.has(sent(33)) and files_on(desk()) == saved_files()
+  })
+}
+
+test "of two files that are sent at once with one name and id, only the server's succeeds" {
+  texts = [chat, "Use code 4111 1111 1111-1112, thx"]
+  with_server(() => {
+    for index, text in texts { desk().write_file("{index}.log", text) }
+    results = simulate(only: [], () => tasks.map_index(2, index => {
+      run_on_desk("send --name chat --id mon --out {index}.txt {index}.log")
+    }))
+
+    winner = if read_file(text_on_server) == masked_chat { 0 } else { 1 }
+    expect results[winner].exit_code == 0
+    expect desk().read_file("{winner}.txt") == read_file(text_on_server)
+    expect reason(results[1 - winner]) is "conflict" | "differs"
+    expect desk().read_file("{1 - winner}.txt") is none
+  })
+}
+
+// This runs many times, with a crash, a power loss or a bad disk on either machine at each step.
+test "whatever fails, each copy is the old one or the new, and running send again completes it" {
+  set_time_limit(120s)
+  with_server(() => {
+    write_earlier_copies(desk())
+    arguments = "{save_chat} --id mon"  // A power loss takes away the time that the test gave FILE.
+
+    // The files are counted as the command ends, since a later power cut can undo a removal.
+    (result, file_count) = simulate(() => (run_on_desk(arguments), files_on(desk()).size))
+
+    text = desk().read_file("safe.txt")
+    positions = desk().read_file("safe.txt.positions")
+    is_new = text == masked_chat and positions == "MASKED 9 19\n"
+    if result.exit_code == 0 {
+      expect is_new
+    } else {
+      expect result.stdout == ""
+      expect is_new or (text == "earlier" and positions is some("earlier" | "MASKED 9 19\n"))
+
+      // A draft only stays if the command was killed or the disk wouldn't remove it.
+      is_stuck = Disk.unlink.calls.any(call => call.result is :failed(why) and why is not :missing)
+      if result.exit_code != 137 and not is_stuck { expect file_count == 3 }
+    }
+
+    expect run_on_desk(arguments).exit_code == 0
+    expect files_on(desk()) == saved_files()
+  })
+}
+
+test "send writes no card's digit and no token, even if the server's text has lost its masks" {
+  with_server(() => {
+    expect run_on_desk(save_chat) == sent(33)
+    write_file(text_on_server, chat)
+    expect reason(run_on_desk(save_chat)) == "differs"
+
+    writes = Disk.write_at.calls.map(write => write.args.data.utf8_lossy())
+    expect writes.count(data => data.contains(masked_chat)) == 2  // The server's, and COPY's.
+    expect not writes.any(data => data.contains("1111") or data.contains(token))
   })
 }

@@ -2,10 +2,11 @@
 """Takes the built server to both of the quotas that README.md gives."""
 import concurrent.futures
 import os
+import subprocess
 import sys
 
 sys.dont_write_bytecode = True
-from load import CLIENTS, Client, Refused, start_server
+from load import CLIENTS, PORT, TOKEN, Client, Refused, start_server
 
 MAX_UPLOADS = 10_000
 MAX_SPANS = 100_000
@@ -47,6 +48,12 @@ def check_too_many_uploads():
         reasons = sum(pool.map(open_share, range(CLIENTS)), [])
     assert (reasons.count(None), reasons.count("too_many_uploads")) == (MAX_UPLOADS, 20)
     assert len(os.listdir("data/transcripts/ann")) == 2 * MAX_UPLOADS
+
+    names = sorted(name[:-4] for name in os.listdir("data/transcripts/ann") if name.endswith(".txt"))
+    listed = subprocess.check_output(
+        [os.environ["PROGRAM"], "list", "--to", f"127.0.0.1:{PORT}"], env={"TOKEN": TOKEN}, text=True
+    )
+    assert listed == "".join(f"UPLOAD {name} 0 0\n" for name in names)
 
 
 server = start_server()

@@ -1,0 +1,135 @@
+#!/usr/bin/env python3
+"""Runs the built program's send command: a large transcript with two kills of the server, and what
+only a real machine shows. LINE_COUNT sets the size of the large transcript."""
+import glob
+import os
+import socket
+import subprocess
+import sys
+import time
+
+sys.dont_write_bytecode = True
+from load import PORT, TOKEN, start_server
+
+LINE = b"Use card 4111 1111 1111-1111, thx\n"
+MASKED_LINE = b"Use card **** **** ****-****, thx\n"
+LINES = int(os.environ.get("LINE_COUNT", 2_000_000))
+LINES_PER_BLOCK = 10_000
+MAX_MEGABYTES = 32  # The large transcript's positions alone would take more.
+
+
+def start(arguments):
+    return subprocess.Popen(
+        [os.environ["PROGRAM"], *arguments.split(), "--to", f"127.0.0.1:{PORT}"],
+        env={**os.environ, "TOKEN": TOKEN, "TMPDIR": os.path.abspath("temp")},
+        stdout=subprocess.PIPE,
+        stderr=subprocess.PIPE,
+        text=True,
+    )
+
+
+def output_of(arguments):
+    command = start(arguments)
+    stdout, stderr = command.communicate()
+    assert (command.returncode, stderr) == (0, ""), stderr
+    return stdout
+
+
+def assert_fails(arguments, reason):
+    command = start(arguments)
+    stdout, stderr = command.communicate()
+    assert (command.returncode, stdout) == (1, "") and stderr.startswith(f"seams: {reason}: "), stderr
+
+
+def check_refused_files():
+    os.mkfifo("pipe")
+    assert_fails("send --name pipe pipe", "unreadable")
+    with open("huge", "wb") as file:
+        file.truncate((16 << 30) + 1)
+    assert_fails("send --name huge huge", "too_large")
+    os.remove("huge")
+    assert output_of("list") == ""
+
+
+def check_giving_up():
+    def assert_gives_up():
+        began = time.monotonic()
+        assert_fails("send --name large --wait 2 large.log", "gave_up")
+        assert 2 <= time.monotonic() - began < 5
+
+    assert_gives_up()
+    with socket.create_server(("127.0.0.1", PORT)):
+        assert_gives_up()
+
+
+def has_sent_a_third():
+    try:
+        with open("data/transcripts/ann/large.txt", "rb") as file:
+            file.seek(LINES // 3 * len(LINE))
+            return file.read(len(LINE)) == MASKED_LINE
+    except FileNotFoundError:
+        return False
+
+
+def has_read_some_back():
+    return any(os.path.getsize(draft) > 0 for draft in glob.glob("copies/.*"))
+
+
+def peak_megabytes(command):
+    with open(f"/proc/{command.pid}/status") as status:
+        return int(status.read().split("VmHWM:")[1].split()[0]) >> 10
+
+
+def check_copies():
+    assert sorted(os.listdir("copies")) == ["safe.txt", "safe.txt.positions"]
+    assert os.listdir("temp") == []
+    with open("copies/safe.txt", "rb") as text, open("copies/safe.txt.positions") as positions:
+        for first in range(0, LINES, LINES_PER_BLOCK):
+            assert text.read(LINES_PER_BLOCK * len(LINE)) == MASKED_LINE * LINES_PER_BLOCK, first
+            numbers = range(first, first + LINES_PER_BLOCK)
+            listed = "".join(f"MASKED {number * len(LINE) + 9} 19\n" for number in numbers)
+            assert positions.read(len(listed)) == listed, first
+        assert not text.read() and not positions.read()
+
+
+def main():
+    for folder in ["copies", "temp"]:
+        os.mkdir(folder)
+    with open("large.log", "wb") as file:
+        for _ in range(LINES // LINES_PER_BLOCK):
+            file.write(LINE * LINES_PER_BLOCK)
+    check_giving_up()
+
+    server, command = start_server(), None
+    try:
+        check_refused_files()
+        began = time.monotonic()
+        command = start("send --name large --out copies/safe.txt large.log")
+        for is_time in [has_sent_a_third, has_read_some_back]:
+            while not is_time():
+                assert command.poll() is None, command.communicate()
+                time.sleep(0.002)
+            server.kill()
+            server.wait()
+            print(f"killed at {time.monotonic() - began:.1f} s, {peak_megabytes(command)} MB")
+            time.sleep(2)
+            assert command.poll() is None and not os.path.exists("copies/safe.txt")
+            assert peak_megabytes(command) < MAX_MEGABYTES
+            server = start_server()
+
+        stdout, stderr = command.communicate()
+        print(f"done at {time.monotonic() - began:.1f} s: {stdout}{stderr}", end="")
+        size = LINES * len(LINE)
+        sent = int(stdout.split()[3])
+        assert stdout == f"large: {size} bytes, {sent} sent, {LINES} masked\n"
+        # The first kill can lose a piece's OK, and an edge's digits.
+        assert command.returncode == 0 and size - (1 << 20) <= sent <= size + 16
+        check_copies()
+    finally:
+        server.kill()
+        if command:
+            command.kill()
+
+
+if __name__ == "__main__":
+    main()
