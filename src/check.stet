@@ -15,11 +15,32 @@ pub fn compare<E>(
   read_back: fn(Span) -> List<u8> fails Failure,
   keep: fn([u8]) fails E,
 ) fails E | Failure {
+  // Every byte has passed, against the bytes that the file had at the same place.
+  claim if succeeds {
+    every at in 0..size {
+      any is_masked_copy(text, _, from, _) returned true { from <= at < from + text.size }
+    }
+  }
+
+  claim before is_masked_copy(_, original, from, _) {
+    any Transcript.read(_, span) returned bytes { span.start == from and bytes == original }
+  }
+
+  claim if succeeds {
+    any Transcript.open(opened) returned file { opened == path and file.opened_as.size == size }
+  }
+
+  claim if succeeds { Transcript.check_unchanged returned _ }
+
   transcript = Transcript.open(path)
   if transcript.opened_as.size != size { fail Failure.differs }
 
   var start: Offset = 0, cursor = Cursor(), passed = List<u8>()
   while start < size {
+    invariant every at in 0..start {
+      any is_masked_copy(part, _, from, _) returned true { from <= at < from + part.size }
+    }
+
     text = read_back(Span { start, end: min(start + protocol.max_piece_size, size) })
     if text.is_empty() { fail Failure.differs }
 
@@ -45,12 +66,36 @@ pub fn compare<E>(
 
 // `text` and `original` are the bytes from `start` on.
 fn is_masked_copy(text: [u8], original: [u8], start: Offset, positions: [Span]) -> Bool {
+  claim result
+    == (text.size == original.size and every at, byte in original {
+      text[at] == if is_digit_in(positions, start + at, byte) { '*' } else { byte }
+    })
+
   var expected = copy original
-  for position in positions {
+  for index, position in positions {
+    invariant expected.size == original.size and every other, byte in original {
+      expected[other]
+        == if is_digit_in(positions[..index], start + other, byte) { '*' } else { byte }
+    }
+
     for at in max(position.start - start, 0)..min(position.end - start, original.size) {
+      invariant expected.size == original.size and every other, byte in original {
+        expected[other]
+          == if is_digit_in(positions[..index], start + other, byte)
+              or (position.start - start <= other < at and byte.is_digit()) {
+                '*'
+              } else {
+                byte
+              }
+      }
+
       if original[at].is_digit() { expected[at] = '*' }
     }
   }
 
   text == expected
+}
+
+spec fn is_digit_in(positions: [Span], offset: Int, byte: u8) -> Bool {
+  byte is '0'..='9' and any position in positions { position.start <= offset < position.end }
 }

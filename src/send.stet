@@ -11,6 +11,15 @@ import ./transcript { Transcript }
 pub data Report { size: Offset, sent: Int, masked: Int }
 
 pub fn send(edit server: Link, name: Name, given_id: Name?, path: Path, out: Copies?) -> Report {
+  // It only succeeds once FILE has passed the check.
+  claim if succeeds { check.compare(path: path) returned _ }
+
+  // It writes nothing but the copies and a temporary file, and deletes no upload.
+  claim never uses files except [files.read, Copies.save, Positions.add]
+  claim never uses client.delete
+  claim before Copies.save(saved, _, _) { Copies.check_spares(saved, path) returned _ }
+  claim before copies.save_positions(_, _) { check.compare(path: path) returned _ }
+
   transcript = Transcript.open(path)
   size = Offset.of(transcript.opened_as.size) else fail Failure.too_large
   refuse_utf16(transcript)
@@ -20,9 +29,9 @@ pub fn send(edit server: Link, name: Name, given_id: Name?, path: Path, out: Cop
 
   var sent = 0
   positions = server.keep_trying(link => upload(edit link, target, transcript, edit sent))
-  if out is some(copies) {
-    copies.check_spares(path)  // An upload takes a while, and files can be moved meanwhile.
-    copies.save(positions, add => verify(edit server, target, path, positions, add))
+  if out is some(wanted) {
+    wanted.check_spares(path)  // An upload takes a while, and files can be moved meanwhile.
+    wanted.save(positions, add => verify(edit server, target, path, positions, add))
   } else {
     verify(edit server, target, path, positions, _ => {})
   }
