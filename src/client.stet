@@ -26,7 +26,7 @@ pub fn open(edit link: Link, target: Target) -> List<Span> {
 pub fn send_piece(edit link: Link, name: Name, offset: Offset, piece: [u8]) {
   checksum = codec.hex(sha256.sha256(piece))
   link.request(concat(["PIECE {name} {offset} {piece.size} {checksum}\n", piece]))
-  link.read_ok()
+  link.read_ok() catch Failure(:refused(:checksum)) { fail Trouble.checksum }
 }
 
 pub type Ending = finished(Positions) | incomplete(needed: List<Span>)

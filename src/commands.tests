@@ -260,6 +260,7 @@ test "send fails at once if a reply is a refusal, makes no sense or doesn't fit 
     (0, "NEED 17179869184 1\nOK\n", "bad_reply"),
     (1, "ERR conflict\n", "conflict"),
     (1, "NEED 0 33\nOK\n", "bad_reply"),
+    (2, "ERR checksum\n", "checksum"),
     (2, "NEED 0 33\nOK\n", "bad_reply"),
     (2, "MASKED 9 19\nERR incomplete\n", "bad_reply"),
     (2, "MASKED 9 25\nOK\n", "bad_reply"),
@@ -510,7 +511,8 @@ test "send gives up on a server that never answers, or that puts off or spoils e
 
 test "after trouble at any request, send resumes where it can" {
   step = each(0..=4)
-  reply = each("ERR try_later\n", "ERR checksum\n", "ERR incomplete\n", "O", "")
+  reply =
+    each("ERR try_later\n", if step == 1 { "ERR checksum\n" } else { "ERR incomplete\n" }, "O", "")
   with_played_server("{send_chat} --out safe.txt", command => {
     play_until(step)
     _ = write_bytes("played", reply, if reply == "O" { 100ms } else { 20s })

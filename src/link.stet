@@ -134,7 +134,6 @@ fn Link.receive(edit self) {
 fn fail_for(reason: Str) -> never {
   match Refusal.from_name(reason) {
     some(:try_later) => fail Trouble.try_later
-    some(:checksum) => fail Trouble.checksum
     some(:incomplete) => fail Trouble.incomplete
     some(refusal) => fail Failure.refused(refusal)
     none if reason == "denied" => fail Failure.denied
