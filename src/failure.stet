@@ -38,7 +38,8 @@ pub fn Failure.message(self) -> Text {
     :refused(refusal) => "{refusal.name}: {advice(refusal)}"
     :no_token => "no_token: Set the variable TOKEN to your token, on one line."
     :denied => "denied: The server doesn't know this token. Check the variable TOKEN."
-    :bad_request => "bad_request: The server didn't understand a request. Ask its operator whether it's up to date."
+    :bad_request =>
+      "bad_request: The server refused a request. Ask its operator whether it's up to date."
     :bad_reply =>
       "bad_reply: A reply made no sense. Check that --to is the masking server's address."
     :interrupted => "interrupted: Run this again to carry on."
@@ -65,7 +66,7 @@ table advice(refusal: Refusal) -> Str {
   :out_of_range     => "The upload was replaced meanwhile. Use another name, or delete it."
   :conflict         => "The upload has other text than FILE. Delete it, and send FILE again."
   :damaged          => "The server's files are damaged. Delete the upload, and send FILE again."
-  :utf16            => "UTF-16 can't be masked. Delete any upload of it, and send a copy that's in UTF-8."
+  :utf16            => "UTF-16 can't be masked. Delete any upload of it, and send it in UTF-8."
   :too_many_uploads => "You have as many uploads as you may. Delete one, and run this again."
   :too_scattered or :checksum or :incomplete or :try_later => "Run this again to carry on."
 }
