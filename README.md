@@ -10,16 +10,56 @@ space and dash, these count, in UTF-8 and in any mix: U+00A0, U+2007, U+2009, U+
 U+2015, and U+2212. Anything else ends a number, such as a tab, a dot, a line break or an incomplete
 character.
 
-## Running it
+## Sending a transcript
 
-    stet build
+`stet build` makes the program, tmp/main. Its commands sign in with the token in the variable `TOKEN`:
+
+    tmp/main send --to HOST:PORT --name NAME [--id ID] [--out COPY] FILE
+    tmp/main list --to HOST:PORT
+    tmp/main delete --to HOST:PORT --name NAME
+
+**`send`** uploads FILE, reads all of the masked text back, and compares it with FILE as it is then.
+The digits in the listed positions have to be `*`, and every other byte the same. It then prints a line
+such as `chat: 33 bytes, 33 sent, 1 masked`, which gives the size, the bytes that the server accepted
+in this run, and the number of positions.
+
+- Running it again carries on where it stopped. It never deletes an upload.
+- The id is FILE's modification time in seconds since 1970, unless `--id` gives one. A name or an id is
+  1 to 100 of `a-z`, `0-9`, `-` and `_`.
+- `--out` saves the `MASKED` lines as COPY.positions, and then the masked text as COPY. Each replaces
+  any earlier file whole, and only once the check has passed.
+
+**`list`** prints `UPLOAD name size needed id` for each of your uploads, where `needed` is how many
+bytes the server still wants. **`delete`** removes an upload if there is one, and prints nothing.
+
+If the server can't be reached, drops the connection, is silent or is busy, a command keeps trying. It
+gives up after `--wait SECONDS` (300 by default, 1 to 86,400) in which no piece was accepted and no text
+was read back. The server can take minutes to open or finish a very large transcript, so raise it if
+`send` gives up on one.
+
+A command that fails prints nothing on standard output, and exits with 1, or with 2 for a wrong command
+line. Its message says what to do next, and has one of the server's reasons (below) or one of these:
+
+| Reason | Meaning |
+|-|-|
+| `no_token` | `TOKEN` is empty, or has a line break. |
+| `unreadable`, `too_large`, `utf16` | FILE can't be read or isn't a regular file, is over 16 GiB, or begins with FF FE or FE FF. |
+| `same_file` | Saving COPY or COPY.positions would replace FILE. |
+| `differs` | The server's text isn't FILE's, as when an id is reused or FILE changes. Don't pass it on. |
+| `gave_up` | There was no progress for `--wait`. The message has the last trouble. |
+| `bad_reply` | A reply made no sense. |
+| `cant_save`, `temp_file`, `output_lost` | The copies, the temporary file or standard output can't be written. |
+| `interrupted` | A signal such as Ctrl-C stopped it. It then ends by that signal. |
+
+## Running the server
+
     TOKENS=ann:change-this-long-token tmp/main --listen 127.0.0.1:9000 --data data
 
 `TOKENS` lists who may upload, as `name:token` pairs with commas between them. The server won't
 start if a name has a slash or is `.` or `..`. `--min-digits N`, `--max-digits N` (1 to 19) and
 `--check luhn|any` change the rules for new uploads.
 
-This sends a transcript from bash, with its second half first:
+This sends a transcript by hand from bash, with its second half first:
 
     piece() { printf 'PIECE chat %s %s %s\n%s' "$1" "${#2}" "$(printf %s "$2" | sha256sum | cut -c1-64)" "$2"; }
     exec 3<>/dev/tcp/127.0.0.1/9000
@@ -103,6 +143,14 @@ a large transcript.
 - Users have no quota of disk or memory. Each `OPEN` can take 18 GiB of disk, and each of a user's
   10,000 uploads 5 MB or more of memory if it's scattered. When either runs out, other users' uploads
   fail too.
+- `send` doesn't know the server's rules, so it trusts the list of positions. It doesn't notice a card
+  that the server left readable, or a reused id if the two files only differ in masked digits.
+- `send` finds a reused id or a changed FILE after the upload. By then the server may hold a mix of
+  two texts, with a card readable where they meet, so delete an upload that `differs`.
+- `send` keeps a list of more than 16,384 positions in a file with no name, in `TMPDIR` or /tmp. It
+  takes 16 bytes for each.
+- A `kill -9` or a power cut can leave a hidden draft beside COPY, which the next `--out` with that name
+  removes. That, or a failing disk, can also leave a new COPY.positions beside the old COPY.
 
 ## What's proved
 
@@ -136,6 +184,16 @@ hold what those lists do is only tested.
 - `FINISH` only saves a list of positions after the tables have said that everything is written, and
   its checks for damage and UTF-16 have passed. What those two checks find is only tested.
 
+**About `send`:**
+
+- It only succeeds, or saves COPY.positions, after it has found that FILE has the upload's size and has
+  compared every byte of it with the text that it read back.
+- A stretch passes exactly if it's FILE's with just the digits masked that are in the positions that
+  it's given. Reading the server's replies, finding each stretch's positions and what goes into the
+  copies are only tested.
+- It writes no file but by saving the copies or storing positions. It only saves the copies after its
+  check that they aren't FILE has passed. What that check finds is only tested.
+
 These proofs trust the library's unproved code, such as the store's, and suppose that memory and time
 don't run out and that the request isn't canceled.
 
@@ -157,12 +215,22 @@ don't run out and that the request isn't canceled.
   keeps its old spaces and dashes.
 - `FINISH` notices a file that's missing, cut or too long, and a transcript that begins as UTF-16.
 - Parsing requests, checking tokens and users' names, and refusing a piece that conflicts.
+- `LIST`'s lines and their order.
+- The commands, against the real server and one that refuses, stalls, drops the connection or talks
+  nonsense at each request. That covers resuming, giving up, several sends at once, and a FILE that
+  changes.
+- Each copy is the old one or the new, through kills, power cuts and disk faults. No card's digit or
+  token is in what `send` writes or says, and it deletes no upload.
 - Both quotas, by requests. test/quotas.py takes the built server to their real sizes, and
   test/edges.py fills and deletes an upload that holds over a million digits. slow/memory.py
   deletes uploads that have filled the server's memory.
 
 test/load.py runs the built server. At 3 GiB, with a card on every line, a shuffled upload took 30 to 110
 seconds, by how busy the machine was, and 30 MB of memory.
+
+test/send.py runs the built `send` on 2,000,000 cards, kills the server twice, and checks its memory.
+By hand, 1 GiB with a card on every line took 77 seconds, and 16 GiB with one card took 10 minutes and
+14 MB of memory.
 
 ## The code
 
@@ -173,3 +241,7 @@ seconds, by how busy the machine was, and 30 MB of memory.
 - **state** tracks the unwritten spans in the store, and the held digits in a table that isn't saved.
 - **files** reads and writes an upload's files.
 - **uploads** carries out each request, **protocol** parses them, and **talk** handles a connection.
+- **commands** reads a command's options, and **send** carries out that one. **client** makes each
+  request, over a **link** that connects again after trouble. **failure** has the messages.
+- **check** compares the masked text with the **transcript**, by the **positions** that `FINISH` gave,
+  and **copies** saves the result.

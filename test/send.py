@@ -38,7 +38,8 @@ def output_of(arguments):
 def assert_fails(arguments, reason):
     command = start(arguments)
     stdout, stderr = command.communicate()
-    assert (command.returncode, stdout) == (1, "") and stderr.startswith(f"seams: {reason}: "), stderr
+    assert (command.returncode, stdout) == (1, ""), stderr
+    assert stderr.startswith(f"seams: {reason}: "), stderr
 
 
 def check_refused_files():
