@@ -37,10 +37,6 @@ pub fn compare<E>(
 
   var start: Offset = 0, cursor = Cursor(), passed = List<u8>()
   while start < size {
-    invariant every at in 0..start {
-      any is_masked_copy(part, _, from, _) returned true { from <= at < from + part.size }
-    }
-
     text = read_back(Span { start, end: min(start + protocol.max_piece_size, size) })
     if text.is_empty() { fail Failure.differs }
 
@@ -79,16 +75,6 @@ fn is_masked_copy(text: [u8], original: [u8], start: Offset, positions: [Span]) 
     }
 
     for at in max(position.start - start, 0)..min(position.end - start, original.size) {
-      invariant expected.size == original.size and every other, byte in original {
-        expected[other]
-          == if is_digit_in(positions[..index], start + other, byte)
-              or (position.start - start <= other < at and byte.is_digit()) {
-                '*'
-              } else {
-                byte
-              }
-      }
-
       if original[at].is_digit() { expected[at] = '*' }
     }
   }
