@@ -186,11 +186,10 @@ hold what those lists do is only tested.
 
 **About `send`:**
 
-- It only succeeds, or saves COPY.positions, after it has found that FILE has the upload's size and has
-  compared every byte of it with the text that it read back.
-- A stretch passes exactly if it's FILE's with just the digits masked that are in the positions that
-  it's given. Reading the server's replies, finding each stretch's positions and what goes into the
-  copies are only tested.
+- It only succeeds, or saves COPY.positions, once every byte of FILE has passed the comparison.
+- A stretch of text passes exactly if it's FILE's with just the digits in the given positions masked.
+  Getting the text from the server, finding each stretch's positions and what goes into the copies are
+  only tested.
 - It writes no file but by saving the copies or storing positions. It only saves the copies after its
   check that they aren't FILE has passed. What that check finds is only tested.
 
