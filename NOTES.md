@@ -1,5 +1,13 @@
 # Notes
 
+## Open questions
+- Is `*` the right way to keep cards and the token out of the lines that show where a text differs? They
+  were asked to show each side's bytes, which rule 11 forbids for those. So a difference inside a card
+  or the token is named, but can't be seen.
+- Should those lines hide more where a server runs with other flags? `send` can't learn its rules, so it
+  goes by the usual ones and the listed positions. A number that's only a card by other rules, and
+  isn't in a listed position, is shown. Hiding every such number would hide times and order numbers too.
+
 ## Rules that must always hold
 1. The masked file and the list of positions are the same whatever the sizes and order of the pieces.
 2. A digit that might still belong to a card number is never written to disk.
@@ -18,6 +26,8 @@
 11. `send` never changes FILE, and never puts a card's digit or the token in a file or a message.
 12. `send` never deletes an upload, and its memory doesn't grow with FILE's size or the number of cards.
 13. A command that fails prints nothing on standard output, and leaves no partial file.
+14. The place that `differs` names is the first one where the comparison fails. Showing it never changes
+    whether `send` succeeds, what it then prints and saves, or the reason for which it fails.
 
 ## Other rules
 - Every stretch of digit groups that passes the rules is masked, so a group beside a card is masked
@@ -44,6 +54,14 @@
 - A command connects again once the server has been silent for half of `--wait`, but at least 3 and at
   most 15 seconds. `OPEN` and `FINISH` get a second more for each 64 MiB, and each silence in a row
   doubles the time.
-- A message never quotes the server, so a refusal that README.md doesn't list counts as `bad_reply`.
+- A message only quotes FILE or the server around a wrong byte, so a refusal that README.md doesn't list
+  counts as `bad_reply`.
+- Around a wrong byte, a place where one side has a card or the token is hidden on both, since the other
+  side may be the same but for one byte.
+- Once it has found a wrong byte, `send` only tries for 5 seconds without progress, or `--wait` if that's
+  less, to read the rest of the server's line. Any failure ends that line early. So does FILE's line if
+  the rest of FILE can't be read.
+- A line that ends early hides the digits at its end that could begin a card, and four or more bytes
+  there that begin the token.
 - If COPY or COPY.positions is a link, the file that it leads to is replaced. Like the server's files,
   a new one can only be read by its owner.
