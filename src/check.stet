@@ -18,11 +18,11 @@ pub fn compare<E>(
   // Every byte has passed, against the bytes that the file had at the same place.
   claim if succeeds {
     every at in 0..size {
-      any is_masked_copy(text, _, from, _) returned true { from <= at < from + text.size }
+      any first_wrong_byte(text, _, from, _) returned none { from <= at < from + text.size }
     }
   }
 
-  claim before is_masked_copy(_, original, from, _) {
+  claim before first_wrong_byte(_, original, from, _) {
     any Transcript.read(_, span) returned bytes { span.start == from and bytes == original }
   }
 
@@ -42,7 +42,7 @@ pub fn compare<E>(
 
     span = Span { start, end: start + text.size }
     cursor.move_to(positions, span)
-    if not is_masked_copy(text, transcript.read(span), start, cursor.nearby) {
+    if first_wrong_byte(text, transcript.read(span), start, cursor.nearby) is not none {
       fail Failure.differs
     }
 
@@ -60,18 +60,22 @@ pub fn compare<E>(
   keep(passed)
 }
 
-// `text` and `original` are the bytes from `start` on.
-fn is_masked_copy(text: [u8], original: [u8], start: Offset, positions: [Span]) -> Bool {
-  claim result
-    == (text.size == original.size and every at, byte in original {
-      text[at] == if is_digit_in(positions, start + at, byte) { '*' } else { byte }
-    })
+// Returns the first index at which `text` isn't `original` with just the digits in `positions`
+// masked. Both are the bytes from `start` on.
+fn first_wrong_byte(text: [u8], original: [u8], start: Offset, positions: [Span]) -> Size? {
+  require text.size == original.size
+  claim every at in 0..(result else text.size) {
+    text[at] == masked_byte(positions, start + at, original[at])
+  }
+
+  claim if result is some(at) {
+    at < text.size and text[at] != masked_byte(positions, start + at, original[at])
+  }
 
   var expected = copy original
   for index, position in positions {
     invariant expected.size == original.size and every other, byte in original {
-      expected[other]
-        == if is_digit_in(positions[..index], start + other, byte) { '*' } else { byte }
+      expected[other] == masked_byte(positions[..index], start + other, byte)
     }
 
     for at in max(position.start - start, 0)..min(position.end - start, original.size) {
@@ -79,7 +83,11 @@ fn is_masked_copy(text: [u8], original: [u8], start: Offset, positions: [Span]) 
     }
   }
 
-  text == expected
+  if text == expected { none } else { text.common_prefix(expected).size }
+}
+
+spec fn masked_byte(positions: [Span], offset: Int, byte: u8) -> u8 {
+  if is_digit_in(positions, offset, byte) { '*' } else { byte }
 }
 
 spec fn is_digit_in(positions: [Span], offset: Int, byte: u8) -> Bool {

@@ -29,6 +29,13 @@ fn compare_by(
   (true, kept)
 }
 
+const card_at_102: List<Span> = [Span { start: 102, end: 105 }]
+
+expect first_wrong_byte("1 *-* 4", "1 2-3 4", 100, card_at_102) is none
+expect first_wrong_byte("1 *-3 5", "1 2-3 4", 100, card_at_102) == 4
+expect first_wrong_byte("1 *** 4", "1 2-3 4", 100, card_at_102) == 3
+expect first_wrong_byte("* *-* *", "1 2-3 4", 100, card_at_102) == 0
+
 type Byte = digit | other_digit | asterisk | letter
 
 table byte_of(byte: Byte) -> u8 {
