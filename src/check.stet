@@ -1,5 +1,6 @@
 // Compares the server's masked text with FILE.
 import ./cards
+import ./difference { Difference }
 import ./failure { Failure }
 import ./positions { Cursor, Positions }
 import ./protocol { Offset, Span }
@@ -7,14 +8,15 @@ import ./transcript { Transcript }
 
 // Fails unless the server's text, which has `size` bytes, is the file at `path` with just the
 // digits in `positions` masked. `read_back` returns the start of a span of that text, and `keep`
-// gets the parts that have passed, in order.
+// gets the parts that have passed, in order. At the first wrong byte it fails with a Difference,
+// which has as much of the server's text as had been read.
 pub fn compare<E>(
   path: Path,
   size: Offset,
   positions: Positions,
   read_back: fn(Span) -> List<u8> fails Failure,
   keep: fn([u8]) fails E,
-) fails E | Failure {
+) fails E | Failure | Difference {
   // Every byte has passed, against the bytes that the file had at the same place.
   claim if succeeds {
     every at in 0..size {
@@ -35,17 +37,39 @@ pub fn compare<E>(
   transcript = Transcript.open(path)
   if transcript.opened_as.size != size { fail Failure.differs }
 
-  var start: Offset = 0, cursor = Cursor(), passed = List<u8>()
+  var start: Offset = 0, cursor = Cursor(), passed = List<u8>(), behind = Behind {}
   while start < size {
     text = read_back(Span { start, end: min(start + protocol.max_piece_size, size) })
     if text.is_empty() { fail Failure.differs }
 
     span = Span { start, end: start + text.size }
-    cursor.move_to(positions, span)
-    if first_wrong_byte(text, transcript.read(span), start, cursor.nearby) is not none {
-      fail Failure.differs
+    cursor.move_to(positions, Span { ..span, start: max(start - difference.shown_margin, 0) })
+    original = transcript.read(span)
+    if first_wrong_byte(text, original, start, cursor.nearby) is some(index) {
+      // The text differs whatever else fails, but it can't be shown without its positions.
+      shown = difference.around(start + index, difference.shown_margin, size)
+      cursor.move_to(positions, shown) catch _ { fail Failure.differs }
+
+      behind.add(original[..index], text[..index])
+      context = difference.around(start + index, difference.margin, size)
+      rest_of_file = transcript.read(Span {
+        start: min(span.end, context.end),
+        end: context.end,
+      }) catch _ {
+        []
+      }
+
+      fail Difference {
+        offset: start + index,
+        line: behind.line_feeds + 1,
+        span: context,
+        file: concat([behind.file, original[index..], rest_of_file]).first_items(context.size()),
+        server: concat([behind.server, text[index..]]).first_items(context.size()),
+        positions: cursor.nearby,
+      }
     }
 
+    behind.add(original, text)
     start = span.end
 
     // FILE may have a card where the server has a number that only differs further on. So the last
@@ -58,6 +82,20 @@ pub fn compare<E>(
 
   transcript.check_unchanged()
   keep(passed)
+}
+
+// What a Difference needs of the bytes that have passed. They aren't read again, since either side
+// may have changed or gone.
+type Behind { line_feeds: Int = 0, file: List<u8> = [], server: List<u8> = [] }
+
+fn Behind.add(edit self, original: [u8], text: [u8]) {
+  @line_feeds += original.count(byte => byte == '\n')
+  @file = last_of_both(@file, original)
+  @server = last_of_both(@server, text)
+}
+
+fn last_of_both(earlier: [u8], later: [u8]) -> List<u8> {
+  copy concat([earlier, later.last_items(difference.margin)]).last_items(difference.margin)
 }
 
 // Returns the first index at which `text` isn't `original` with just the digits in `positions`

@@ -22,8 +22,11 @@ fn compare_by(
     positions,
     span => copy text[span.start..span.end].first_items(read_size),
     bytes => kept.extend(bytes),
-  ) catch Failure(:differs) {
-    return (false, kept)
+  ) catch e {
+    match e {
+      Failure(:differs) | Difference(_) => return (false, kept)
+      Failure(other) => fail other
+    }
   }
 
   (true, kept)
@@ -83,4 +86,45 @@ test "no digit of FILE's card is kept when the server's number only differs at i
   (has_passed, kept) =
     compare_by(1 + 7 * each(0..60), "{all_but_last}2 ok", "{all_but_last}1 ok", [])
   expect not has_passed and not kept.any(byte => byte.is_digit())
+}
+
+fn difference_by(read_size: Size, text: [u8], original: [u8], listed: [Span]) -> Difference {
+  Fs.files["chat.log"] = copy original
+  var positions = Positions(1)
+  for position in listed { positions.add(position) }
+  compare(
+    "chat.log",
+    text.size,
+    positions,
+    span => copy text[span.start..span.end].first_items(read_size),
+    _ => {},
+  ) catch Difference(found) {
+    return found
+  }
+
+  panic("it passed")
+}
+
+test "the first wrong byte is found, with its line and what's around it, wherever reads end" (
+  place: u16,
+  later: u8,
+  read_size: u16,
+) {
+  original = "12 34\nab\n\n".repeat(150).into_bytes()
+  listed = List.filled_by(150, index => Span { start: 10 * index, end: 10 * index + 4 })
+  var text = "** *4\nab\n\n".repeat(150).into_bytes()
+  offset = Int(place) % text.size
+  for at in [offset, min(offset + later, text.size - 1)] { text[at] = '#' }
+
+  size = 1 + Int(read_size) % each(40, 2000)
+  found = difference_by(size, text, original, listed)
+  expect found.offset == offset and found.line == original[..offset].split('\n').count()
+  expect found.span == Span { start: max(offset - 542, 0), end: min(offset + 543, 1500) }
+  expect found.file == original[found.span.start..found.span.end]
+  expect found.server == text[found.span.start..min((offset + 1).round_up(size), found.span.end)]
+  for position in listed {
+    if position.end > offset - 30 and position.start <= offset + 30 {
+      expect found.positions.has(position)
+    }
+  }
 }

@@ -56,7 +56,9 @@ pub fn run(command: Command, positions_path: Path?) -> u8 {
 
 fn run_and_print(command: Command, positions_path: Path?) -> u8 {
   output = carry_out(command, positions_path) catch failure {
-    return io.report(1, "seams: {system.unquoted_line(failure.message())}")
+    exit_code = io.report(1, "seams: {system.unquoted_line(failure.message())}")
+    if failure is :differs_at(description) { io.print_error(description) }
+    return exit_code
   }
 
   io.write_stdout(output) catch e {

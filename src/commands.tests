@@ -58,12 +58,21 @@ fn result_of(command: HostProcess) -> CommandResult {
 
 fn printed(stdout: Str) -> CommandResult { CommandResult { stdout } }
 
-// Returns the reason that a command gave, once it has failed as every command has to.
+const differs_message = "seams: differs: The server's text isn't FILE's, so don't pass it on. Once "
+  + "nothing is writing FILE, delete the upload and send it again, or use another name."
+
+// Returns the reason that a command gave, and the place if it named one, once it has failed as
+// every command has to.
 fn reason(result: CommandResult) -> Text {
-  expect result.exit_code == 1 and result.stdout == "" and result.stderr.lines().size == 1
+  expect result.exit_code == 1 and result.stdout == ""
   expect not result.stderr.contains("token-of") and not result.stderr.contains("4111")
   ["seams:", word, _, ..] = result.stderr.words().list() else panic("there's no advice")
-  copy word.trim_suffix(":")
+  if result.stderr.lines().size == 1 { return copy word.trim_suffix(":") }
+
+  [message, place, file, server] = result.stderr.lines() else panic("it has other lines")
+  expect message == differs_message
+  expect file.starts_with("file:   ") and server.starts_with("server: ")
+  "differs {place}"
 }
 
 // Sends requests to the real server as ann, and returns its replies.
@@ -181,7 +190,7 @@ test "another file that's sent with the same name, size and id differs" {
     expect run_on_desk(send_day) == printed("day: 26 bytes, 26 sent, 0 masked\n")
     desk().write_file("day.log", "pay 4111 1111 1111 1111 ok")
     before = files_on(desk())
-    expect reason(run_on_desk("{send_day} --out safe.txt")) == "differs"
+    expect reason(run_on_desk("{send_day} --out safe.txt")) == "differs at byte 22, line 1"
     expect files_on(desk()) == before
     expect run_on_desk("list") == printed("UPLOAD day 26 0 mon\n")
   })
@@ -265,13 +274,13 @@ test "send fails at once if a reply is a refusal, makes no sense or doesn't fit 
     (2, "MASKED 9 19\nERR incomplete\n", "bad_reply"),
     (2, "MASKED 9 25\nOK\n", "bad_reply"),
     (2, "MASKED 19 9\nMASKED 9 9\nOK\n", "bad_reply"),
-    (2, "MASKED 9 18\nOK\n", "differs"),
-    (2, "OK\n", "differs"),
+    (2, "MASKED 9 18\nOK\n", "differs at byte 27, line 1"),
+    (2, "OK\n", "differs at byte 9, line 1"),
     (3, "ERR unknown_upload\n", "unknown_upload"),
     (3, "OK\n", "bad_reply"),
     (3, "TEXT 34\n{masked_chat}!\nOK\n", "bad_reply"),
     (3, "TEXT 32\n{masked_chat}\nOK\n", "bad_reply"),
-    (3, "TEXT 33\n{chat}\nOK\n", "differs"),
+    (3, "TEXT 33\n{chat}\nOK\n", "differs at byte 9, line 1"),
     (3, "TEXT 0\n\nOK\n", "differs"),
     (4, "ERR other_size\n", "other_size"),
     (4, "NEED 0 33\nOK\n", "differs"),
@@ -291,7 +300,8 @@ test "a FILE that changes while it's sent or read back differs" {
   with_played_server(send_chat, command => {
     step = each(1..=3)
     play_until(step)
-    match each(Change.all) {
+    change = each(Change.all)
+    match change {
       :rewritten => write_file("chat.log", chat.replace("thx", "bye"))
       :replaced => {
         remove_file("chat.log")
@@ -302,7 +312,159 @@ test "a FILE that changes while it's sent or read back differs" {
     }
 
     play_from(step)
-    expect reason(result_of(command)) == "differs"
+
+    // By step 3, the comparison has opened FILE, but hasn't read it.
+    has_wrong_byte = change is :rewritten or (change is :replaced and step < 3)
+    expect reason(result_of(command))
+      == if has_wrong_byte { "differs at byte 30, line 1" } else { "differs" }
+  })
+}
+
+// ## Where the text differs
+
+fn differs_at(place: Str, file: Str, server: Str) -> CommandResult {
+  stderr = "{differs_message}\nat byte {place}\nfile:   {file}\nserver: {server}\n"
+  CommandResult { exit_code: 1, stderr }
+}
+
+fn send_as_day(text: [u8]) -> CommandResult {
+  desk().write_file("day.log", text)
+  run_on_desk("send --name day --id mon day.log")
+}
+
+fn expect_second_send(first: Str, second: Str, expected: CommandResult) {
+  with_server(() => {
+    expect send_as_day(first).exit_code == 0
+    expect send_as_day(second) == expected
+  })
+}
+
+const late = "hello, my parcel is late"
+
+test "a word that differs is shown" {
+  lost = "hello, my parcel is lost"
+  expect_second_send(late, lost, differs_at("21, line 1", lost, late))
+}
+
+test "30 bytes are shown on each side of the wrong one, with its line" {
+  text = "09:14 agent: hi\n09:15 customer: my parcel is late\n09:16 agent: so sorry about that\n"
+  expected = differs_at(
+    "46, line 2",
+    "09:15 customer: my parcel is lost?09:16 agent: so sorry about",
+    "09:15 customer: my parcel is late?09:16 agent: so sorry about",
+  )
+  expect_second_send(text, text.replace("late", "lost"), expected)
+}
+
+test "each byte that isn't printable ASCII is shown as a question mark" {
+  expect_second_send("café\tok", "café\tno", differs_at("6, line 1", "caf???no", "caf???ok"))
+}
+
+test "a wrong byte that's a line feed belongs to the line that it ends" {
+  expect_second_send("yes no\n", "yes\nno\n", differs_at("3, line 1", "yes?no?", "yes no?"))
+}
+
+test "quotes, backslashes and spaces at the ends are shown as they are" {
+  (first, second) = (` "a" \n 'b' \ {~} `, ` "a" \t 'b' \ {~} `)
+  expect_second_send(first, second, differs_at("6, line 1", second, first))
+}
+
+test "a byte that has changed on the server is shown" {
+  with_server(() => {
+    expect send_as_day(late).exit_code == 0
+    write_file("data/transcripts/ann/day.txt", "X{late[1..]}")
+    expect send_as_day(late) == differs_at("0, line 1", late, "Xello, my parcel is late")
+  })
+}
+
+test "a FILE that gains a line while its pieces are sent has no wrong byte to show" {
+  with_played_server(send_chat, command => {
+    play_until(1)
+    write_file("chat.log", "{chat}\nagent: thanks\n")
+    play_from(1)
+    expect result_of(command) == CommandResult { exit_code: 1, stderr: "{differs_message}\n" }
+  })
+}
+
+test "a card near a wrong byte is hidden, whether both sides have it or only FILE" {
+  (first, place, server) = each(
+    (chat.replace("thx", "bye"), "30, line 1", masked_chat.replace("thx", "bye")),
+    (chat.replace("-1111", "-1112"), "27, line 1", masked_chat),
+    ("Use card 4111 1111 and that's all", "19, line 1", "Use card **** **** and that's all"),
+  )
+  expect_second_send(first, chat, differs_at(place, masked_chat, server))
+}
+
+test "a card that the server's text has left readable is hidden" {
+  with_server(() => {
+    expect run_on_desk(send_chat) == sent(33)
+    write_file(text_on_server, chat)
+    expect run_on_desk(send_chat) == differs_at("9, line 1", masked_chat, masked_chat)
+  })
+}
+
+test "a listed card is hidden if the server has other rules" {
+  with_server(() => {
+    start(server_settings + ["--min-digits", "4", "--check", "any"])
+    expect send_as_day("pin 1234 at 9 ok").exit_code == 0
+    expect send_as_day("pin 1234 at 9 no")
+      == differs_at("14, line 1", "pin **** at 9 no", "pin **** at 9 ok")
+  })
+}
+
+test "the token near a wrong byte is hidden" {
+  hidden = "*".repeat(token.size)
+  with_server(() => {
+    expect send_as_day("{token} ok").exit_code == 0
+    desk().write_file("day.log", "{token} no")
+    setting = "TOKEN='{token}{each("", "\r")}'"
+    expect desk().run_command("{setting} send --name day --id mon day.log --to server:8090")
+      == differs_at("24, line 1", "{hidden} no", "{hidden} ok")
+  })
+}
+
+// Plays a server whose first text has a wrong byte, and ends before the rest of its line.
+fn play_short_wrong_text() {
+  play_until(3)
+  expect answer("TEXT 8\nUse cart\nOK\n") == "READ chat 8 25\n"
+}
+
+test "the rest of the server's line is read, even after short texts and some trouble" {
+  with_played_server(send_chat, command => {
+    play_short_wrong_text()
+    expect answer("TEXT 2\n *\nOK\n") == "READ chat 10 23\n"
+    _ = write_bytes("played", "ERR try_later\n", 1s)
+    expect accept_again() == "READ chat 10 23\n"
+    _ = answer("TEXT 23\n{masked_chat[10..]}\nOK\n")
+    expect result_of(command)
+      == differs_at("7, line 1", masked_chat, masked_chat.replace("card", "cart"))
+  })
+}
+
+test "if the rest of the server's line can't be read, it ends early, and the text still differs" {
+  (options, limit) = each(("", 6s), ("--wait 2", 3s))
+  with_played_server("{send_chat} --out safe.txt {options}", command => {
+    play_short_wrong_text()
+    began = now()
+    match each("close", "", "ERR unknown_upload\n", "nonsense\n", "TEXT 0\n\nOK\n") {
+      "close" => close("played")
+      reply => _ = answer(reply)
+    }
+
+    expect result_of(command) == differs_at("7, line 1", masked_chat, "Use cart")
+    expect now() - began < limit and files_on(main_host()) == [("chat.log", chat)]
+  })
+}
+
+test "a FILE that's cut just after a wrong byte still differs, and what's left of a card is hidden" {
+  with_played_server(send_chat, command => {
+    play_until(2)
+    _ = answer("OK\n")
+    write_file("chat.log", chat[..18])
+    _ = answer("TEXT 18\nUse cart and horse\nOK\n")
+    _ = answer("TEXT 15\n if it is late.\nOK\n")
+    expect result_of(command)
+      == differs_at("7, line 1", "Use card **** ****", "Use cart and horse if it is late.")
   })
 }
 
@@ -352,7 +514,8 @@ test "a file with a later time is another transcript, until the first is deleted
 }
 
 test "a text that's cut or changed on the server leaves the copies as they were" {
-  (text, expected) = each((masked_chat[..32], "damaged"), ("X{masked_chat[1..]}", "differs"))
+  (text, expected) =
+    each((masked_chat[..32], "damaged"), ("X{masked_chat[1..]}", "differs at byte 0, line 1"))
   with_server(() => {
     expect run_on_desk(save_chat) == sent(33)
     write_file(text_on_server, text)
@@ -578,7 +741,7 @@ test "of two files that are sent at once with one name and id, only the server's
     winner = if read_file(text_on_server) == masked_chat { 0 } else { 1 }
     expect results[winner].exit_code == 0
     expect desk().read_file("{winner}.txt") == read_file(text_on_server)
-    expect reason(results[1 - winner]) is "conflict" | "differs"
+    expect reason(results[1 - winner]) is "conflict" | "differs at byte 5, line 1"
     expect desk().read_file("{1 - winner}.txt") is none
   })
 }
@@ -616,7 +779,7 @@ test "send writes no card's digit and no token, even if the server's text has lo
   with_server(() => {
     expect run_on_desk(save_chat) == sent(33)
     write_file(text_on_server, chat)
-    expect reason(run_on_desk(save_chat)) == "differs"
+    expect reason(run_on_desk(save_chat)) == "differs at byte 9, line 1"
 
     writes = Disk.write_at.calls.map(write => write.args.data.utf8_lossy())
     expect writes.count(data => data.contains(masked_chat)) == 2  // The server's, and COPY's.

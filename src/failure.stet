@@ -1,5 +1,5 @@
-// Why a command fails, and what it tells its user. No message quotes the server or FILE, since
-// either could hold a card or the token.
+// Why a command fails, and what it tells its user. The server's text or FILE could hold a card or
+// the token, so no message quotes either, except by `Difference.describe`.
 import system { FsError }
 import ./protocol { Refusal }
 
@@ -26,6 +26,7 @@ pub type Failure =
   | too_large
   | same_file
   | differs
+  | differs_at(description: Text)  // the lines that follow the message
   | cant_save(FsError)
   | temp_file(FsError)
 
@@ -51,8 +52,9 @@ pub fn Failure.message(self) -> Text {
     :cant_save(why) =>
       "cant_save: COPY or COPY.positions can't be saved ({why.name}). Check that --out "
         + "is in a folder that you may write and that has room, and run this again."
-    :differs => "differs: The server's text isn't FILE's, so don't pass it on. Once nothing is "
-      + "writing FILE, delete the upload and send it again, or use another name."
+    :differs | :differs_at(_) =>
+      "differs: The server's text isn't FILE's, so don't pass it on. Once nothing is "
+        + "writing FILE, delete the upload and send it again, or use another name."
     :temp_file(why) =>
       "temp_file: The list of positions can't be stored ({why.name}). Set TMPDIR to "
         + "a folder that has room, and run this again."

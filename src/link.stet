@@ -11,7 +11,7 @@ const bytes_per_read = 256 << 10
 
 pub type Link {
   server: settings.Peer,
-  token: settings.Secret,
+  pub readonly token: settings.Secret,
   wait: Duration,  // how long to go on without progress
   deadline: MonotonicTime,
   troubles: List<Trouble> = [],  // those since the last progress
@@ -32,6 +32,12 @@ pub fn Link.new(server: settings.Peer, wait: Duration) -> Link {
 pub fn Link.note_progress(edit self) {
   @deadline = Clock.monotonic() + @wait
   @troubles.clear()
+}
+
+// Starts the wait again, and lets it last for `longest` at most from now on.
+pub fn Link.limit_wait(edit self, longest: Duration) {
+  @wait = min(@wait, longest)
+  @note_progress()
 }
 
 // Runs `work` on a connection that's signed in. After any trouble it pauses, and runs it on a new

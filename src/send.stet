@@ -2,11 +2,15 @@
 import ./check
 import ./client
 import ./copies { Copies }
+import ./difference { Difference }
 import ./failure { Failure, Trouble }
 import ./link { Link }
 import ./positions { Positions }
 import ./protocol { Name, Offset, Span }
 import ./transcript { Transcript }
+
+// How long to keep trying for the text after a wrong byte, when the verdict is already known.
+const wait_after_difference = 5s
 
 pub data Report { size: Offset, sent: Int, masked: Int }
 
@@ -84,12 +88,28 @@ fn verify<E>(
     positions,
     span => read_back(edit server, target.name, span),
     keep,
-  )
+  ) catch Difference(found) {
+    fail Failure.differs_at(describe(edit server, target.name, found))
+  }
 
   // Only OPEN checks the size and the id, and the upload may have been replaced since the last one.
   if not server.keep_trying(link => client.open(edit link, target)).is_empty() {
     fail Failure.differs
   }
+}
+
+// Reads the rest of the server's text around the wrong byte first, if it can.
+fn describe(edit server: Link, name: Name, take found: Difference) -> Text {
+  server.limit_wait(wait_after_difference)
+  while found.server.size < found.span.size() {
+    rest = Span { ..found.span, start: found.span.start + found.server.size }
+    text = read_back(edit server, name, rest) catch _ { break }
+    if text.is_empty() { break }
+    found.server.extend(text)
+  }
+
+  // The server doesn't count a CR at the end of a line as part of the token.
+  found.describe(server.token.expose().trim())
 }
 
 fn read_back(edit server: Link, name: Name, span: Span) -> List<u8> {
