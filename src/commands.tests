@@ -386,6 +386,15 @@ test "a FILE that gains a line while its pieces are sent has no wrong byte to sh
   })
 }
 
+test "a FILE that's only touched while it's compared has no wrong byte to show" {
+  with_played_server(send_chat, command => {
+    play_until(3)
+    write_file("chat.log", chat)
+    play_from(3)
+    expect result_of(command) == CommandResult { exit_code: 1, stderr: "{differs_message}\n" }
+  })
+}
+
 test "a card near a wrong byte is hidden, whether both sides have it or only FILE" {
   (first, place, server) = each(
     (chat.replace("thx", "bye"), "30, line 1", masked_chat.replace("thx", "bye")),

@@ -40,6 +40,7 @@ def assert_fails(arguments, reason):
     stdout, stderr = command.communicate()
     assert (command.returncode, stdout) == (1, ""), stderr
     assert stderr.startswith(f"seams: {reason}: "), stderr
+    return stderr
 
 
 def check_refused_files():
@@ -50,6 +51,56 @@ def check_refused_files():
     assert_fails("send --name huge huge", "too_large")
     os.remove("huge")
     assert output_of("list") == ""
+
+
+def overwrite(path, offset, new):
+    with open(path, "r+b") as file:
+        file.seek(offset)
+        file.write(new)
+
+
+def assert_differs(arguments, place, file, server):
+    before = sorted(os.listdir())
+    stderr = assert_fails(arguments, "differs")
+    assert stderr.split("\n")[1:] == [place, f"file:   {file}", f"server: {server}", ""], stderr
+    assert sorted(os.listdir()) == before
+
+
+def check_differences_between_reads():
+    with open("day.log", "wb") as file:
+        file.write(LINE + b"agent: thanks for waiting\n" * 200_000)
+    output_of("send --name day --id mon day.log")
+    for offset in [1_048_576, 3_000_000]:
+        overwrite("day.log", offset, b"#")
+    assert_differs(
+        "send --name day --id mon --out safe.txt day.log",
+        "at byte 1048576, line 40330",
+        "nks for waiting?agent: thanks #or waiting?agent: thanks for w",
+        "nks for waiting?agent: thanks for waiting?agent: thanks for w",
+    )
+
+    # This wrong byte ends a read, and the card after it is only in FILE.
+    overwrite("day.log", 1_048_575, b"# my new card is 5555 5555 5555 4444.")
+    assert_differs(
+        "send --name day --id mon day.log",
+        "at byte 1048575, line 40330",
+        "anks for waiting?agent: thanks# my new card is **** **** ****",
+        "anks for waiting?agent: thanks for waiting?agent: thanks for ",
+    )
+
+
+def check_difference_at_the_end():
+    modified = int(os.path.getmtime("large.log"))
+    offset = LINES * len(LINE) - 2
+    overwrite("large.log", offset, b"#")
+    began = time.monotonic()
+    assert_differs(
+        f"send --name large --id {modified} large.log",
+        f"at byte {offset}, line {LINES}",
+        "e card **** **** ****-****, th#?",
+        "e card **** **** ****-****, thx?",
+    )
+    print(f"found a wrong byte at the end in {time.monotonic() - began:.1f} s")
 
 
 def check_giving_up():
@@ -126,6 +177,8 @@ def main():
         # The first kill can lose a piece's OK, and an edge's digits.
         assert command.returncode == 0 and size - (1 << 20) <= sent <= size + 16
         check_copies()
+        check_difference_at_the_end()
+        check_differences_between_reads()
     finally:
         server.kill()
         if command:
