@@ -24,6 +24,19 @@ pub fn compare<E>(
     }
   }
 
+  // The byte that it names has failed, and every byte before that one has passed.
+  claim if fails Difference(found) {
+    any first_wrong_byte(_, _, from, _) returned some(index) { found.offset == from + index }
+  }
+
+  claim if fails Difference(found) {
+    every at in 0..found.offset {
+      any first_wrong_byte(text, _, from, _) returned wrong {
+        from <= at < from + (wrong else text.size)
+      }
+    }
+  }
+
   claim before first_wrong_byte(_, original, from, _) {
     any Transcript.read(_, span) returned bytes { span.start == from and bytes == original }
   }

@@ -40,16 +40,43 @@ pub fn around(offset: Offset, distance: Size, end: Offset) -> Span {
 
 // Returns the three lines that README.md describes.
 pub fn Difference.describe(self, token: [u8]) -> Text {
-  file = Side(@file, @span.size(), token)
-  server = Side(@server, @span.size(), token)
-  "at byte {@offset}, line {@line}\nfile:   {@text_of(file, server)}\n"
-    + "server: {@text_of(server, file)}"
+  "at byte {@offset}, line {@line}\nfile:   {@text_of(@file, @server, token)}\n"
+    + "server: {@text_of(@server, @file, token)}"
 }
 
-fn Difference.text_of(self, side: Side, other: Side) -> Text {
+// Returns what's shown of the side that has `bytes`.
+fn Difference.text_of(self, bytes: [u8], other_bytes: [u8], token: [u8]) -> Text {
+  // Whatever the rest of that side's transcript is, no digit that's shown is within a card.
+  claim every whole: List<u8> {
+    if @is_taken_from(whole, bytes) {
+      every index, byte in result.bytes {
+        if cards.is_numeral(byte) {
+          not cards.is_within_card(whole, max(@offset - 30, 0) + index, usual_rules)
+        }
+      }
+    }
+  }
+
+  side = Side(bytes, @span.size(), token)
+  other = Side(other_bytes, @span.size(), token)
   shown = around(@offset, shown_margin, @span.end)
+  prove every whole: List<u8>, offset: Int {
+    if @is_taken_from(whole, bytes)
+        and shown.start <= offset < shown.end
+        and cards.is_within_card(whole, offset, usual_rules) {
+      side.may_be_in_card(offset - @span.start)
+    }
+  } by {
+    margin_hides_no_card(whole, @span, side, offset)
+  }
+
   var text = ""
   for offset in shown.start..min(shown.end, @span.start + side.bytes.size) {
+    invariant text.size == offset - shown.start
+    invariant every index, byte in text.bytes {
+      if cards.is_numeral(byte) { not side.may_be_in_card(shown.start + index - @span.start) }
+    }
+
     is_listed = @positions.any(position => position.start <= offset < position.end)
     text.push(side.shown_byte(offset - @span.start, other, is_listed))
   }
@@ -63,8 +90,18 @@ type Side { bytes: List<u8>, verdicts: List<Verdict>, is_in_token: List<Bool> }
 // `bytes` are the first of `size`.
 fn Side.new(bytes: [u8], size: Size, token: [u8]) -> Side {
   require bytes.size <= size
+  claim result.bytes == bytes and result.verdicts.size == size
+  claim result.finds_every_card()
 
   cells = List.filled_by(size, at => if at < bytes.size { Cell.of(bytes[at]) } else { :missing })
+  prove every text: List<u8>, start: Int, end: Int {
+    if text.size == size
+        and text[..bytes.size] == bytes
+        and cards.is_card(text, start, end, usual_rules) {
+      cards.is_sought(cells, text, start, end, usual_rules)
+    }
+  }
+
   var is_in_token = List.filled(size, false)
   for start in 0..bytes.size {
     found = bytes[start..].first_items(token.size)
@@ -77,17 +114,58 @@ fn Side.new(bytes: [u8], size: Size, token: [u8]) -> Side {
   Side { bytes, verdicts: cards.judge(cells, usual_rules), is_in_token }
 }
 
+fn Side.may_be_in_card(self, at: Size) -> Bool {
+  @verdicts[at].is_in_card or @verdicts[at].is_in_doubt
+}
+
 // The other side's secrets count too. If two numbers only differ in one digit, then showing the one
 // that isn't a card would give away the one that is.
 fn Side.shown_byte(self, at: Size, other: Side, is_listed: Bool) -> u8 {
   byte = @bytes[at]
-  may_be_in_card = is_listed
-    or @verdicts[at].is_in_card
-    or @verdicts[at].is_in_doubt
-    or other.verdicts[at].is_in_card
-  if (byte.is_digit() and may_be_in_card) or @is_in_token[at] or other.is_in_token[at] {
-    return '*'
-  }
+  hides_digit = is_listed or @may_be_in_card(at) or other.verdicts[at].is_in_card
+  if (byte.is_digit() and hides_digit) or @is_in_token[at] or other.is_in_token[at] { return '*' }
 
   if byte is ' '..='~' { byte } else { '?' }
+}
+
+// ## For the proofs
+
+spec fn Difference.is_taken_from(self, whole: [u8], bytes: [u8]) -> Bool {
+  @span.start == max(@offset - margin, 0)
+    and @span.end == min(@offset + margin + 1, whole.size)
+    and bytes.size <= @span.end - @span.start
+    and bytes == whole[@span.start..@span.start + bytes.size]
+}
+
+// Whether it may have a card wherever it would have one if the rest of its bytes were read.
+spec fn Side.finds_every_card(self) -> Bool {
+  every text: List<u8>, start: Int, end: Int {
+    if text.size == @verdicts.size
+        and @bytes.size <= text.size
+        and text[..@bytes.size] == @bytes
+        and cards.is_card(text, start, end, usual_rules) {
+      every at in start..end { @verdicts[at].is_in_card or @verdicts[at].is_in_doubt }
+    }
+  }
+}
+
+// A card of the whole transcript is found in a span that goes beyond its reach.
+proof fn margin_hides_no_card(whole: [u8], span: Span, side: Side, offset: Int) {
+  require span.start <= offset < span.end <= whole.size
+  require span.start == 0 or span.start + cards.reach <= offset
+  require span.end == whole.size or offset + cards.reach <= span.end
+  require side.bytes.size <= side.verdicts.size == span.end - span.start
+  require side.bytes == whole[span.start..span.start + side.bytes.size], side.finds_every_card()
+  require cards.is_within_card(whole, offset, usual_rules)
+  claim side.may_be_in_card(offset - span.start)
+
+  prove whole[span.start..span.end][..side.bytes.size] == side.bytes
+  prove every start in 0..=offset {
+    every end in offset + 1..=whole.size {
+      if cards.is_card(whole, start, end, usual_rules) { side.may_be_in_card(offset - span.start) }
+    }
+  } by {
+    cards.card_shape(whole, start, end, usual_rules)
+    cards.card_in_part(whole, span.start, span.end, start, end, usual_rules)
+  }
 }
