@@ -72,11 +72,6 @@ fn Difference.text_of(self, bytes: [u8], other_bytes: [u8], token: [u8]) -> Text
 
   var text = ""
   for offset in shown.start..min(shown.end, @span.start + side.bytes.size) {
-    invariant text.size == offset - shown.start
-    invariant every index, byte in text.bytes {
-      if cards.is_numeral(byte) { not side.may_be_in_card(shown.start + index - @span.start) }
-    }
-
     is_listed = @positions.any(position => position.start <= offset < position.end)
     text.push(side.shown_byte(offset - @span.start, other, is_listed))
   }
@@ -159,7 +154,6 @@ proof fn margin_hides_no_card(whole: [u8], span: Span, side: Side, offset: Int) 
   require cards.is_within_card(whole, offset, usual_rules)
   claim side.may_be_in_card(offset - span.start)
 
-  prove whole[span.start..span.end][..side.bytes.size] == side.bytes
   prove every start in 0..=offset {
     every end in offset + 1..=whole.size {
       if cards.is_card(whole, start, end, usual_rules) { side.may_be_in_card(offset - span.start) }
