@@ -51,6 +51,22 @@ line. Its message says what to do next, and has one of the server's reasons (bel
 | `cant_save`, `temp_file`, `output_lost` | The copies, the temporary file or standard output can't be written. |
 | `interrupted` | A signal such as Ctrl-C stopped it. It then ends by that signal. |
 
+If `differs` comes from a wrong byte, three more lines show the first one:
+
+    seams: differs: The server's text isn't FILE's, so don't pass it on. Once nothing is writing FILE, delete the upload and send it again, or use another name.
+    at byte 46, line 2
+    file:   09:15 customer: my parcel is lost?09:16 agent: so sorry about
+    server: 09:15 customer: my parcel is late?09:16 agent: so sorry about
+
+- Bytes count from 0, and FILE's lines from 1. Each text runs from 30 bytes before that one to 30 after
+  it. The server's ends early if the server goes away.
+- Each byte that isn't printable ASCII is shown as `?`.
+- **Cards and the token are shown as `*`,** on both lines, whichever side has them. So are the digits in
+  the listed positions. If the lines look the same, the wrong byte is one of those. The server's text
+  may then have a readable card.
+
+With no wrong byte to show, as when FILE has grown or was only touched, the message is one line.
+
 ## Running the server
 
     TOKENS=ann:change-this-long-token tmp/main --listen 127.0.0.1:9000 --data data
@@ -145,6 +161,8 @@ a large transcript.
   fail too.
 - `send` doesn't know the server's rules, so it trusts the list of positions. It doesn't notice a card
   that the server left readable, or a reused id if the two files only differ in masked digits.
+- The lines that show a wrong byte hide cards by the usual rules. If the server has other rules, a number
+  that's only a card by those is shown, unless it's in a listed position.
 - `send` finds a reused id or a changed FILE after the upload. By then the server may hold a mix of
   two texts, with a card readable where they meet, so delete an upload that `differs`.
 - `send` keeps a list of more than 16,384 positions in a file with no name, in `TMPDIR` or /tmp. It
@@ -190,6 +208,10 @@ hold what those lists do is only tested.
 - A stretch of text passes exactly if it's FILE's with just the digits in the given positions masked.
   Getting the text from the server, finding each stretch's positions and what goes into the copies are
   only tested.
+- The byte that the comparison gives as wrong has failed it, and every byte before it has passed.
+- No digit on a `file:` or `server:` line is within a card of that side's text, by the usual rules. That
+  holds even if the card is only partly shown, or the text ends early. Collecting the bytes around the
+  wrong one, counting lines and printing the result are only tested.
 - It writes no file but by saving the copies or storing positions. It only saves the copies after its
   check that they aren't FILE has passed. What that check finds is only tested.
 
@@ -218,6 +240,8 @@ don't run out and that the request isn't canceled.
 - The commands, against the real server and one that refuses, stalls, drops the connection or talks
   nonsense at each request. That covers resuming, giving up, several sends at once, and a FILE that
   changes.
+- What's shown around a wrong byte, wherever reads end and if the server goes away. That includes hiding
+  the token, the listed positions and the other side's cards, and showing all other numbers.
 - Each copy is the old one or the new, through kills, power cuts and disk faults. No card's digit or
   token is in what `send` writes or says, and it deletes no upload.
 - Both quotas, by requests. test/quotas.py takes the built server to their real sizes, and
@@ -228,6 +252,7 @@ test/load.py runs the built server. At 3 GiB, with a card on every line, a shuff
 seconds, by how busy the machine was, and 30 MB of memory.
 
 test/send.py runs the built `send` on 2,000,000 cards, kills the server twice, and checks its memory.
+It then has it find a wrong byte at their end.
 By hand, 1 GiB with a card on every line took 77 seconds, and 16 GiB with one card took 10 minutes and
 14 MB of memory.
 
@@ -243,4 +268,4 @@ By hand, 1 GiB with a card on every line took 77 seconds, and 16 GiB with one ca
 - **commands** reads a command's options, and **send** carries out that one. **client** makes each
   request, over a **link** that connects again after trouble. **failure** has the messages.
 - **check** compares the masked text with the **transcript**, by the **positions** that `FINISH` gave,
-  and **copies** saves the result.
+  and **copies** saves the result. **difference** shows the text around a wrong byte.
