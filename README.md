@@ -172,51 +172,57 @@ a large transcript.
 
 ## What's proved
 
-**About masking,** for every transcript, all rules, and any pieces in any order, even those that end
-inside a space or a dash, with restarts and saves that fail partway (`upload` in
-src/whole_upload.stet):
+**About masking.** These hold for every transcript and any length and check digit rules. The pieces
+may come in any order and end anywhere, even inside a space or a dash. The server may restart, and a
+save may fail partway.
 
 - At every point, each byte of the file is zero or its final value. That's `*` for a digit of a card,
   and the byte that was sent for anything else. This holds for every way that the missing pieces could
   turn out, so no digit of a possible card is in the file.
+- `READ` only gives bytes that are final.
 - A piece of the transcript is never refused as a conflict, and judging it can't panic. A piece that
-  is refused as a conflict leaves the text around it unchanged.
-- A byte that never came is needed, and one that has been saved since the last restart isn't.
-- Only digits are held, each within 181 bytes of one that's needed. So however long the transcript is,
-  all of it is written once nothing is needed.
-- The file then depends on the transcript alone, and so do the marks that say which bytes are within
-  a card. What `READ` takes from a window is final too.
+  is refused as a conflict changes no text.
+- The server asks for every byte that never came, and for none that it has taken since the last restart.
+- Only digits wait in memory, each within 181 bytes of a missing byte. So once nothing is missing, all
+  of the transcript is written.
+- The finished file is the same whatever the pieces were. So are the marks, which record the bytes that
+  are within a card. Turning the marks into the list of positions is only tested.
 
 These suppose that the client sends the same bytes each time. Even if it doesn't, judging a piece
-never takes a card's mask off. The proofs stop at the storage: `upload` runs the server's own code
-to choose and judge each window, but keeps the upload in plain lists. That the real files and tables
-hold what those lists do is only tested.
+never takes the mask off a digit that's marked.
+
+They're proved of the server's own code for judging pieces, with the upload kept in plain lists
+(`upload` in src/whole_upload.stet). That the real files and tables hold what those lists do is only
+tested.
 
 **About the server's steps:**
 
 - A piece is only used if it matches its checksum.
-- A request on a connection only names uploads of the user whose token began it.
-- A piece's text is synced before its marks are written, and both are synced before the tables say
-  that its bytes are written. Adding a piece writes no other file but the store's.
-- `OPEN` only says what's needed of an upload that has the size and the id that it was given.
-- `FINISH` only saves a list of positions after the tables have said that everything is written, and
-  its checks for damage and UTF-16 have passed. What those two checks find is only tested.
+- A request only names uploads of the user who signed in on its connection. That users' files are
+  kept apart is only tested.
+- A piece's text is synced before its marks are written, and both are synced before the server records
+  the piece. Adding a piece writes no other file but the server's records.
+- `OPEN` only resumes an upload that has the size and the id that it was given.
+- `FINISH` only saves a list of positions after its checks for missing text, damage and UTF-16 have
+  passed. What those checks find is only tested.
 
 **About `send`:**
 
-- It only succeeds, or saves COPY.positions, once every byte of FILE has passed the comparison.
+- It only succeeds, or saves COPY.positions, once every byte of FILE has passed the comparison. That
+  COPY waits for this too is only tested, as is what goes into both files.
 - A stretch of text passes exactly if it's FILE's with just the digits in the given positions masked.
-  Getting the text from the server, finding each stretch's positions and what goes into the copies are
-  only tested.
+  Getting the text from the server and finding each stretch's positions are only tested.
 - The byte that the comparison gives as wrong has failed it, and every byte before it has passed.
-- No digit on a `file:` or `server:` line is within a card of that side's text, by the usual rules. That
-  holds even if the card is only partly shown, or the text ends early. Collecting the bytes around the
-  wrong one, counting lines and printing the result are only tested.
-- It writes no file but by saving the copies or storing positions. It only saves the copies after its
-  check that they aren't FILE has passed. What that check finds is only tested.
+- A `file:` or `server:` line has no digit at a place where that side's text has a card, by the usual
+  rules. That holds even if the card is only partly shown, or the text ends early. It's only tested that
+  each place shows its own byte, and that the offset and the line number are printed correctly.
+- It writes no file except to save the copies or to store positions. It only saves the copies after
+  its check that they aren't FILE has passed. What that check finds is only tested.
 
-These proofs trust the library's unproved code, such as the store's, and suppose that memory and time
-don't run out and that the request isn't canceled.
+**What all of these leave out.** That the right rules are used is only tested: the server's flags for an
+upload, and the usual 13 to 19 digits with Luhn's check for those two lines. The proofs trust the
+library's unproved code, such as the store's. They suppose that memory and time don't run out, and that
+the request or command isn't interrupted.
 
 ## What's only tested
 
