@@ -70,3 +70,73 @@ Each of these was seen. All but the last two are gaps that README.md or NOTES.md
   byte at 4 GiB.
 
 Not tried: 16 GiB, a full disk or memory, and power cuts.
+
+## 2027-01-09, second review, at 4810394
+
+This one looked where the first didn't. It found two more bugs, which both lose data, but only in rare
+setups. The code hasn't changed, so the first review's two are still open.
+
+### Bugs
+
+**1. `send` overwrites FILE if it's where the server keeps that upload's text.**
+
+- Input: on the server's machine, put the line `Use card 4111 1111 1111-1111, thx` in
+  data/transcripts/ann/own.txt, with no upload named `own`. As ann, run
+  `send --name own data/transcripts/ann/own.txt`.
+- Right answer: FILE stays as it was (rule 11), and `send` refuses, as it does when COPY would replace FILE.
+- What it did: it printed `own: 34 bytes, 34 sent, 1 masked`, and FILE was then the masked text. The
+  same happened with `--out`. With 1,500,000 such lines and Ctrl-C partway, it said `Run this again to
+  carry on`, but 35 of FILE's 51 MB were zeros, and that text was gone for good. In one try the second
+  run then said `other_transcript`. In another it uploaded the zeros, and succeeded.
+
+**2. A `delete` that has already succeeded can remove the upload that's sent after it.**
+
+- Input: send a file as `a`. Then run `delete --name a` and `send --name a FILE`, as the messages
+  advise, through a proxy that stalls one connection. It holds back the first `DELETE` line until
+  `send` has ended, about 16 seconds later, and passes everything else at once.
+- Right answer: the new upload stays. It was sent after the only `delete` had ended, and README.md says
+  that any request is safe to send again.
+- What it did: `delete` succeeded after 16 seconds, and `send` printed `a: 34 bytes, 34 sent, 1 masked`.
+  Once the held line arrived, the upload and its files were gone, and nobody was told.
+
+### For the owner to decide
+
+Each of these was seen, and isn't in the first review's list.
+
+- **Cards stay readable in more kinds of export, and `send` succeeds.** That's so for a gzip file,
+  UTF-32 that begins with 00 00 FE FF, and UTF-16 with its mark after a line of ASCII. It's also so for
+  groups that are parted by a no-break space or an en dash in Windows-1252, by `\u00a0` in JSON, by
+  `&nbsp;`, U+200B or U+3000, for full-width digits, and for a card right after `\u2014` in JSON.
+- **Times and dates are masked as cards.** Of 1,000 lines that began with a time in milliseconds, such
+  as `1799456400000`, 97 lost it. Of 784 ranges like `2027-01-03 - 2027-02-14`, 156 were masked whole.
+- **An id of its own doesn't protect an upload from an earlier `send` that's still running.** While the
+  piece of `Hello, agent.` (id `mon`) is on its way, delete the upload, and start sending the card's
+  line under that name (id `tue`). The old piece goes into the new upload. The first `send` says
+  `bad_reply`, and the second `conflict`. Run again, it says `differs`, and leaves
+  `Hello, agent. 1111 1111-1111, thx` on the server. README.md says that only `OPEN` checks the id.
+- **Older records make `FINISH` say `OK` for a text that never arrived.** Finish `chat` (id `mon`), and
+  back up the `state.*` files. Delete it, open it with the same size (id `tue`), and send `Hello`.
+  Restore the backup, as the server advises when its records are damaged. `OPEN` with `mon` and `FINISH`
+  then say `OK`, and the file is `Hello` and zeros. Cutting state.1 short after a kill can do that too.
+- **A `send` can bring back a deleted upload.** If it's deleted just after the last read, `send` says
+  `differs` where `unknown_upload` would fit, and `list` shows the upload again, with nothing sent.
+- **data/transcripts, or a user's folder, can't be a link to another place.** The server starts, but
+  `send` only gets `try_later` until it gives up. The log says `access is denied`. `--data` may be a link.
+- **A token that's too long for a line is accepted at the start,** but can never sign in. One of 507
+  bytes works, and one of 600 gets `bad_request`.
+
+### What was tried
+
+- 16 GiB with 268 million cards, by `send` with the usual `--wait`. It took 6 minutes, the count was
+  right, and `LIST` was answered within 0.1 seconds throughout.
+- A full or failing disk, by making the built program's writes, syncs, renames and reads fail one at a
+  time, and on the server also from some point on. No card reached the server's file, and a second
+  `send` always gave the right text and list. The copies were only mixed as README.md allows.
+- 100 sends at once, also with the server limited to 128 open files, and 30 at once of one upload.
+- An upload at the limit of `too_scattered`, finished by one piece, also after a restart, and by `send`.
+- The server's records cut, zeroed or changed at 41 places, after a kill and after a shutdown. A second
+  server on the same folder. Odd names and tokens in `TOKENS`.
+- A tunnel that buffers, at 15 and 30 KB a second. `nohup`, closed or full output, odd values of
+  `TMPDIR`, FILE as /dev/stdin, names that aren't UTF-8, and text that looks like the protocol.
+
+Not tried: full memory, a disk that's really full, and power cuts.
