@@ -3,6 +3,7 @@
 import codec
 import file_details
 import io
+import net
 import sha256
 import system
 import tasks
@@ -584,6 +585,103 @@ test "a send that's interrupted at any request leaves no draft" {
     command.signal(each(:int, :term, :hup))
     expect command.wait_for_exit(1s) is some(code) and code > 128 and command.stdout() == ""
     expect files_on(main_host()) == [("chat.log", chat)]
+  })
+}
+
+// ## Late requests
+
+const line = "{chat}\n"
+const masked_line = "{masked_chat}\n"
+
+// A command that reaches the real server through the test, which passes on a request at a time.
+// It runs on the server's machine, since only that one can connect to the test.
+type Proxied { command: HostProcess, port: net.Port, held: Text = "", connections: Int = 0 }
+
+// Holds the command's first request after it has signed in.
+fn Proxied.new(arguments: Str, port: net.Port = 9001) -> Proxied {
+  listen_at("from {port}", port)
+  command = scenarios.start_command("TOKEN={token} {arguments} --to 127.0.0.1:{port}")
+  var proxied = Proxied { command, port }
+  proxied.sign_in()
+  proxied
+}
+
+fn Proxied.to_server(self) -> Text { "to the server {@port}-{@connections}" }
+
+fn Proxied.sign_in(edit self) {
+  @held = write_bytes("from {@port}", "", 5s).bytes().utf8_lossy()
+  expect @held == "AUTH {token}\n"
+  @pass()
+}
+
+// Lets the held request and its reply through, and holds the next request if there is one.
+fn Proxied.pass(edit self) {
+  reply = write_bytes(@to_server(), @held, 5s).bytes()
+  @held = write_bytes("from {@port}", reply, 5s).bytes().utf8_lossy()
+}
+
+fn Proxied.pass_until(edit self, verb: Str) {
+  while not @held.starts_with(verb) {
+    expect @held != ""
+    @pass()
+  }
+}
+
+fn Proxied.pass_all(edit self) -> CommandResult {
+  while @held != "" { @pass() }
+  result_of(@command)
+}
+
+// A request that's still on its way to the server.
+data Stalled { connection: Text, request: Text }
+
+fn Stalled.arrive(self) { expect write_bytes(@connection, @request, 5s).bytes() != "" }
+
+// Has the command connect again, with the held request unanswered.
+fn Proxied.stall(edit self) -> Stalled {
+  stalled = Stalled { connection: @to_server(), request: @held }
+  @connections += 1
+  listen_at("from {@port}", @port)
+  @sign_in()
+  stalled
+}
+
+fn transcript_files() -> List<(Text, Text)> {
+  files_on(main_host()).filter(((path, _)) => path.starts_with("data/transcripts/"))
+}
+
+test "a piece that's delayed until its upload is deleted doesn't go into the next one" {
+  with_server(() => {
+    write_file("mon.log", "Hello, agent.")
+    write_file("tue.log", line)
+    var first = Proxied("send --name chat --id mon mon.log")
+    first.pass_until("PIECE")
+    expect run_on_desk("delete --name chat") == printed("")
+    var second = Proxied("send --name chat --id tue tue.log", port: 9002)
+    second.pass_until("PIECE")
+
+    expect reason(first.pass_all()) == "unknown_upload"
+    expect second.pass_all() == printed("chat: 34 bytes, 34 sent, 1 masked\n")
+    expect read_file(text_on_server) == masked_line
+  })
+}
+
+test "a delete's stalled request doesn't remove the upload that's sent after the delete" {
+  with_server(() => {
+    desk().write_file("a.log", line)
+    send_a = "send --name a --id mon a.log"
+    expect run_on_desk(send_a) == printed("a: 34 bytes, 34 sent, 1 masked\n")
+    files = transcript_files()
+
+    var delete = Proxied("delete --name a")
+    delete.pass_until("DELETE")
+    stalled = delete.stall()
+    expect delete.pass_all() == printed("")
+    expect run_on_desk(send_a) == printed("a: 34 bytes, 34 sent, 1 masked\n")
+
+    stalled.arrive()
+    expect run_on_desk("list") == printed("UPLOAD a 34 0 mon\n") and transcript_files() == files
+    expect run_on_desk("delete --name a") == printed("") and transcript_files() == []
   })
 }
 
