@@ -685,6 +685,50 @@ test "a delete's stalled request doesn't remove the upload that's sent after the
   })
 }
 
+// What a command does while one of its requests is on its way, and its upload is replaced.
+type Meanwhile = waits | connects_again | has_ended
+
+test "whichever request is late, a later upload with the same name, size and id stays as it is" {
+  set_time_limit(120s)
+  arguments = each(send_chat, "delete --name chat")
+  step = each(0..5)
+  meanwhile = each(Meanwhile.all)
+  later_size = each(0, 5, 33)
+  with_server(() => {
+    write_file("chat.log", chat)
+    _ = by_protocol("OPEN chat 33 mon\n")
+    var proxied = Proxied(arguments)
+    for _ in 0..step { proxied.pass() }
+
+    // Until a command has had an answer, it's no different from one that's started later.
+    if proxied.held == "" or (step == 0 and meanwhile is not :has_ended) { return }
+
+    var stalled: Stalled? = none
+    if meanwhile is :has_ended {
+      stalled = proxied.stall()
+      expect proxied.pass_all().exit_code == 0
+    }
+
+    _ = by_protocol("DELETE chat\n")
+    _ = by_protocol("OPEN chat 33 mon\n")
+    if later_size > 0 {
+      expect by_protocol(piece_request(0, chat[..later_size])) == "OK\nOK\n"
+    }
+
+    before = (by_protocol("LIST\n"), transcript_files())
+
+    if meanwhile is :connects_again { stalled = proxied.stall() }
+    result = proxied.pass_all()
+    stalled?.arrive()
+    expect (by_protocol("LIST\n"), transcript_files()) == before
+    if arguments == send_chat and meanwhile is not :has_ended {
+      expect reason(result) == "unknown_upload"
+    } else {
+      expect result.exit_code == 0
+    }
+  })
+}
+
 // ## Trouble
 
 test "a command waits for a server that's down" {
