@@ -105,6 +105,8 @@ are in bytes. Requests may be pipelined, and several connections may work on one
 |-|-|-|
 | `AUTH token` | Signs in. It has to come first. | |
 | `OPEN name size id` | Starts an upload, or resumes it. The id may be left out. | `NEED offset size` for each span to send |
+| `BEGIN name size id` | Does what `OPEN` does, and gives the upload's tag. | `TAG tag`, then the `NEED` lines |
+| `TAG name` | Gives the upload's tag, or 0 if there's no upload. | `TAG tag` |
 | `PIECE name offset size sha256` | Adds the `size` bytes that follow the line. The checksum is in hex. Pieces may overlap or repeat. | |
 | `READ name offset size` | Reads masked text, up to the first byte that isn't released. | `TEXT n`, then n bytes and a newline |
 | `FINISH name` | Lists the cards. If anything is missing, it sends the `NEED` lines and `ERR incomplete`. | `MASKED offset size` for each card |
@@ -116,9 +118,19 @@ A piece's `OK` doesn't cover its undecided edges, which a restart loses. So keep
 
 **Give each transcript an id of its own,** such as its export's date. Without one, another text with
 the same name and size resumes the first, and gets its result or a mix of the two. An upload keeps
-its id for life. Only `OPEN` checks it, so wait for that `OK` before you send pieces or `FINISH`.
+its id for life. Only `OPEN` and `BEGIN` check it, so wait for that `OK` before you send pieces.
 **Don't use a checksum of the text as the id.** The id is saved, and someone who has it and the
 masked file could try digits until they match.
+
+**Use the upload's tag,** or a request that's late or sent again can reach a later upload of that name.
+A tag is a number that the server gives each upload for life, and a later one gets another, even with
+the same name, size and id. `OPEN`, `PIECE`, `READ`, `FINISH` and `DELETE` take `name@tag` in place of
+the name, and then only act on that upload. Once it's gone, `DELETE` says `OK`, and the others say
+`unknown_upload`. `OPEN` with a tag never starts an upload.
+
+- To send, start with `BEGIN`, and put its tag in every later request, as in `FINISH chat@5731`. After
+  a lost connection, resume by `OPEN` with that tag, and not by another `BEGIN`.
+- To delete, ask `TAG` once, and send `DELETE` with that tag as often as it takes, even if it's 0.
 
 | Reason | Meaning |
 |-|-|
@@ -133,7 +145,7 @@ masked file could try digits until they match.
 | `utf16` | The transcript begins with the bytes FF FE or FE FF. **Its file isn't masked.** Delete it, convert it to UTF-8 and send it again. |
 | `too_many_uploads` | You have 10,000, and have to delete one. |
 | `too_scattered` | The upload has at least 100,000 gaps and edges. Send its first `NEED` next. |
-| `try_later` | The server is busy, or its disk is full or failing. Any request is safe to send again. |
+| `try_later` | The server is busy, or its disk is full or failing. Send the request again. |
 
 `FINISH` checks for `incomplete`, then `damaged`, then `utf16`. With the last two it sends no other
 line, saves no list, and leaves an earlier list as it was.

@@ -666,6 +666,105 @@ test "nobody can reach another user's upload" {
   })
 }
 
+// ## Tags
+
+fn tag_in(reply: Str) -> Text {
+  ["TAG", tag, ..] = reply.words().list() else panic("there's no tag")
+  copy tag
+}
+
+fn begin_chat() -> Text { tag_in(send("a", "BEGIN chat 38 mon\n")) }
+
+// Sends a request for "chat" with a tag after the name.
+fn send_tagged(tag: Str, request: [u8], connection: Str = "a") -> Text {
+  send(connection, request.replace(" chat", " chat@{tag}"))
+}
+
+test "BEGIN and TAG give an upload's tag, which lasts through a restart and works in each request" {
+  with_server(() => {
+    sign_in("a")
+    expect send("a", "TAG chat\n") == "TAG 0\nOK\n"
+    tag = begin_chat()
+    expect send_tagged(tag, piece_request(0, chat[..5])) == "OK\n"
+
+    restart()
+    expect send("a", "TAG chat\n") == "TAG {tag}\nOK\n"
+    expect send("a", "BEGIN chat 38 mon\n") == "TAG {tag}\nNEED 5 33\nOK\n"
+    expect send("a", "BEGIN chat 38 tue\n") == "ERR other_transcript\n"
+    expect send_tagged(tag, "OPEN chat 37 mon\n") == "ERR other_size\n"
+    expect send_tagged(tag, "OPEN chat 38 mon\n") == "NEED 5 33\nOK\n"
+    expect send_tagged(tag, piece_request(5, chat[5..])) == "OK\n"
+    expect send_tagged(tag, "FINISH chat\n") == "MASKED 9 19\nOK\n"
+    expect send_tagged(tag, "READ chat 0 38\n") == "TEXT 38\n{masked_chat}\nOK\n"
+
+    sign_in("b", user: "bo")
+    expect send("b", "TAG chat\n") == "TAG 0\nOK\n"
+    expect send_tagged(tag, "READ chat 0 38\n", "b") == "ERR unknown_upload\n"
+    expect send_tagged(tag, "DELETE chat\n") == "OK\n" and anns_files() == []
+  })
+}
+
+test "a request with a deleted upload's tag changes nothing, whether or not there's a later one" {
+  request = each(
+    "OPEN chat 38 mon\n",
+    piece_request(0, chat).utf8_lossy(),
+    "READ chat 0 5\n",
+    "FINISH chat\n",
+    "DELETE chat\n",
+  )
+  with_server(() => {
+    sign_in("a")
+    tag = each(begin_chat(), "0")
+    expect send("a", "DELETE chat\n") == "OK\n"
+    if each(false, true) { restart() }
+    if each(false, true) { expect begin_chat() != tag }
+
+    before = (send("a", "LIST\n"), anns_files())
+    expect send_tagged(tag, request)
+      == if request == "DELETE chat\n" { "OK\n" } else { "ERR unknown_upload\n" }
+    expect (send("a", "LIST\n"), anns_files()) == before
+  })
+}
+
+test "requests with an old tag that race with a delete and a new upload never reach the new one" {
+  with_server(() => {
+    sign_in("a")
+    tag = begin_chat()
+    for connection in ["b", "c"] { sign_in(connection) }
+    _ = simulate(only: [], () => tasks.map_index(3, index => match index {
+      0 => send("a", "DELETE chat\nOPEN chat 38 mon\n")
+      1 => send_tagged(tag, piece_request(0, chat), "b")
+      else => send_tagged(tag, "DELETE chat\n", "c")
+    }))
+
+    expect send("a", "LIST\n") == "UPLOAD chat 38 38 mon\nOK\n" and file() == "_".repeat(38)
+  })
+}
+
+test "TAG waits for an upload that's being opened" {
+  with_server(() => {
+    for connection in ["a", "b"] { sign_in(connection) }
+    set_disk_fault(:slow(200ms))
+    (tag, reply) = tasks.all(begin_chat, () => {
+      wait(300ms)
+      send("b", "TAG chat\n")
+    })
+
+    expect tag_in(reply) == tag
+  })
+}
+
+test "an older upload has a tag too, which no later one gets" {
+  with_older_data(() => {
+    tag = tag_in(send("a", "TAG chat\n"))
+    expect send_tagged(tag, "OPEN chat 32\n") == "NEED 16 16\nOK\n"
+    expect send_tagged("0", "DELETE chat\n") == "OK\n" and has_files("chat")
+    expect send_tagged(tag, "DELETE chat\n") == "OK\n" and not has_files("chat")
+    expect open(pasted) == "NEED 0 32\nOK\n"
+    expect send_tagged(tag, "DELETE chat\n") == "OK\n" and has_files("chat")
+  })
+}
+
 // ## Listing
 
 test "LIST gives a user's own uploads, with what each needs now" {

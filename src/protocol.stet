@@ -20,13 +20,27 @@ pub type Name = Text where 1 <= it.size <= 100 and it.bytes.all(is_name_byte)
 
 fn is_name_byte(byte: u8) -> Bool { byte is 'a'..='z' | '0'..='9' | '-' | '_' }
 
+// Tells an upload from all the others that have had its name, or will have. The server draws it at
+// random, since a count would show what other users do, and could repeat after a restore.
+pub type Tag = Int where it >= 0
+
+pub const tag_of_no_upload: Tag = 0
+pub const tag_of_older_upload: Tag = 1  // one that was saved before there were tags
+
+pub fn draw_tag() -> Tag { tag_of_older_upload + 1 + Random.below(1 << 62) }
+
+// Which upload a request is for. With no tag, it's whichever has the name when the request arrives.
+pub data Which { name: Name, tag: Tag? = none }
+
 pub type Request =
-  | open(name: Name, size: Offset, transcript_id: Name?)
+  | open(which: Which, size: Offset, transcript_id: Name?)
+  | begin(name: Name, size: Offset, transcript_id: Name)
   // Its bytes follow the line.
-  | piece(name: Name, offset: Offset, size: PieceSize, sha256: List<u8>)
-  | read(name: Name, offset: Offset, size: PieceSize)
-  | finish(name: Name)
-  | delete(name: Name)
+  | piece(which: Which, offset: Offset, size: PieceSize, sha256: List<u8>)
+  | read(which: Which, offset: Offset, size: PieceSize)
+  | finish(which: Which)
+  | delete(which: Which)
+  | tag(name: Name)
   | list
 
 // What LIST says of an upload. `needed` is how many bytes OPEN would ask for.
@@ -44,7 +58,7 @@ fn id_suffix(transcript_id: Name?) -> Text {
 pub type Refusal =
   | other_size        // An upload with that name has a different size.
   | other_transcript  // It has a different id. Having none differs from every id.
-  | unknown_upload    // This user has no upload with that name.
+  | unknown_upload    // This user has no upload with that name, or with that tag.
   | out_of_range      // The bytes go past the end of the transcript.
   | checksum          // The piece doesn't have the SHA-256 that came with it.
   | conflict          // The piece differs from what arrived earlier at the same place.
@@ -60,22 +74,35 @@ pub fn parse_sign_in(line: [u8]) -> Str? { (try line.utf8()).strip_prefix("AUTH 
 
 pub fn parse_request(line: [u8]) -> Request? {
   match (try line.utf8()).words().list() {
-    ["OPEN", name, size] => :open(try Name.of(name), try parse_offset(size), none)
-    ["OPEN", name, size, id] => :open(try Name.of(name), try parse_offset(size), try Name.of(id))
-    ["PIECE", name, offset, size, sha256] if sha256.size == 64 => :piece(
-      try Name.of(name),
+    ["OPEN", which, size] => :open(try parse_which(which), try parse_offset(size), none)
+    ["OPEN", which, size, id] =>
+      :open(try parse_which(which), try parse_offset(size), try Name.of(id))
+    ["BEGIN", name, size, id] => :begin(try Name.of(name), try parse_offset(size), try Name.of(id))
+    ["PIECE", which, offset, size, sha256] if sha256.size == 64 => :piece(
+      try parse_which(which),
       try parse_offset(offset),
       try parse_piece_size(size),
       try codec.from_hex(sha256),
     )
-    ["READ", name, offset, size] =>
-      :read(try Name.of(name), try parse_offset(offset), try parse_piece_size(size))
-    ["FINISH", name] => :finish(try Name.of(name))
-    ["DELETE", name] => :delete(try Name.of(name))
+    ["READ", which, offset, size] =>
+      :read(try parse_which(which), try parse_offset(offset), try parse_piece_size(size))
+    ["FINISH", which] => :finish(try parse_which(which))
+    ["DELETE", which] => :delete(try parse_which(which))
+    ["TAG", name] => :tag(try Name.of(name))
     ["LIST"] => :list
     else => none
   }
 }
+
+fn parse_which(word: Str) -> Which? {
+  (name, tag) = word.cut('@')
+  Which {
+    name: try Name.of(name),
+    tag: if tag is some(digits) { try parse_tag(digits) } else { none },
+  }
+}
+
+pub fn parse_tag(word: Str) -> Tag? { Tag.of(try word.parse_digits(10)) }
 
 pub fn parse_summary(line: Str) -> Summary? {
   words = line.words().list()

@@ -1,7 +1,10 @@
-expect parse_request("OPEN monday-2 17179869184") == :open("monday-2", 16 << 30, none)
-expect parse_request("OPEN day 26 mon") == :open("day", 26, "mon")
+expect parse_request("OPEN monday-2 17179869184")
+  == :open(Which { name: "monday-2" }, 16 << 30, none)
 
-test "a line with a bad name, size, id or checksum isn't a request" {
+expect parse_request("OPEN day 26 mon") == :open(Which { name: "day" }, 26, "mon")
+expect parse_request("DELETE day@57") == :delete(Which { name: "day", tag: 57 })
+
+test "a line with a bad name, tag, size, id or checksum isn't a request" {
   expect parse_request(
     each(
       "OPEN ../a 1",
@@ -16,6 +19,13 @@ test "a line with a bad name, size, id or checksum isn't a request" {
       "OPEN a 1 {"a".repeat(101)}",
       "OPEN a 1 mon tue",
       "LIST bo",
+      "DELETE a@",
+      "DELETE @1",
+      "DELETE a@-1",
+      "DELETE a@1@1",
+      "DELETE a@99999999999999999999999",
+      "BEGIN a@1 1 mon",
+      "TAG a@1",
       "PIECE a 0 0 {"0".repeat(64)}",
       "PIECE a 0 1048577 {"0".repeat(64)}",
       "PIECE a 0 1 {"0".repeat(62)}",

@@ -2,7 +2,7 @@
 import server/saved_state
 import server/store
 import ./cards { Rules }
-import ./protocol { Name, Offset, Refusal, Span }
+import ./protocol { Name, Offset, Refusal, Span, Tag }
 import ./window { Place }
 
 // These quotas keep one client from filling the server's memory by mistake.
@@ -20,7 +20,11 @@ pub data Upload {
   rules: Rules,  // They're fixed when it's opened, so that all its pieces are judged alike.
   revision: Int = 0,  // how many pieces have been recorded
   transcript_id: Name? = none,  // the client's label for the text, if it gave one
+  tag: Tag = protocol.tag_of_older_upload,
 }
+
+// Whether a request that has this upload's name, and perhaps a tag, is for it.
+pub fn Upload.answers_to(self, tag: Tag?) -> Bool { tag is none or tag == @tag }
 
 // Returns the `size` bytes at `offset`, if they're all in the transcript.
 pub fn Upload.span(self, offset: Offset, size: Size) -> Span {
@@ -105,7 +109,7 @@ pub fn State.open(
     return earlier
   }
 
-  upload = Upload { id: @next_id, size, rules, transcript_id }
+  upload = Upload { id: @next_id, size, rules, transcript_id, tag: protocol.draw_tag() }
   @next_id += 1
   @uploads.insert(key, upload)
   if size > 0 {

@@ -7,7 +7,7 @@ import tasks
 import server/auth_throttle
 import server/config
 import server/listener { Connection }
-import ./protocol { Refusal, Request, Span }
+import ./protocol { Refusal, Request, Span, Which }
 import ./state { Key }
 import ./uploads { Uploads }
 
@@ -67,38 +67,47 @@ fn sign_in(edit connection: Connection, tokens: config.Tokens) -> Text? {
 
 fn respond(edit connection: Connection, uploads: Uploads, user: Str, request: Request) {
   // A request only reaches its own user's uploads.
-  claim before Uploads.open(_, key, _, _) { key.user == user }
-  claim before Uploads.add_piece(_, key, _, _) { key.user == user }
-  claim before Uploads.read(_, key, _, _) { key.user == user }
-  claim before Uploads.finish(_, key) { key.user == user }
-  claim before Uploads.delete(_, key) { key.user == user }
+  claim before Uploads.open(_, key, _, _, _) { key.user == user }
+  claim before Uploads.add_piece(_, key, _, _, _) { key.user == user }
+  claim before Uploads.read(_, key, _, _, _) { key.user == user }
+  claim before Uploads.finish(_, key, _) { key.user == user }
+  claim before Uploads.delete(_, key, _) { key.user == user }
+  claim before Uploads.tag(_, key) { key.user == user }
   claim before Uploads.list(_, owner) { owner == user }
 
   // A damaged piece goes no further.
-  claim before Uploads.add_piece(_, _, _, piece) {
+  claim before Uploads.add_piece(_, _, _, _, piece) {
     request is :piece(_, _, _, checksum) and sha256.sha256(piece) == checksum
   }
 
   match request {
-    :open(name, size, id) =>
-      send_needed(edit connection, uploads.open(Key { user, name }, size, id))
-    :piece(name, offset, size, checksum) => {
+    :open(Which { name, tag }, size, id) => {
+      (_, needed) = uploads.open(Key { user, name }, tag, size, id)
+      send_needed(edit connection, needed)
+    }
+    :begin(name, size, id) => {
+      (upload, needed) = uploads.open(Key { user, name }, none, size, id)
+      connection.send("TAG {upload.tag}\n")
+      send_needed(edit connection, needed)
+    }
+    :piece(Which { name, tag }, offset, size, checksum) => {
       piece = connection.read_exact(size)
       if sha256.sha256(piece) != checksum { fail Refusal.checksum }
-      uploads.add_piece(Key { user, name }, offset, piece)
+      uploads.add_piece(Key { user, name }, tag, offset, piece)
     }
-    :read(name, offset, size) => {
-      text = uploads.read(Key { user, name }, offset, size)
+    :read(Which { name, tag }, offset, size) => {
+      text = uploads.read(Key { user, name }, tag, offset, size)
       connection.send(concat(["TEXT {text.size}\n", text, "\n"]))
     }
-    :finish(name) => match uploads.finish(Key { user, name }) {
+    :finish(Which { name, tag }) => match uploads.finish(Key { user, name }, tag) {
       :finished(positions) => send_file(edit connection, positions)
       :incomplete(needed) => {
         send_needed(edit connection, needed)
         fail Refusal.incomplete
       }
     }
-    :delete(name) => uploads.delete(Key { user, name })
+    :delete(Which { name, tag }) => uploads.delete(Key { user, name }, tag)
+    :tag(name) => connection.send("TAG {uploads.tag(Key { user, name })}\n")
     :list => connection.send(uploads.list(user).map(summary => summary.line()).join(""))
   }
 

@@ -12,22 +12,31 @@ import server/slots
 import server/store
 import ./cards { Rules }
 import ./files { Files }
-import ./protocol { Name, Offset, Refusal, Span, Summary }
+import ./protocol { Name, Offset, Refusal, Span, Summary, Tag }
 import ./state { Key, Quotas, State, Upload, database }
 import ./window { Window }
 
 // `rules` are for the uploads that are opened from now on.
 pub data Uploads { data: Path, rules: Rules, quotas: Quotas }
 
-// Starts or resumes an upload, and returns the spans that it needs.
-pub fn Uploads.open(self, key: Key, size: Offset, transcript_id: Name?) -> List<Span> {
+// Starts or resumes an upload, and returns it with the spans that it needs. With a tag, it only
+// resumes one.
+pub fn Uploads.open(
+  self,
+  key: Key,
+  tag: Tag?,
+  size: Offset,
+  transcript_id: Name?,
+) -> (Upload, List<Span>) {
   claim before State.needed(_, upload) {
     upload.size == size and upload.transcript_id == transcript_id
   }
 
   with_lock(key, () => {
-    // Asking in a change takes account of any earlier one that seemed to fail and is still saving.
-    is_new = database.change(rules.no_caller(), (state, _) => state.upload(key) is none)
+    earlier = latest(key)
+    if tag is not none and earlier?.tag != tag { fail Refusal.unknown_upload }
+
+    is_new = earlier is none
     files = Files(@data, key)
     if is_new {
       database.state().check_room_for_upload(key.user, @quotas.uploads_per_user)
@@ -48,15 +57,20 @@ pub fn Uploads.open(self, key: Key, size: Offset, transcript_id: Name?) -> List<
       fail e
     }
 
-    database.state().needed(upload)
+    (upload, database.state().needed(upload))
   })
 }
 
-pub fn Uploads.add_piece(self, key: Key, offset: Offset, piece: [u8]) {
+// It waits its turn, so that it doesn't miss an upload whose first OPEN is under way.
+pub fn Uploads.tag(self, key: Key) -> Tag {
+  with_lock(key, () => latest(key)?.tag else protocol.tag_of_no_upload)
+}
+
+pub fn Uploads.add_piece(self, key: Key, tag: Tag?, offset: Offset, piece: [u8]) {
   // If the window that was read is true to a transcript with this piece, so is the one that's
   // written.
   claim before Files.write_window(_, near) {
-    last find(key) returned upload
+    last find(key, tag) returned upload
       and last window_around(_, _, _) returned stored
       and every source: List<u8> {
         if stored.is_true_to(source, upload.rules) and appears_at(source, piece, offset) {
@@ -75,7 +89,7 @@ pub fn Uploads.add_piece(self, key: Key, offset: Offset, piece: [u8]) {
   claim never uses Log except [saved_state.Database.change, slots.run_when_free]
 
   with_lock(key, () => {
-    upload = find(key)
+    upload = find(key, tag)
     database.state().check_room_for_piece(upload, offset, @quotas.spans_per_upload)
     files = Files(@data, key)
     var near = window_around(files, upload, upload.span(offset, piece.size))
@@ -89,9 +103,9 @@ pub fn Uploads.add_piece(self, key: Key, offset: Offset, piece: [u8]) {
 }
 
 // Returns the masked text at `offset`, up to the first byte that hasn't been released.
-pub fn Uploads.read(self, key: Key, offset: Offset, size: Size) -> List<u8> {
+pub fn Uploads.read(self, key: Key, tag: Tag?, offset: Offset, size: Size) -> List<u8> {
   with_lock(key, () => {
-    upload = find(key)
+    upload = find(key, tag)
     span = upload.span(offset, size)
     copy window_around(Files(@data, key), upload, span).released(span)
   })
@@ -99,14 +113,14 @@ pub fn Uploads.read(self, key: Key, offset: Offset, size: Size) -> List<u8> {
 
 pub type Ending = finished(positions: io.File) | incomplete(needed: List<Span>)
 
-pub fn Uploads.finish(self, key: Key) -> Ending {
+pub fn Uploads.finish(self, key: Key, tag: Tag?) -> Ending {
   claim before Files.save_positions(_, _) { last State.is_all_written(_, _) returned true }
   claim before Files.save_positions(_, _) { Files.check_lengths returned _ }
   claim before Files.save_positions(_, _) { last Files.is_utf16(_, _) returned false }
   claim if succeeds and result is :finished(_) { Files.save_positions returned _ }
 
   with_lock(key, () => {
-    upload = find(key)
+    upload = find(key, tag)
     state = database.state()
     if not state.is_all_written(upload) { return Ending.incomplete(state.needed(upload)) }
 
@@ -118,11 +132,13 @@ pub fn Uploads.finish(self, key: Key) -> Ending {
 }
 
 // Succeeds even if there's no such upload, so that a second try removes what a crash left.
-pub fn Uploads.delete(self, key: Key) {
+pub fn Uploads.delete(self, key: Key, tag: Tag?) {
   // It has to work when memory is short, so it only takes out a few rows at a time.
   claim before store.Table.remove_range(_, _, limit) { limit <= 500 }
 
   with_lock(key, () => {
+    if latest(key) is some(upload) and not upload.answers_to(tag) { return }
+
     database.change(rules.no_caller(), (state, tx) => {
       tx.allow_when_full()
       state.delete(key)
@@ -157,8 +173,18 @@ pub fn Uploads.list(self, user: Str) -> List<Summary> {
   summaries
 }
 
-fn find(key: Key) -> Upload {
-  database.state().upload(key) else fail Refusal.unknown_upload
+fn find(key: Key, tag: Tag?) -> Upload {
+  upload = database.state().upload(key) else fail Refusal.unknown_upload
+  if not upload.answers_to(tag) { fail Refusal.unknown_upload }
+  upload
+}
+
+// Asking in a change takes account of any earlier one that seemed to fail and is still saving.
+fn latest(key: Key) -> Upload? {
+  database.change(rules.no_caller(), (state, tx) => {
+    tx.allow_when_full()  // A delete asks too.
+    state.upload(key)
+  })
 }
 
 fn window_around(files: Files, upload: Upload, piece: Span) -> Window {
