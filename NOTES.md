@@ -19,7 +19,7 @@
    finished while any of it is missing.
 6. A damaged piece changes nothing.
 7. Nobody can read or change another person's upload.
-8. `OPEN` never resumes an upload that has a different id.
+8. `OPEN` and `BEGIN` never resume an upload that has a different id.
 9. `FINISH` never says `OK` when the text or its marks are missing or cut.
 10. `send` only succeeds, and COPY only appears, when the server's text is FILE with just the digits in
     the listed positions masked.
@@ -28,6 +28,8 @@
 13. A command that fails prints nothing on standard output, and leaves no partial file.
 14. The place that `differs` names is the first one where the comparison fails. Showing it never changes
     whether `send` succeeds, what it then prints and saves, or the reason for which it fails.
+15. Nothing that a command sent for a deleted upload changes or removes a later one, even one with the
+    same name, size and id.
 
 ## Other rules
 - Every stretch of digit groups that passes the rules is masked, so a group beside a card is masked
@@ -37,7 +39,8 @@
   that even in the rare case where every way to fill a small gap would make some card.
 - A masked digit is also held, and so asked for after a restart, while a second card could include it.
 - An upload keeps the rules that it was opened with, even if the server restarts with other flags.
-- An upload that was opened before there were ids has none.
+- An upload that was opened before there were ids has none. One from before there were tags has the
+  tag 1, which no later one gets.
 - An upload stays until its owner deletes it, finished or not. It takes its full size on disk, and an
   eighth more, from when it's opened.
 - If the server dies during a first `OPEN` or a `DELETE`, or can't tell whether it saved one, files
@@ -52,8 +55,8 @@
 - SENT leaves out a piece whose `OK` never arrived, even if the server kept it.
 - A FILE that changes while it's being compared fails with `differs`, even if it was only touched.
 - A command connects again once the server has been silent for half of `--wait`, but at least 3 and at
-  most 15 seconds. `OPEN` and `FINISH` get a second more for each 64 MiB, and each silence in a row
-  doubles the time.
+  most 15 seconds. `BEGIN`, `OPEN` and `FINISH` get a second more for each 64 MiB, and each silence in a
+  row doubles the time.
 - A message only quotes FILE or the server around a wrong byte, so a refusal that README.md doesn't list
   counts as `bad_reply`.
 - Around a wrong byte, a place where one side has a card or the token is hidden on both, since the other

@@ -23,7 +23,8 @@ The digits in the listed positions have to be `*`, and every other byte the same
 such as `chat: 33 bytes, 33 sent, 1 masked`, which gives the size, the bytes that the server accepted
 in this run, and the number of positions.
 
-- Running it again carries on where it stopped. It never deletes an upload.
+- Running it again carries on where it stopped. It never deletes an upload, and fails with
+  `unknown_upload` if its own is deleted meanwhile.
 - The id is FILE's modification time in seconds since 1970, unless `--id` gives one. A name or an id is
   1 to 100 of `a-z`, `0-9`, `-` and `_`.
 - `--out` saves the `MASKED` lines as COPY.positions, and then the masked text as COPY. Each replaces
@@ -31,6 +32,10 @@ in this run, and the number of positions.
 
 **`list`** prints `UPLOAD name size needed id` for each of your uploads, where `needed` is how many
 bytes the server still wants. **`delete`** removes an upload if there is one, and prints nothing.
+
+Once the server has answered it, a command keeps to the upload that had the name then. Nothing that it
+sends can touch a later one, however late it arrives. `send` and `delete` need a server that has tags
+(below), and get `bad_request` from an older one.
 
 If the server can't be reached, drops the connection, is silent or is busy, a command keeps trying. It
 gives up after `--wait SECONDS` (300 by default, 1 to 86,400) in which no piece was accepted and no text
@@ -177,6 +182,8 @@ a large transcript.
   that's only a card by those is shown, unless it's in a listed position.
 - `send` finds a reused id or a changed FILE after the upload. By then the server may hold a mix of
   two texts, with a card readable where they meet, so delete an upload that `differs`.
+- A `BEGIN` that arrives after its upload was deleted can start an empty one, if the name is free. It
+  doesn't change an upload that's there.
 - `send` keeps a list of more than 16,384 positions in a file with no name, in `TMPDIR` or /tmp. It
   takes 16 bytes for each.
 - A `kill -9` or a power cut can leave a hidden draft beside COPY, which the next `--out` with that name

@@ -4,17 +4,36 @@ import sha256
 import ./failure { Failure, Trouble }
 import ./link { Link }
 import ./positions { Positions }
-import ./protocol { Name, Offset, Span, Summary }
+import ./protocol { Name, Offset, Span, Summary, Tag }
 
-// The upload that a transcript goes to.
-pub data Target { name: Name, size: Offset, id: Name }
+// The upload that a transcript goes to. Only `begin` makes one, so every request that follows has
+// its tag, and can't reach a later upload of that name.
+pub type Target { name: Name, tag: Tag, id: Name, pub readonly size: Offset }
+
+fn Target.which(self) -> Text { "{@name}@{@tag}" }
 
 // The server goes through all of an upload's files before it answers a first OPEN or a FINISH.
-fn Target.extra_time(self) -> Duration { 1s * (@size / (64 << 20)) }
+fn extra_time(size: Offset) -> Duration { 1s * (size / (64 << 20)) }
 
-// Returns the spans that the server needs.
+// Starts or resumes an upload, and returns it with the spans that the server needs.
+pub fn begin(edit link: Link, name: Name, size: Offset, id: Name) -> (Target, List<Span>) {
+  link.request("BEGIN {name} {size} {id}\n", extra_time(size))
+  target = Target { name, tag: read_tag(edit link), id, size }
+  (target, read_needed(edit link, target))
+}
+
+fn read_tag(edit link: Link) -> Tag {
+  digits = link.read_line()?.strip_prefix("TAG ") else fail Failure.bad_reply
+  protocol.parse_tag(digits) else fail Failure.bad_reply
+}
+
+// Returns the spans that the server still needs.
 pub fn open(edit link: Link, target: Target) -> List<Span> {
-  link.request("OPEN {target.name} {target.size} {target.id}\n", target.extra_time())
+  link.request("OPEN {target.which()} {target.size} {target.id}\n", extra_time(target.size))
+  read_needed(edit link, target)
+}
+
+fn read_needed(edit link: Link, target: Target) -> List<Span> {
   var needed = List<Span>()
   while link.read_line() is some(line) {
     needed.push(next_span(line, "NEED ", needed.last()?.end else 0, target))
@@ -23,16 +42,16 @@ pub fn open(edit link: Link, target: Target) -> List<Span> {
   needed
 }
 
-pub fn send_piece(edit link: Link, name: Name, offset: Offset, piece: [u8]) {
+pub fn send_piece(edit link: Link, target: Target, offset: Offset, piece: [u8]) {
   checksum = codec.hex(sha256.sha256(piece))
-  link.request(concat(["PIECE {name} {offset} {piece.size} {checksum}\n", piece]))
+  link.request(concat(["PIECE {target.which()} {offset} {piece.size} {checksum}\n", piece]))
   link.read_ok() catch Failure(:refused(:checksum)) { fail Trouble.checksum }
 }
 
 pub type Ending = finished(Positions) | incomplete(needed: List<Span>)
 
 pub fn finish(edit link: Link, target: Target) -> Ending {
-  link.request("FINISH {target.name}\n", target.extra_time())
+  link.request("FINISH {target.which()}\n", extra_time(target.size))
   var positions = Positions(), needed = List<Span>(), end: Offset = 0
   {
     while link.read_line() is some(line) {
@@ -59,8 +78,8 @@ fn next_span(line: Str, prefix: Str, last_end: Offset, target: Target) -> Span {
 }
 
 // Returns the masked text of `span`, as far as it has been released.
-pub fn read(edit link: Link, name: Name, span: Span) -> List<u8> {
-  link.request("READ {name} {span.start} {span.size()}\n")
+pub fn read(edit link: Link, target: Target, span: Span) -> List<u8> {
+  link.request("READ {target.which()} {span.start} {span.size()}\n")
   size = link.read_line()?.strip_prefix("TEXT ")?.parse_digits(10) else fail Failure.bad_reply
   if size > span.size() { fail Failure.bad_reply }
   text = link.read_exact(size)
@@ -80,7 +99,15 @@ pub fn list(edit link: Link) -> List<Summary> {
   summaries
 }
 
-pub fn delete(edit link: Link, name: Name) {
-  link.request("DELETE {name}\n")
+// Returns the tag of the upload that has this name now.
+pub fn tag(edit link: Link, name: Name) -> Tag {
+  link.request("TAG {name}\n")
+  found = read_tag(edit link)
+  link.read_ok()
+  found
+}
+
+pub fn delete(edit link: Link, name: Name, upload_tag: Tag) {
+  link.request("DELETE {name}@{upload_tag}\n")
   link.read_ok()
 }

@@ -87,7 +87,10 @@ fn carry_out(command: Command, positions_path: Path?) -> Text {
     }
     :delete(options) => {
       var server = Link(options.to, Duration.from_seconds(options.wait))
-      server.keep_trying(link => client.delete(edit link, options.name))
+
+      // It only asks once, so that every try is for the same upload.
+      tag = server.keep_trying(link => client.tag(edit link, options.name))
+      server.keep_trying(link => client.delete(edit link, options.name, tag))
       ""
     }
   }

@@ -158,8 +158,8 @@ test "a token that's wrong, missing or on two lines ends a command at once, and 
 
 // ## Sending
 
-fn piece_request(offset: Int, piece: Str) -> Text {
-  "PIECE chat {offset} {piece.size} {codec.hex(sha256.sha256(piece))}\n{piece}"
+fn piece_request(offset: Int, piece: Str, which: Str = "chat@7") -> Text {
+  "PIECE {which} {offset} {piece.size} {codec.hex(sha256.sha256(piece))}\n{piece}"
 }
 
 fn sent(size: Int) -> CommandResult { printed("chat: 33 bytes, {size} sent, 1 masked\n") }
@@ -178,7 +178,7 @@ test "send uploads a file once, with its modification time as the id" {
 test "send carries on with an upload, and sends again what a restart lost" {
   (has_restarted, size) = each((false, 17), (true, 23))
   with_server(() => {
-    _ = by_protocol("OPEN chat 33 mon\n" + piece_request(0, chat[..16]))
+    _ = by_protocol("OPEN chat 33 mon\n" + piece_request(0, chat[..16], "chat"))
     if has_restarted { start(server_settings) }
     expect run_on_desk(send_chat) == sent(size)
   })
@@ -221,14 +221,19 @@ test "a file that's missing, a folder or UTF-16 is refused before anything is op
   })
 }
 
+// How the played server's reply to BEGIN starts.
+const heading = "TAG 7\n"
+
+const reopen = "OPEN chat@7 33 mon\n"
+
 // The requests of an undisturbed `send_chat` after it has signed in, and the replies to them.
 fn usual_talk() -> List<(Text, Text)> {
   [
-    ("OPEN chat 33 mon\n", "NEED 0 33\nOK\n"),
+    ("BEGIN chat 33 mon\n", "{heading}NEED 0 33\nOK\n"),
     (piece_request(0, chat), "OK\n"),
-    ("FINISH chat\n", "MASKED 9 19\nOK\n"),
-    ("READ chat 0 33\n", "TEXT 33\n{masked_chat}\nOK\n"),
-    ("OPEN chat 33 mon\n", "OK\n"),
+    ("FINISH chat@7\n", "MASKED 9 19\nOK\n"),
+    ("READ chat@7 0 33\n", "TEXT 33\n{masked_chat}\nOK\n"),
+    (reopen, "OK\n"),
   ]
 }
 
@@ -252,10 +257,10 @@ test "send gives FINISH just what it asks for, and reads on from a short text" {
     play_until(2)
     expect answer("NEED 9 4\nNEED 14 2\nERR incomplete\n") == piece_request(9, "4111")
     expect answer("OK\n") == piece_request(14, "11")
-    expect answer("OK\n") == "FINISH chat\n"
-    expect answer("MASKED 9 19\nOK\n") == "READ chat 0 33\n"
-    expect answer("TEXT 11\n{masked_chat[..11]}\nOK\n") == "READ chat 11 22\n"
-    expect answer("TEXT 22\n{masked_chat[11..]}\nOK\n") == "OPEN chat 33 mon\n"
+    expect answer("OK\n") == "FINISH chat@7\n"
+    expect answer("MASKED 9 19\nOK\n") == "READ chat@7 0 33\n"
+    expect answer("TEXT 11\n{masked_chat[..11]}\nOK\n") == "READ chat@7 11 22\n"
+    expect answer("TEXT 22\n{masked_chat[11..]}\nOK\n") == reopen
     _ = answer("OK\n")
     expect result_of(command) == sent(39)
   })
@@ -264,10 +269,13 @@ test "send gives FINISH just what it asks for, and reads on from a short text" {
 test "send fails at once if a reply is a refusal, makes no sense or doesn't fit FILE" {
   (step, reply, expected) = each(
     (0, "ERR other_size\n", "other_size"),
-    (0, "NEED 0 34\nOK\n", "bad_reply"),
-    (0, "NEED 0 0\nOK\n", "bad_reply"),
-    (0, "NEED 0 9\nNEED 8 25\nOK\n", "bad_reply"),
-    (0, "NEED 17179869184 1\nOK\n", "bad_reply"),
+    (0, "NEED 0 33\nOK\n", "bad_reply"),
+    (0, "OK\n", "bad_reply"),
+    (0, "TAG x\nOK\n", "bad_reply"),
+    (0, "{heading}NEED 0 34\nOK\n", "bad_reply"),
+    (0, "{heading}NEED 0 0\nOK\n", "bad_reply"),
+    (0, "{heading}NEED 0 9\nNEED 8 25\nOK\n", "bad_reply"),
+    (0, "{heading}NEED 17179869184 1\nOK\n", "bad_reply"),
     (1, "ERR conflict\n", "conflict"),
     (1, "NEED 0 33\nOK\n", "bad_reply"),
     (2, "ERR checksum\n", "checksum"),
@@ -436,15 +444,15 @@ test "the token near a wrong byte is hidden" {
 // Plays a server whose first text has a wrong byte, and ends before the rest of its line.
 fn play_short_wrong_text() {
   play_until(3)
-  expect answer("TEXT 8\nUse cart\nOK\n") == "READ chat 8 25\n"
+  expect answer("TEXT 8\nUse cart\nOK\n") == "READ chat@7 8 25\n"
 }
 
 test "the rest of the server's line is read, even after short texts and some trouble" {
   with_played_server(send_chat, command => {
     play_short_wrong_text()
-    expect answer("TEXT 2\n *\nOK\n") == "READ chat 10 23\n"
+    expect answer("TEXT 2\n *\nOK\n") == "READ chat@7 10 23\n"
     _ = write_bytes("played", "ERR try_later\n", 1s)
-    expect accept_again() == "READ chat 10 23\n"
+    expect accept_again() == "READ chat@7 10 23\n"
     _ = answer("TEXT 23\n{masked_chat[10..]}\nOK\n")
     expect result_of(command)
       == differs_at("7, line 1", masked_chat, masked_chat.replace("card", "cart"))
@@ -712,7 +720,7 @@ test "whichever request is late, a later upload with the same name, size and id 
     _ = by_protocol("DELETE chat\n")
     _ = by_protocol("OPEN chat 33 mon\n")
     if later_size > 0 {
-      expect by_protocol(piece_request(0, chat[..later_size])) == "OK\nOK\n"
+      expect by_protocol(piece_request(0, chat[..later_size], "chat")) == "OK\nOK\n"
     }
 
     before = (by_protocol("LIST\n"), transcript_files())
@@ -767,9 +775,10 @@ test "a list that's cut off, put off or left hanging is asked for again, and pri
 
 test "a server that's always slow gets longer to answer each time" {
   with_played_server("delete --name chat", command => {
-    expect answer("OK\n") == "DELETE chat\n"
+    expect answer("OK\n") == "TAG chat\n"
+    expect answer("TAG 7\nOK\n") == "DELETE chat@7\n"
     expect write_bytes("played", "", 25s).is_closed()
-    expect accept_again() == "DELETE chat\n"
+    expect accept_again() == "DELETE chat@7\n"
     wait(25s)
     _ = answer("OK\n")
     expect result_of(command) == printed("")
@@ -830,9 +839,14 @@ test "after trouble at any request, send resumes where it can" {
   with_played_server("{send_chat} --out safe.txt", command => {
     play_until(step)
     _ = write_bytes("played", reply, if reply == "O" { 100ms } else { 20s })
-    resumed = if step < 3 { 0 } else { step }
-    expect accept_again() == usual_talk()[resumed].0
-    play_from(resumed)
+    if step is 1 | 2 {
+      expect accept_again() == reopen
+      expect answer("NEED 0 33\nOK\n") == usual_talk()[1].0
+      play_from(1)
+    } else {
+      expect accept_again() == usual_talk()[step].0
+      play_from(step)
+    }
 
     // The played server asks for the piece again, even if it had accepted it.
     expect result_of(command) == sent(if step == 2 { 66 } else { 33 })
@@ -843,7 +857,7 @@ test "after trouble at any request, send resumes where it can" {
 test "each piece that's accepted and each text that's read back starts the wait again" {
   with_played_server("{send_chat} --wait 2", command => {
     play_until(0)
-    _ = answer("NEED 0 1\nNEED 2 1\nNEED 4 1\nOK\n")
+    _ = answer("{heading}NEED 0 1\nNEED 2 1\nNEED 4 1\nOK\n")
     var replies: List<Text> = ["OK\n", "OK\n", "OK\n"]
     for index in 0..3 {
       replies.push("TEXT 11\n{masked_chat[11 * index..11 * index + 11]}\nOK\n")
@@ -851,7 +865,7 @@ test "each piece that's accepted and each text that's read back starts the wait 
 
     for reply in replies {
       wait(1500ms)
-      if answer(reply) == "FINISH chat\n" { _ = answer("MASKED 9 19\nOK\n") }
+      if answer(reply) == "FINISH chat@7\n" { _ = answer("MASKED 9 19\nOK\n") }
     }
 
     _ = answer("OK\n")

@@ -29,10 +29,16 @@ pub fn send(edit server: Link, name: Name, given_id: Name?, path: Path, out: Cop
   refuse_utf16(transcript)
   out?.check_spares(path)
   id = given_id else "{transcript.opened_as.modified.seconds}"
-  target = client.Target { name, size, id }
+  (target, needed) = server.keep_trying(link => {
+    refuse_utf16(transcript)  // It may have been written anew while the server was away.
+    client.begin(edit link, name, size, id)
+  })
 
-  var sent = 0
-  positions = server.keep_trying(link => upload(edit link, target, transcript, edit sent))
+  var sent = 0, first_needed: List<Span>? = needed
+  positions = server.keep_trying(link => {
+    upload(edit link, target, transcript, first_needed.take(), edit sent)
+  })
+
   if out is some(wanted) {
     wanted.check_spares(path)  // An upload takes a while, and files can be moved meanwhile.
     wanted.save(positions, add => verify(edit server, target, path, positions, add))
@@ -49,20 +55,21 @@ fn refuse_utf16(transcript: Transcript) {
 }
 
 // Sends what the server asks for until it finishes the upload. The pieces go in order, so even an
-// upload that's too scattered takes them.
+// upload that's too scattered takes them. `known` is what it needs, if it has just said so.
 fn upload(
   edit link: Link,
   target: client.Target,
   transcript: Transcript,
+  take known: List<Span>?,
   edit sent: Int,
 ) -> Positions {
-  refuse_utf16(transcript)  // It may have been written anew while the server was away.
-  var needed = client.open(edit link, target)
+  refuse_utf16(transcript)
+  var needed = known else client.open(edit link, target)
   loop {
     for span in needed {
       for start in span.start..span.end by protocol.max_piece_size {
         piece = transcript.read(Span { start, end: min(start + protocol.max_piece_size, span.end) })
-        client.send_piece(edit link, target.name, start, piece)
+        client.send_piece(edit link, target, start, piece)
         sent += piece.size
         link.note_progress()
       }
@@ -86,24 +93,24 @@ fn verify<E>(
     path,
     target.size,
     positions,
-    span => read_back(edit server, target.name, span),
+    span => read_back(edit server, target, span),
     keep,
   ) catch Difference(found) {
-    fail Failure.differs_at(describe(edit server, target.name, found))
+    fail Failure.differs_at(describe(edit server, target, found))
   }
 
-  // Only OPEN checks the size and the id, and the upload may have been replaced since the last one.
+  // The upload may have been deleted since the last read.
   if not server.keep_trying(link => client.open(edit link, target)).is_empty() {
     fail Failure.differs
   }
 }
 
 // Reads the rest of the server's text around the wrong byte first, if it can.
-fn describe(edit server: Link, name: Name, take found: Difference) -> Text {
+fn describe(edit server: Link, target: client.Target, take found: Difference) -> Text {
   server.limit_wait(wait_after_difference)
   while found.server.size < found.span.size() {
     rest = Span { ..found.span, start: found.span.start + found.server.size }
-    text = read_back(edit server, name, rest) catch _ { break }
+    text = read_back(edit server, target, rest) catch _ { break }
     if text.is_empty() { break }
     found.server.extend(text)
   }
@@ -112,8 +119,8 @@ fn describe(edit server: Link, name: Name, take found: Difference) -> Text {
   found.describe(server.token.expose().trim())
 }
 
-fn read_back(edit server: Link, name: Name, span: Span) -> List<u8> {
-  text = server.keep_trying(link => client.read(edit link, name, span))
+fn read_back(edit server: Link, target: client.Target, span: Span) -> List<u8> {
+  text = server.keep_trying(link => client.read(edit link, target, span))
   server.note_progress()
   text
 }
