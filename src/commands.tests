@@ -430,6 +430,28 @@ test "a listed card is hidden if the server has other rules" {
   })
 }
 
+test "a card by the upload's own rules is hidden, even if the server has other flags by now" {
+  (first, second) = ("axxxxxxxxxxxxxxxxxxxx", "b pay 501800000009 ok")
+  with_server(() => {
+    has_flag = each(true, false)
+    if has_flag { start(server_settings + ["--min-digits", "12"]) }
+    expect send_as_day(first).exit_code == 0
+    if each(false, true) { start(server_settings) }
+    expect send_as_day(second)
+      == differs_at("0, line 1", if has_flag { "b pay ************ ok" } else { second }, first)
+  })
+}
+
+test "a card with no check digit is hidden if the server takes any" {
+  first = "order 12 xxxxxxxxxxxxxxxxxxxxxxx"
+  with_server(() => {
+    start(server_settings + ["--check", "any"])
+    expect send_as_day(first).exit_code == 0
+    expect send_as_day("order 13 pay 6212 3456 7890 1234")
+      == differs_at("7, line 1", "order 13 pay **** **** **** ****", first)
+  })
+}
+
 test "the token near a wrong byte is hidden" {
   hidden = "*".repeat(token.size)
   with_server(() => {
