@@ -11,7 +11,9 @@ import server/scenarios {
   CommandResult, HostProcess, TestHost, checkpoint, close, host, kill, listen_at, main_host,
   read_file, remove_file, start, wait, write_bytes, write_file,
 }
+import ./cards { Length, Rules }
 import ./main
+import ./model { Part }
 
 with scenarios
 
@@ -449,6 +451,40 @@ test "a card with no check digit is hidden if the server takes any" {
     expect send_as_day(first).exit_code == 0
     expect send_as_day("order 13 pay 6212 3456 7890 1234")
       == differs_at("7, line 1", "order 13 pay **** **** **** ****", first)
+  })
+}
+
+test "whatever the flags, just the cards by the upload's rules or the usual ones are hidden" (
+  parts: List<Part>,
+  lengths: (Length, Length),
+  check: cards.Check,
+) {
+  set_time_limit(120s)
+  rules = Rules {
+    ..model.usual_rules,
+    min_digits: min(lengths.0, lengths.1),
+    max_digits: max(lengths.0, lengths.1),
+    check,
+  }
+
+  text = concat(["a", model.text_of(parts.first_items(30))])
+  (by_own, by_usual) = (model.masked(text, rules), model.masked(text, model.usual_rules))
+  shown = List.filled_by(min(text.size, 31), at => {
+    if by_own[at] != text[at] {
+      '*'
+    } else if 32 <= text[at] <= 126 {
+      by_usual[at]
+    } else {
+      u8('?')
+    }
+  })
+
+  flags = "--min-digits {rules.min_digits} --max-digits {rules.max_digits} --check {check.name}"
+  with_server(() => {
+    start(server_settings + flags.words().map(word => copy word))
+    expect send_as_day("x".repeat(text.size)).exit_code == 0
+    start(server_settings + ["--min-digits", "1", "--check", "any"])
+    expect send_as_day(text) == differs_at("0, line 1", shown.utf8_lossy(), "x".repeat(shown.size))
   })
 }
 
