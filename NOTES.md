@@ -1,12 +1,7 @@
 # Notes
 
 ## Open questions
-- Is `*` the right way to keep cards and the token out of the lines that show where a text differs? They
-  were asked to show each side's bytes, which rule 11 forbids for those. So a difference inside a card
-  or the token is named, but can't be seen.
-- Should those lines hide more where a server runs with other flags? `send` can't learn its rules, so it
-  goes by the usual ones and the listed positions. A number that's only a card by other rules, and
-  isn't in a listed position, is shown. Hiding every such number would hide times and order numbers too.
+None.
 
 ## Rules that must always hold
 1. The masked file and the list of positions are the same whatever the sizes and order of the pieces.
@@ -23,7 +18,8 @@
 9. `FINISH` never says `OK` when the text or its marks are missing or cut.
 10. `send` only succeeds, and COPY only appears, when the server's text is FILE with just the digits in
     the listed positions masked.
-11. `send` never changes FILE, and never puts a card's digit or the token in a file or a message.
+11. `send` never changes FILE, and never puts a card's digit or the token in a file or a message,
+    whatever the server's flags.
 12. `send` never deletes an upload, and its memory doesn't grow with FILE's size or the number of cards.
 13. A command that fails prints nothing on standard output, and leaves no partial file.
 14. The place that `differs` names is the first one where the comparison fails. Showing it never changes

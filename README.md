@@ -69,6 +69,8 @@ If `differs` comes from a wrong byte, three more lines show the first one:
 - **Cards and the token are shown as `*`,** on both lines, whichever side has them. So are the digits in
   the listed positions. If the lines look the same, the wrong byte is one of those. The server's text
   may then have a readable card.
+- That's every card by the rules that the upload was opened with, and every card by the usual ones.
+  Other numbers are shown.
 
 With no wrong byte to show, as when FILE has grown or was only touched, the message is one line.
 
@@ -110,13 +112,16 @@ are in bytes. Requests may be pipelined, and several connections may work on one
 |-|-|-|
 | `AUTH token` | Signs in. It has to come first. | |
 | `OPEN name size id` | Starts an upload, or resumes it. The id may be left out. | `NEED offset size` for each span to send |
-| `BEGIN name size id` | Does what `OPEN` does, and gives the upload's tag. | `TAG tag`, then the `NEED` lines |
+| `BEGIN name size id` | Does what `OPEN` does, and gives the upload's tag and the rules that it was opened with. | `TAG tag`, `RULES min max check separators`, then the `NEED` lines |
 | `TAG name` | Gives the upload's tag, or 0 if there's no upload. | `TAG tag` |
 | `PIECE name offset size sha256` | Adds the `size` bytes that follow the line. The checksum is in hex. Pieces may overlap or repeat. | |
 | `READ name offset size` | Reads masked text, up to the first byte that isn't released. | `TEXT n`, then n bytes and a newline |
 | `FINISH name` | Lists the cards. If anything is missing, it sends the `NEED` lines and `ERR incomplete`. | `MASKED offset size` for each card |
 | `DELETE name` | Removes an upload and its files. | |
 | `LIST` | Lists your uploads, in byte order of their names. `needed` is how many bytes `OPEN` would ask for now. | `UPLOAD name size needed id` for each, with no id if it has none |
+
+The usual rules are `RULES 13 19 luhn wide`. An older upload may have `ascii` in place of `wide`, if only
+ASCII's space and dash count in it.
 
 A piece's `OK` doesn't cover its undecided edges, which a restart loses. So keep the transcript until
 `FINISH` succeeds, and send whatever that asks for.
@@ -176,10 +181,8 @@ a large transcript.
 - Users have no quota of disk or memory. Each `OPEN` can take 18 GiB of disk, and each of a user's
   10,000 uploads 5 MB or more of memory if it's scattered. When either runs out, other users' uploads
   fail too.
-- `send` doesn't know the server's rules, so it trusts the list of positions. It doesn't notice a card
-  that the server left readable, or a reused id if the two files only differ in masked digits.
-- The lines that show a wrong byte hide cards by the usual rules. If the server has other rules, a number
-  that's only a card by those is shown, unless it's in a listed position.
+- `send` trusts the list of positions. It doesn't notice a card that the server left readable, or a
+  reused id if the two files only differ in masked digits.
 - `send` finds a reused id or a changed FILE after the upload. By then the server may hold a mix of
   two texts, with a card readable where they meet, so delete an upload that `differs`.
 - A `BEGIN` that arrives after its upload was deleted can start an empty one, if the name is free. It
@@ -232,16 +235,17 @@ tested.
 - A stretch of text passes exactly if it's FILE's with just the digits in the given positions masked.
   Getting the text from the server and finding each stretch's positions are only tested.
 - The byte that the comparison gives as wrong has failed it, and every byte before it has passed.
-- A `file:` or `server:` line has no digit at a place where that side's text has a card, by the usual
-  rules. That holds even if the card is only partly shown, or the text ends early. It's only tested that
-  each place shows its own byte, and that the offset and the line number are printed correctly.
+- A `file:` or `server:` line has no digit at a place where that side's text has a card, by the upload's
+  rules or the usual ones. That holds even if the card is only partly shown, or the text ends early. It's
+  only tested that each place shows its own byte, and that the offset and the line number are printed
+  correctly.
 - It writes no file except to save the copies or to store positions. It only saves the copies after
   its check that they aren't FILE has passed. What that check finds is only tested.
 
 **What all of these leave out.** That the right rules are used is only tested: the server's flags for an
-upload, and the usual 13 to 19 digits with Luhn's check for those two lines. The proofs trust the
-library's unproved code, such as the store's. They suppose that memory and time don't run out, and that
-the request or command isn't interrupted.
+upload, and for those two lines, the ones that `BEGIN` gave and the usual 13 to 19 digits with Luhn's
+check. The proofs trust the library's unproved code, such as the store's. They suppose that memory and
+time don't run out, and that the request or command isn't interrupted.
 
 ## What's only tested
 

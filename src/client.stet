@@ -1,6 +1,7 @@
 // Makes each of the protocol's requests once, and checks that its reply makes sense.
 import codec
 import sha256
+import ./cards { Rules }
 import ./failure { Failure, Trouble }
 import ./link { Link }
 import ./positions { Positions }
@@ -8,7 +9,13 @@ import ./protocol { Name, Offset, Span, Summary, Tag }
 
 // The upload that a transcript goes to. Only `begin` makes one, so every request that follows has
 // its tag, and can't reach a later upload of that name.
-pub type Target { name: Name, tag: Tag, id: Name, pub readonly size: Offset }
+pub type Target {
+  name: Name,
+  tag: Tag,
+  id: Name,
+  pub readonly size: Offset,
+  pub readonly rules: Rules,
+}
 
 fn Target.which(self) -> Text { "{@name}@{@tag}" }
 
@@ -18,7 +25,10 @@ fn extra_time(size: Offset) -> Duration { 1s * (size / (64 << 20)) }
 // Starts or resumes an upload, and returns it with the spans that the server needs.
 pub fn begin(edit link: Link, name: Name, size: Offset, id: Name) -> (Target, List<Span>) {
   link.request("BEGIN {name} {size} {id}\n", extra_time(size))
-  target = Target { name, tag: read_tag(edit link), id, size }
+  upload_tag = read_tag(edit link)
+  line = link.read_line() else fail Failure.bad_reply
+  rules = protocol.parse_rules(line) else fail Failure.bad_reply
+  target = Target { name, tag: upload_tag, id, size, rules }
   (target, read_needed(edit link, target))
 }
 

@@ -224,7 +224,7 @@ test "a file that's missing, a folder or UTF-16 is refused before anything is op
 }
 
 // How the played server's reply to BEGIN starts.
-const heading = "TAG 7\n"
+const heading = "TAG 7\nRULES 13 19 luhn wide\n"
 
 const reopen = "OPEN chat@7 33 mon\n"
 
@@ -274,6 +274,9 @@ test "send fails at once if a reply is a refusal, makes no sense or doesn't fit 
     (0, "NEED 0 33\nOK\n", "bad_reply"),
     (0, "OK\n", "bad_reply"),
     (0, "TAG x\nOK\n", "bad_reply"),
+    (0, "TAG 7\nOK\n", "bad_reply"),
+    (0, "TAG 7\nRULES 13 20 luhn wide\nOK\n", "bad_reply"),
+    (0, "TAG 7\nRULES 13 19 luhn tabs\nOK\n", "bad_reply"),
     (0, "{heading}NEED 0 34\nOK\n", "bad_reply"),
     (0, "{heading}NEED 0 0\nOK\n", "bad_reply"),
     (0, "{heading}NEED 0 9\nNEED 8 25\nOK\n", "bad_reply"),

@@ -12,7 +12,7 @@ pub const margin = shown_margin + max(cards.reach, protocol.max_line_size)
 // A text that ends early may end with a few of the token's first bytes by chance.
 const min_token_prefix = 4
 
-// A command can't learn the server's rules.
+// A card by these is hidden even if the upload has other rules.
 const usual_rules = Rules {
   min_digits: 13,
   max_digits: 19,
@@ -38,36 +38,47 @@ pub fn around(offset: Offset, distance: Size, end: Offset) -> Span {
   Span { start: max(offset - distance, 0), end: min(offset + distance + 1, end) }
 }
 
-// Returns the three lines that README.md describes.
-pub fn Difference.describe(self, token: [u8]) -> Text {
-  "at byte {@offset}, line {@line}\nfile:   {@text_of(@file, @server, token)}\n"
-    + "server: {@text_of(@server, @file, token)}"
+// Returns the three lines that README.md describes. `rules` are the upload's.
+pub fn Difference.describe(self, rules: Rules, token: [u8]) -> Text {
+  "at byte {@offset}, line {@line}\nfile:   {@text_of(@file, @server, rules, token)}\n"
+    + "server: {@text_of(@server, @file, rules, token)}"
 }
 
 // Returns what's shown of the side that has `bytes`.
-fn Difference.text_of(self, bytes: [u8], other_bytes: [u8], token: [u8]) -> Text {
+fn Difference.text_of(self, bytes: [u8], other_bytes: [u8], rules: Rules, token: [u8]) -> Text {
   // Whatever the rest of that side's transcript is, no digit that's shown is within a card.
   claim every whole: List<u8> {
     if @is_taken_from(whole, bytes) {
       every index, byte in result.bytes {
         if cards.is_numeral(byte) {
-          not cards.is_within_card(whole, max(@offset - 30, 0) + index, usual_rules)
+          not cards.is_within_card(whole, max(@offset - 30, 0) + index, rules)
+            and not cards.is_within_card(whole, max(@offset - 30, 0) + index, usual_rules)
         }
       }
     }
   }
 
-  side = Side(bytes, @span.size(), token)
-  other = Side(other_bytes, @span.size(), token)
+  side = Side(bytes, @span.size(), rules, token)
+  other = Side(other_bytes, @span.size(), rules, token)
   shown = around(@offset, shown_margin, @span.end)
   prove every whole: List<u8>, offset: Int {
     if @is_taken_from(whole, bytes)
         and shown.start <= offset < shown.end
-        and cards.is_within_card(whole, offset, usual_rules) {
-      side.may_be_in_card(offset - @span.start)
+        and cards.is_within_card(whole, offset, rules) {
+      side.by_own_rules.may_have_card(offset - @span.start)
     }
   } by {
-    margin_hides_no_card(whole, @span, side, offset)
+    margin_hides_no_card(whole, @span, bytes, side.by_own_rules, offset, rules)
+  }
+
+  prove every whole: List<u8>, offset: Int {
+    if @is_taken_from(whole, bytes)
+        and shown.start <= offset < shown.end
+        and cards.is_within_card(whole, offset, usual_rules) {
+      side.by_usual_rules.may_have_card(offset - @span.start)
+    }
+  } by {
+    margin_hides_no_card(whole, @span, bytes, side.by_usual_rules, offset, usual_rules)
   }
 
   var text = ""
@@ -79,23 +90,36 @@ fn Difference.text_of(self, bytes: [u8], other_bytes: [u8], token: [u8]) -> Text
   text
 }
 
-// FILE's bytes or the server's, and what's been found at each place in the span.
-type Side { bytes: List<u8>, verdicts: List<Verdict>, is_in_token: List<Bool> }
+// Where one set of rules finds cards in a side.
+type Search { verdicts: List<Verdict> }
 
 // `bytes` are the first of `size`.
-fn Side.new(bytes: [u8], size: Size, token: [u8]) -> Side {
+fn Search.new(bytes: [u8], size: Size, rules: Rules) -> Search {
   require bytes.size <= size
-  claim result.bytes == bytes and result.verdicts.size == size
-  claim result.finds_every_card()
+  claim result.verdicts.size == size and result.finds_every_card(bytes, rules)
 
   cells = List.filled_by(size, at => if at < bytes.size { Cell.of(bytes[at]) } else { :missing })
   prove every text: List<u8>, start: Int, end: Int {
     if text.size == size
         and text[..bytes.size] == bytes
-        and cards.is_card(text, start, end, usual_rules) {
-      cards.is_sought(cells, text, start, end, usual_rules)
+        and cards.is_card(text, start, end, rules) {
+      cards.is_sought(cells, text, start, end, rules)
     }
   }
+
+  Search { verdicts: cards.judge(cells, rules) }
+}
+
+fn Search.has_card(self, at: Size) -> Bool { @verdicts[at].is_in_card }
+
+fn Search.may_have_card(self, at: Size) -> Bool { @has_card(at) or @verdicts[at].is_in_doubt }
+
+// FILE's bytes or the server's, and what's been found at each place in the span.
+type Side { bytes: List<u8>, by_own_rules: Search, by_usual_rules: Search, is_in_token: List<Bool> }
+
+// `bytes` are the first of `size`.
+fn Side.new(bytes: [u8], size: Size, rules: Rules, token: [u8]) -> Side {
+  require bytes.size <= size
 
   var is_in_token = List.filled(size, false)
   for start in 0..bytes.size {
@@ -106,18 +130,27 @@ fn Side.new(bytes: [u8], size: Size, token: [u8]) -> Side {
     }
   }
 
-  Side { bytes, verdicts: cards.judge(cells, usual_rules), is_in_token }
+  Side {
+    bytes,
+    by_own_rules: Search(bytes, size, rules),
+    by_usual_rules: Search(bytes, size, usual_rules),
+    is_in_token,
+  }
+}
+
+fn Side.is_in_card(self, at: Size) -> Bool {
+  @by_own_rules.has_card(at) or @by_usual_rules.has_card(at)
 }
 
 fn Side.may_be_in_card(self, at: Size) -> Bool {
-  @verdicts[at].is_in_card or @verdicts[at].is_in_doubt
+  @by_own_rules.may_have_card(at) or @by_usual_rules.may_have_card(at)
 }
 
 // The other side's secrets count too. If two numbers only differ in one digit, then showing the one
 // that isn't a card would give away the one that is.
 fn Side.shown_byte(self, at: Size, other: Side, is_listed: Bool) -> u8 {
   byte = @bytes[at]
-  hides_digit = is_listed or @may_be_in_card(at) or other.verdicts[at].is_in_card
+  hides_digit = is_listed or @may_be_in_card(at) or other.is_in_card(at)
   if (byte.is_digit() and hides_digit) or @is_in_token[at] or other.is_in_token[at] { return '*' }
 
   if byte is ' '..='~' { byte } else { '?' }
@@ -133,33 +166,40 @@ spec fn Difference.is_taken_from(self, whole: [u8], bytes: [u8]) -> Bool {
 }
 
 // Whether it may have a card wherever it would have one if the rest of its bytes were read.
-spec fn Side.finds_every_card(self) -> Bool {
+spec fn Search.finds_every_card(self, bytes: [u8], rules: Rules) -> Bool {
   every text: List<u8>, start: Int, end: Int {
     if text.size == @verdicts.size
-        and @bytes.size <= text.size
-        and text[..@bytes.size] == @bytes
-        and cards.is_card(text, start, end, usual_rules) {
+        and bytes.size <= text.size
+        and text[..bytes.size] == bytes
+        and cards.is_card(text, start, end, rules) {
       every at in start..end { @verdicts[at].is_in_card or @verdicts[at].is_in_doubt }
     }
   }
 }
 
 // A card of the whole transcript is found in a span that goes beyond its reach.
-proof fn margin_hides_no_card(whole: [u8], span: Span, side: Side, offset: Int) {
+proof fn margin_hides_no_card(
+  whole: [u8],
+  span: Span,
+  bytes: [u8],
+  search: Search,
+  offset: Int,
+  rules: Rules,
+) {
   require span.start <= offset < span.end <= whole.size
   require span.start == 0 or span.start + cards.reach <= offset
   require span.end == whole.size or offset + cards.reach <= span.end
-  require side.bytes.size <= side.verdicts.size == span.end - span.start
-  require side.bytes == whole[span.start..span.start + side.bytes.size], side.finds_every_card()
-  require cards.is_within_card(whole, offset, usual_rules)
-  claim side.may_be_in_card(offset - span.start)
+  require bytes.size <= search.verdicts.size == span.end - span.start
+  require bytes == whole[span.start..span.start + bytes.size], search.finds_every_card(bytes, rules)
+  require cards.is_within_card(whole, offset, rules)
+  claim search.may_have_card(offset - span.start)
 
   prove every start in 0..=offset {
     every end in offset + 1..=whole.size {
-      if cards.is_card(whole, start, end, usual_rules) { side.may_be_in_card(offset - span.start) }
+      if cards.is_card(whole, start, end, rules) { search.may_have_card(offset - span.start) }
     }
   } by {
-    cards.card_shape(whole, start, end, usual_rules)
-    cards.card_in_part(whole, span.start, span.end, start, end, usual_rules)
+    cards.card_shape(whole, start, end, rules)
+    cards.card_in_part(whole, span.start, span.end, start, end, rules)
   }
 }

@@ -3,7 +3,13 @@ import ./model { Part }
 const token = "token-of-ann-0123456789"
 
 // Returns the two texts that are shown of whole transcripts. The server's may end early.
-fn shown(file: [u8], server: [u8], offset: Offset, positions: [Span] = []) -> (Text, Text) {
+fn shown(
+  file: [u8],
+  server: [u8],
+  offset: Offset,
+  positions: [Span] = [],
+  rules: Rules = model.usual_rules,
+) -> (Text, Text) {
   span = around(offset, margin, file.size)
   difference = Difference {
     offset,
@@ -14,7 +20,7 @@ fn shown(file: [u8], server: [u8], offset: Offset, positions: [Span] = []) -> (T
     positions,
   }
 
-  lines = difference.describe(token).lines()
+  lines = difference.describe(rules, token).lines()
   expect lines.size == 3 and lines[0] == "at byte {offset}, line 1"
   expect lines[1].starts_with("file:   ") and lines[2].starts_with("server: ")
   (lines[1][8..], lines[2][8..])
@@ -78,6 +84,7 @@ test "a text that ends early hides what could begin a card or the token" {
   file = "the quick brown fox jumps over"
   expect shown(file, "at 09:15 ok", 0) == (file, "at 09:15 ok")
   expect shown(file, "at 09:15, 4111 1111", 0) == (file, "at 09:15, **** ****")
+  expect shown(file, "pin 12 ", 0, rules: model.short_rules) == (file, "pin ** ")
   expect shown(file, "go to", 0) == (file, "go to")
   expect shown(file, "use token-of", 0) == ("the ********own fox jumps over", "use ********")
 }
@@ -86,6 +93,7 @@ test "just the digits where the model finds a card on either side are hidden" (
   file_parts: List<Part>,
   server_parts: List<Part>,
   place: u16,
+  drawn_rules: Rules,
 ) {
   var file = model.text_of(file_parts), server = model.text_of(server_parts)
   size = max(file.size, server.size) + 1
@@ -93,18 +101,21 @@ test "just the digits where the model finds a card on either side are hidden" (
   server.grow_to(size, '.')
   offset = Int(place) % size
 
-  in_file = model.in_card(file, model.usual_rules)
-  in_server = model.in_card(server, model.usual_rules)
+  rules = each(model.usual_rules, drawn_rules)
+  found = [file, server].flat_map(text => [
+    model.in_card(text, rules),
+    model.in_card(text, model.usual_rules),
+  ])
   var expected: List<Text> = ["", ""]
   for side, text in [file, server] {
     for at, byte in text {
       if (at - offset).abs() > 30 { continue }
-      is_hidden = byte.is_digit() and (in_file[at] or in_server[at])
+      is_hidden = byte.is_digit() and found.any(in_card => in_card[at])
       expected[side].add(
         if is_hidden { "*" } else if 32 <= byte <= 126 { "{Char(byte)}" } else { "?" }
       )
     }
   }
 
-  expect shown(file, server, offset) == (expected[0], expected[1])
+  expect shown(file, server, offset, rules: rules) == (expected[0], expected[1])
 }

@@ -689,7 +689,7 @@ test "BEGIN and TAG give an upload's tag, which lasts through a restart and work
 
     restart()
     expect send("a", "TAG chat\n") == "TAG {tag}\nOK\n"
-    expect send("a", "BEGIN chat 38 mon\n") == "TAG {tag}\nNEED 5 33\nOK\n"
+    expect send("a", "BEGIN chat 38 mon\n") == "TAG {tag}\nRULES 13 19 luhn wide\nNEED 5 33\nOK\n"
     expect send("a", "BEGIN chat 38 tue\n") == "ERR other_transcript\n"
     expect send_tagged(tag, "OPEN chat 37 mon\n") == "ERR other_size\n"
     expect send_tagged(tag, "OPEN chat 38 mon\n") == "NEED 5 33\nOK\n"

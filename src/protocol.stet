@@ -1,5 +1,6 @@
 // The requests that a client can send, and the reasons for which one can be refused.
 import codec
+import ./cards { Check, Length, Rules }
 
 pub const max_line_size = 512
 pub const max_piece_size = 1 << 20
@@ -52,6 +53,12 @@ pub fn Summary.line(self) -> Text {
 
 fn id_suffix(transcript_id: Name?) -> Text {
   if transcript_id is some(id) { " {id}" } else { "" }
+}
+
+// What BEGIN says of the rules that an upload was opened with.
+pub fn rules_line(rules: Rules) -> Text {
+  separators = if rules.has_wide_separators { "wide" } else { "ascii" }
+  "RULES {rules.min_digits} {rules.max_digits} {rules.check.name} {separators}\n"
 }
 
 // The reply is ERR and the name of the case.
@@ -115,6 +122,18 @@ pub fn parse_summary(line: Str) -> Summary? {
   }
 
   if summary.needed <= summary.size { summary } else { none }
+}
+
+pub fn parse_rules(line: Str) -> Rules? {
+  ["RULES", fewest, most, check, separators] = line.words().list() else return none
+  rules = Rules {
+    min_digits: try Length.of(try fewest.parse_digits(10)),
+    max_digits: try Length.of(try most.parse_digits(10)),
+    check: try Check.from_name(check),
+    has_wide_separators: separators == "wide",
+  }
+
+  if rules.min_digits <= rules.max_digits and separators is "wide" | "ascii" { rules } else { none }
 }
 
 // Reads a NEED or a MASKED line.

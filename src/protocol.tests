@@ -33,3 +33,8 @@ test "a line with a bad name, tag, size, id or checksum isn't a request" {
     )
   ) is none
 }
+
+test "a client reads the rules that the server gave" (rules: Rules) {
+  parsed = parse_rules(rules_line(rules))
+  if rules.min_digits <= rules.max_digits { expect parsed == rules } else { expect parsed is none }
+}

@@ -116,7 +116,7 @@ fn describe(edit server: Link, target: client.Target, take found: Difference) ->
   }
 
   // The server doesn't count a CR at the end of a line as part of the token.
-  found.describe(server.token.expose().trim())
+  found.describe(target.rules, server.token.expose().trim())
 }
 
 fn read_back(edit server: Link, target: client.Target, span: Span) -> List<u8> {

@@ -87,7 +87,7 @@ fn respond(edit connection: Connection, uploads: Uploads, user: Str, request: Re
     }
     :begin(name, size, id) => {
       (upload, needed) = uploads.open(Key { user, name }, none, size, id)
-      connection.send("TAG {upload.tag}\n")
+      connection.send("TAG {upload.tag}\n{protocol.rules_line(upload.rules)}")
       send_needed(edit connection, needed)
     }
     :piece(Which { name, tag }, offset, size, checksum) => {
