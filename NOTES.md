@@ -19,7 +19,7 @@ None.
 10. `send` only succeeds, and COPY only appears, when the server's text is FILE with just the digits in
     the listed positions masked.
 11. `send` never changes FILE, and never puts a card's digit or the token in a file or a message,
-    whatever the server's flags.
+    whatever the server's flags. But if FILE has the token in it, so does COPY, by rule 10.
 12. `send` never deletes an upload, and its memory doesn't grow with FILE's size or the number of cards.
 13. A command that fails prints nothing on standard output, and leaves no partial file.
 14. The place that `differs` names is the first one where the comparison fails. Showing it never changes

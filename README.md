@@ -29,6 +29,7 @@ in this run, and the number of positions.
   1 to 100 of `a-z`, `0-9`, `-` and `_`.
 - `--out` saves the `MASKED` lines as COPY.positions, and then the masked text as COPY. Each replaces
   any earlier file whole, and only once the check has passed.
+- Masking leaves every other byte alone, so if FILE has the token in it, so do COPY and the server's text.
 
 **`list`** prints `UPLOAD name size needed id` for each of your uploads, where `needed` is how many
 bytes the server still wants. **`delete`** removes an upload if there is one, and prints nothing.
@@ -272,7 +273,8 @@ time don't run out, and that the request or command isn't interrupted.
 - What's shown around a wrong byte, wherever reads end and if the server goes away. That includes hiding
   the token, the listed positions and the other side's cards, and showing all other numbers.
 - Each copy is the old one or the new, through kills, power cuts and disk faults. No card's digit or
-  token is in what `send` writes or says, and it deletes no upload.
+  token is in what `send` writes or says, and it deletes no upload. But if FILE has the token in it, so
+  does COPY.
 - Both quotas, by requests. test/quotas.py takes the built server to their real sizes, and
   test/edges.py fills and deletes an upload that holds over a million digits. slow/memory.py
   deletes uploads that have filled the server's memory.

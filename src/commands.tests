@@ -579,6 +579,14 @@ test "send saves the masked text and its positions, in place of any earlier file
   })
 }
 
+test "if FILE has the token in it, so does COPY" {
+  with_server(() => {
+    desk().write_file("chat.log", "{token} {chat}")
+    expect run_on_desk(save_chat).exit_code == 0
+    expect desk().read_file("safe.txt") == "{token} {masked_chat}"
+  })
+}
+
 test "a file with a later time is another transcript, until the first is deleted" {
   with_server(() => {
     expect run_on_desk(save_chat) == sent(33)
