@@ -665,10 +665,36 @@ test "a send that's interrupted at any request leaves no draft" {
   })
 }
 
-// ## Late requests
+// ## A FILE on the server's machine
 
 const line = "{chat}\n"
 const masked_line = "{masked_chat}\n"
+
+fn run_beside_server(arguments: Str) -> CommandResult {
+  scenarios.run_command("TOKEN={token} {arguments} --to 127.0.0.1:8090")
+}
+
+test "a FILE that's where the server would keep that upload is refused, and stays as it was" {
+  path = "data/transcripts/ann/own.{each("txt", "marks", "positions")}"
+  with_server(() => {
+    write_file(path, line)
+    result = run_beside_server("send --name own {each("", "--out safe.txt")} {path}")
+    expect read_file(path) == line and reason(result) == "same_file"
+    expect run_on_desk("list") == printed("") and read_file("safe.txt") is none
+  })
+}
+
+test "a FILE in a folder that only has a similar name is sent" {
+  path = "home/transcripts/ann/own.txt"
+  with_server(() => {
+    write_file(path, line)
+    expect run_beside_server("send --name own {path}")
+      == printed("own: 34 bytes, 34 sent, 1 masked\n")
+    expect read_file(path) == line
+  })
+}
+
+// ## Late requests
 
 // A command that reaches the real server through the test, which passes on a request at a time.
 // It runs on the server's machine, since only that one can connect to the test.
