@@ -694,6 +694,51 @@ test "a FILE in a folder that only has a similar name is sent" {
   })
 }
 
+// How FILE's path leads to a file.
+type Route = direct | link_to_it | link_from_it | hard_link | linked_folder
+
+// Moves or links the file at `path` to suit the route, and returns FILE's path.
+fn lay_route(route: Route, folder: Path, name: Str) -> Text {
+  path: Path = "{folder}/{name}"
+  main_host().run_function(() => match route {
+    :direct => {}
+    :link_to_it => file_details.make_symlink(path, "mine")
+    :link_from_it => {
+      io.rename(path, "{folder}/original")
+      file_details.make_symlink("original", path)
+    }
+    :hard_link => file_details.make_hard_link(path, "mine")
+    :linked_folder => file_details.make_symlink(folder, "mine")
+  })
+
+  match route {
+    :direct | :link_from_it => "{folder}/{name}"
+    :link_to_it | :hard_link => "mine"
+    :linked_folder => "mine/{name}"
+  }
+}
+
+test "no FILE in the server's folder changes, and just those of the upload itself are refused" {
+  set_time_limit(120s)
+  name = each("own.txt", "own.marks", "own.positions", "own.draft", "own.log", "other.txt")
+  user = each("ann", "bo")
+  with_server(() => {
+    if each(false, true) { _ = by_protocol("OPEN own 34 mon\n") }
+    write_file("data/transcripts/{user}/{name}", line)
+    path = lay_route(each(Route.all), "data/transcripts/{user}", name)
+    before = (by_protocol("LIST\n"), transcript_files())
+
+    result = run_beside_server("send --name own --id mon {path}")
+    expect main_host().run_function(() => io.read(system.any_path(path))) == line
+    if user == "ann" and name is not "own.log" | "other.txt" {
+      expect reason(result) == "same_file"
+      expect (by_protocol("LIST\n"), transcript_files()) == before
+    } else {
+      expect result == printed("own: 34 bytes, 34 sent, 1 masked\n")
+    }
+  })
+}
+
 // ## Late requests
 
 // A command that reaches the real server through the test, which passes on a request at a time.
