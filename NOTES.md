@@ -45,6 +45,8 @@ None.
   damaged before it's complete may stay `incomplete` until it's deleted.
 - An upload is too scattered at 100,000 edges, or at 100,000 stretches that aren't written. An edge is
   a run of held digits, and gaps and edges that touch make one stretch.
+- A FILE that's one of the upload's own files is refused even if the upload is finished, and before its
+  size or id is compared. Any other file in the server's folder can be sent.
 - Deleting an upload that doesn't exist succeeds.
 - A connection that's silent for a minute is closed, and so is one whose request takes five minutes
   to arrive. Its uploads can be resumed.

@@ -50,7 +50,7 @@ line. Its message says what to do next, and has one of the server's reasons (bel
 |-|-|
 | `no_token` | `TOKEN` is empty, or has a line break. |
 | `unreadable`, `too_large`, `utf16` | FILE can't be read or isn't a regular file, is over 16 GiB, or begins with FF FE or FE FF. |
-| `same_file` | Saving COPY or COPY.positions would replace FILE. |
+| `same_file` | Saving COPY or COPY.positions would replace FILE, or FILE is where the server keeps this upload. |
 | `differs` | The server's text isn't FILE's, as when an id is reused or FILE changes. Don't pass it on. |
 | `gave_up` | There was no progress for `--wait`. The message has the last trouble. |
 | `bad_reply` | A reply made no sense. |
@@ -113,7 +113,7 @@ are in bytes. Requests may be pipelined, and several connections may work on one
 |-|-|-|
 | `AUTH token` | Signs in. It has to come first. | |
 | `OPEN name size id` | Starts an upload, or resumes it. The id may be left out. | `NEED offset size` for each span to send |
-| `BEGIN name size id` | Does what `OPEN` does, and gives the upload's tag and the rules that it was opened with. | `TAG tag`, `RULES min max check separators`, then the `NEED` lines |
+| `BEGIN name size id file…` | Does what `OPEN` does, and gives the upload's tag and the rules that it was opened with. Each `file` is the `device:inode` numbers of one that mustn't change, and there may be none. | `TAG tag`, `RULES min max check separators`, then the `NEED` lines |
 | `TAG name` | Gives the upload's tag, or 0 if there's no upload. | `TAG tag` |
 | `PIECE name offset size sha256` | Adds the `size` bytes that follow the line. The checksum is in hex. Pieces may overlap or repeat. | |
 | `READ name offset size` | Reads masked text, up to the first byte that isn't released. | `TEXT n`, then n bytes and a newline |
@@ -154,6 +154,7 @@ the name, and then only act on that upload. Once it's gone, `DELETE` says `OK`, 
 | `incomplete` | Some of the transcript is still needed. |
 | `damaged` | The upload's `.txt` or `.marks` file is missing or has the wrong length. Delete the upload and send it again. |
 | `utf16` | The transcript begins with the bytes FF FE or FE FF. **Its file isn't masked.** Delete it, convert it to UTF-8 and send it again. |
+| `same_file` | A file that `BEGIN` named is this upload's `.txt`, `.marks`, `.positions` or `.draft`. Nothing was changed. |
 | `too_many_uploads` | You have 10,000, and have to delete one. |
 | `too_scattered` | The upload has at least 100,000 gaps and edges. Send its first `NEED` next. |
 | `try_later` | The server is busy, or its disk is full or failing. Send the request again. |
@@ -186,6 +187,12 @@ a large transcript.
   reused id if the two files only differ in masked digits.
 - `send` finds a reused id or a changed FILE after the upload. By then the server may hold a mix of
   two texts, with a card readable where they meet, so delete an upload that `differs`.
+- The server tells that FILE is one of the upload's own files by its device and inode numbers, when
+  `send` begins. That sees through links, but not through a network mount of the server's folder, so never
+  send from one. By rare chance a FILE on another machine has the same numbers and is refused, and a
+  copy of it won't be.
+- Keep nothing of your own in the server's folder. A `delete` or another client's `OPEN` removes
+  whatever has the name of one of that upload's files.
 - A `BEGIN` that arrives after its upload was deleted can start an empty one, if the name is free. It
   doesn't change an upload that's there.
 - `send` keeps a list of more than 16,384 positions in a file with no name, in `TMPDIR` or /tmp. It

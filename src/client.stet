@@ -5,7 +5,7 @@ import ./cards { Rules }
 import ./failure { Failure, Trouble }
 import ./link { Link }
 import ./positions { Positions }
-import ./protocol { Name, Offset, Span, Summary, Tag }
+import ./protocol { FileNumbers, Name, Offset, Span, Summary, Tag }
 
 // The upload that a transcript goes to. Only `begin` makes one, so every request that follows has
 // its tag, and can't reach a later upload of that name.
@@ -22,9 +22,17 @@ fn Target.which(self) -> Text { "{@name}@{@tag}" }
 // The server goes through all of an upload's files before it answers a first OPEN or a FINISH.
 fn extra_time(size: Offset) -> Duration { 1s * (size / (64 << 20)) }
 
-// Starts or resumes an upload, and returns it with the spans that the server needs.
-pub fn begin(edit link: Link, name: Name, size: Offset, id: Name) -> (Target, List<Span>) {
-  link.request("BEGIN {name} {size} {id}\n", extra_time(size))
+// Starts or resumes an upload, and returns it with the spans that the server needs. The server
+// refuses if that could change one of `spared`.
+pub fn begin(
+  edit link: Link,
+  name: Name,
+  size: Offset,
+  id: Name,
+  spared: [FileNumbers],
+) -> (Target, List<Span>) {
+  files = spared.map(file => " {file.device}:{file.inode}").join("")
+  link.request("BEGIN {name} {size} {id}{files}\n", extra_time(size))
   upload_tag = read_tag(edit link)
   line = link.read_line() else fail Failure.bad_reply
   rules = protocol.parse_rules(line) else fail Failure.bad_reply

@@ -230,8 +230,9 @@ const reopen = "OPEN chat@7 33 mon\n"
 
 // The requests of an undisturbed `send_chat` after it has signed in, and the replies to them.
 fn usual_talk() -> List<(Text, Text)> {
+  file = main_host().run_function(() => file_details.metadata("chat.log", follow: true))
   [
-    ("BEGIN chat 33 mon\n", "{heading}NEED 0 33\nOK\n"),
+    ("BEGIN chat 33 mon {file?.device else 0}:{file?.inode else 0}\n", "{heading}NEED 0 33\nOK\n"),
     (piece_request(0, chat), "OK\n"),
     ("FINISH chat@7\n", "MASKED 9 19\nOK\n"),
     ("READ chat@7 0 33\n", "TEXT 33\n{masked_chat}\nOK\n"),
@@ -698,17 +699,17 @@ test "a FILE in a folder that only has a similar name is sent" {
 type Route = direct | link_to_it | link_from_it | hard_link | linked_folder
 
 // Moves or links the file at `path` to suit the route, and returns FILE's path.
-fn lay_route(route: Route, folder: Path, name: Str) -> Text {
-  path: Path = "{folder}/{name}"
+fn lay_route(route: Route, folder: Str, name: Str) -> Text {
+  path = system.any_path("{folder}/{name}")
   main_host().run_function(() => match route {
     :direct => {}
     :link_to_it => file_details.make_symlink(path, "mine")
     :link_from_it => {
-      io.rename(path, "{folder}/original")
+      io.rename(path, system.any_path("{folder}/original"))
       file_details.make_symlink("original", path)
     }
     :hard_link => file_details.make_hard_link(path, "mine")
-    :linked_folder => file_details.make_symlink(folder, "mine")
+    :linked_folder => file_details.make_symlink(system.any_path(folder), "mine")
   })
 
   match route {

@@ -69,6 +69,7 @@ table advice(refusal: Refusal) -> Str {
   :conflict         => "The upload has other text than FILE. Delete it, and send FILE again."
   :damaged          => "The server's files are damaged. Delete the upload, and send FILE again."
   :utf16            => "UTF-16 can't be masked. Delete any upload of it, and send it in UTF-8."
+  :same_file        => "The server would overwrite FILE. Send a copy from another folder."
   :too_many_uploads => "You have as many uploads as you may. Delete one, and run this again."
   :too_scattered or :checksum or :incomplete or :try_later => "Run this again to carry on."
 }

@@ -4,8 +4,9 @@
 //   file so that memory doesn't grow with the number of cards.
 // - NAME.positions lists the cards, and appears once the upload is finished.
 // - NAME.draft is that list while it's being written.
+import file_details
 import io
-import ./protocol { Offset, Refusal, Span }
+import ./protocol { FileNumbers, Offset, Refusal, Span }
 import ./state { Key }
 import ./window { Place, Window }
 
@@ -30,6 +31,15 @@ pub fn Files.new(data: Path, key: Key) -> Files {
     marks: "{folder}/{key.name}.marks",
     positions: "{folder}/{key.name}.positions",
     draft: "{folder}/{key.name}.draft",
+  }
+}
+
+// Fails if one of `spared` is at a name that this upload may write or remove.
+pub fn Files.check_spares(self, spared: [FileNumbers]) {
+  if spared.is_empty() { return }
+  for path in [@text, @marks, @positions, @draft] {
+    file = file_details.metadata(path, follow: false) else continue
+    if spared.has(FileNumbers(file)) { fail Refusal.same_file }
   }
 }
 

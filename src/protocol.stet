@@ -1,5 +1,6 @@
 // The requests that a client can send, and the reasons for which one can be refused.
 import codec
+import unix
 import ./cards { Check, Length, Rules }
 
 pub const max_line_size = 512
@@ -33,9 +34,16 @@ pub fn draw_tag() -> Tag { tag_of_older_upload + 1 + Random.below(1 << 62) }
 // Which upload a request is for. With no tag, it's whichever has the name when the request arrives.
 pub data Which { name: Name, tag: Tag? = none }
 
+// A file's device and inode numbers, which tell it from the others on its machine.
+pub data FileNumbers { device: Int, inode: Int }
+
+pub fn FileNumbers.new(file: unix.Metadata) -> FileNumbers {
+  FileNumbers { device: file.device, inode: file.inode }
+}
+
 pub type Request =
   | open(which: Which, size: Offset, transcript_id: Name?)
-  | begin(name: Name, size: Offset, transcript_id: Name)
+  | begin(name: Name, size: Offset, transcript_id: Name, spared: List<FileNumbers>)
   // Its bytes follow the line.
   | piece(which: Which, offset: Offset, size: PieceSize, sha256: List<u8>)
   | read(which: Which, offset: Offset, size: PieceSize)
@@ -72,6 +80,7 @@ pub type Refusal =
   | incomplete        // Some of the transcript is still needed.
   | damaged           // The upload's text or marks are missing, or have the wrong length.
   | utf16             // The transcript begins as UTF-16 does, so its cards aren't masked.
+  | same_file         // A file that the client wants spared is one of the upload's own.
   | too_many_uploads  // This user has to delete one first.
   | too_scattered     // The upload has so many gaps that the first has to be filled next.
   | try_later         // The server couldn't finish the request, which is safe to send again.
@@ -80,11 +89,17 @@ pub type Refusal =
 pub fn parse_sign_in(line: [u8]) -> Str? { (try line.utf8()).strip_prefix("AUTH ") }
 
 pub fn parse_request(line: [u8]) -> Request? {
-  match (try line.utf8()).words().list() {
+  words = (try line.utf8()).words().list()
+  match words {
     ["OPEN", which, size] => :open(try parse_which(which), try parse_offset(size), none)
     ["OPEN", which, size, id] =>
       :open(try parse_which(which), try parse_offset(size), try Name.of(id))
-    ["BEGIN", name, size, id] => :begin(try Name.of(name), try parse_offset(size), try Name.of(id))
+    ["BEGIN", name, size, id, ..] => :begin(
+      try Name.of(name),
+      try parse_offset(size),
+      try Name.of(id),
+      try parse_files(words[4..]),
+    )
     ["PIECE", which, offset, size, sha256] if sha256.size == 64 => :piece(
       try parse_which(which),
       try parse_offset(offset),
@@ -107,6 +122,16 @@ fn parse_which(word: Str) -> Which? {
     name: try Name.of(name),
     tag: if tag is some(digits) { try parse_tag(digits) } else { none },
   }
+}
+
+fn parse_files(words: [Str]) -> List<FileNumbers>? {
+  var files = List<FileNumbers>()
+  for word in words {
+    (device, inode) = word.cut(':')
+    files.push(FileNumbers { device: try device.to_int(), inode: try inode?.to_int() })
+  }
+
+  files
 }
 
 pub fn parse_tag(word: Str) -> Tag? { Tag.of(try word.parse_digits(10)) }

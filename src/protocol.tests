@@ -25,6 +25,8 @@ test "a line with a bad name, tag, size, id or checksum isn't a request" {
       "DELETE a@1@1",
       "DELETE a@99999999999999999999999",
       "BEGIN a@1 1 mon",
+      "BEGIN a 1 mon tue",
+      "BEGIN a 1 mon 1:2 3:",
       "TAG a@1",
       "PIECE a 0 0 {"0".repeat(64)}",
       "PIECE a 0 1048577 {"0".repeat(64)}",

@@ -31,7 +31,7 @@ pub fn send(edit server: Link, name: Name, given_id: Name?, path: Path, out: Cop
   id = given_id else "{transcript.opened_as.modified.seconds}"
   (target, needed) = server.keep_trying(link => {
     refuse_utf16(transcript)  // It may have been written anew while the server was away.
-    client.begin(edit link, name, size, id)
+    client.begin(edit link, name, size, id, transcript.numbers())
   })
 
   var sent = 0, first_needed: List<Span>? = needed

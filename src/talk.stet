@@ -67,7 +67,7 @@ fn sign_in(edit connection: Connection, tokens: config.Tokens) -> Text? {
 
 fn respond(edit connection: Connection, uploads: Uploads, user: Str, request: Request) {
   // A request only reaches its own user's uploads.
-  claim before Uploads.open(_, key, _, _, _) { key.user == user }
+  claim before Uploads.open(_, key, _, _, _, _) { key.user == user }
   claim before Uploads.add_piece(_, key, _, _, _) { key.user == user }
   claim before Uploads.read(_, key, _, _, _) { key.user == user }
   claim before Uploads.finish(_, key, _) { key.user == user }
@@ -85,8 +85,8 @@ fn respond(edit connection: Connection, uploads: Uploads, user: Str, request: Re
       (_, needed) = uploads.open(Key { user, name }, tag, size, id)
       send_needed(edit connection, needed)
     }
-    :begin(name, size, id) => {
-      (upload, needed) = uploads.open(Key { user, name }, none, size, id)
+    :begin(name, size, id, spared) => {
+      (upload, needed) = uploads.open(Key { user, name }, none, size, id, spared)
       connection.send("TAG {upload.tag}\n{protocol.rules_line(upload.rules)}")
       send_needed(edit connection, needed)
     }

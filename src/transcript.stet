@@ -3,7 +3,7 @@ import file_details
 import io
 import unix
 import ./failure { Failure }
-import ./protocol { Span }
+import ./protocol { FileNumbers, Span }
 
 pub type Transcript { path: Path, file: io.File, pub readonly opened_as: unix.Metadata }
 
@@ -17,6 +17,17 @@ pub fn Transcript.open(path: Path) -> Transcript {
 
 pub fn Transcript.read(self, span: Span) -> List<u8> {
   reading(() => @file.read_exact(span.start, span.size())) else fail Failure.differs
+}
+
+// Returns the numbers of the file that its path leads to now, and of the link there if it's one.
+pub fn Transcript.numbers(self) -> List<FileNumbers> {
+  var numbers = List<FileNumbers>()
+  for follow in [true, false] {
+    file = reading(() => file_details.metadata(@path, follow)) else continue
+    numbers.push_unique(FileNumbers(file))
+  }
+
+  numbers
 }
 
 // Fails if it has been written or replaced since it was opened. Unlike the modification time,

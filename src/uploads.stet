@@ -12,7 +12,7 @@ import server/slots
 import server/store
 import ./cards { Rules }
 import ./files { Files }
-import ./protocol { Name, Offset, Refusal, Span, Summary, Tag }
+import ./protocol { FileNumbers, Name, Offset, Refusal, Span, Summary, Tag }
 import ./state { Key, Quotas, State, Upload, database }
 import ./window { Window }
 
@@ -27,17 +27,20 @@ pub fn Uploads.open(
   tag: Tag?,
   size: Offset,
   transcript_id: Name?,
+  spared: [FileNumbers] = [],
 ) -> (Upload, List<Span>) {
   claim before State.needed(_, upload) {
     upload.size == size and upload.transcript_id == transcript_id
   }
 
   with_lock(key, () => {
+    files = Files(@data, key)
+    files.check_spares(spared)
+
     earlier = latest(key)
     if tag is not none and earlier?.tag != tag { fail Refusal.unknown_upload }
 
     is_new = earlier is none
-    files = Files(@data, key)
     if is_new {
       database.state().check_room_for_upload(key.user, @quotas.uploads_per_user)
       files.create(size)
