@@ -8,8 +8,8 @@ import sha256
 import system
 import tasks
 import server/scenarios {
-  CommandResult, HostProcess, TestHost, checkpoint, close, host, kill, listen_at, main_host,
-  read_file, remove_file, start, wait, write_bytes, write_file,
+  CommandResult, HostProcess, TestHost, becomes_true, checkpoint, close, host, kill, listen_at,
+  main_host, read_file, remove_file, start, wait, write_bytes, write_file,
 }
 import ./cards { Length, Rules }
 import ./main
@@ -663,6 +663,37 @@ test "a send that's interrupted at any request leaves no draft" {
     command.signal(each(:int, :term, :hup))
     expect command.wait_for_exit(1s) is some(code) and code > 128 and command.stdout() == ""
     expect files_on(main_host()) == [("chat.log", chat)]
+  })
+}
+
+fn copies_on_desk() -> (Text?, Text?) {
+  (desk().read_file("safe.txt"), desk().read_file("safe.txt.positions"))
+}
+
+fn mondays_copies() -> (Text?, Text?) { ("Hi. {masked_line}", "MASKED 13 19\n") }
+
+fn tuesdays_copies() -> (Text?, Text?) { (masked_line, "MASKED 9 19\n") }
+
+const save_tuesday = "send --name tue --out safe.txt chat.log"
+
+fn with_monday_saved(scenario: fn()) {
+  with_server(() => {
+    desk().write_file("chat.log", "Hi. {line}")
+    expect run_on_desk("send --name mon --out safe.txt chat.log").exit_code == 0
+    expect copies_on_desk() == mondays_copies()
+    desk().write_file("chat.log", line)
+    scenario()
+  })
+}
+
+test "a signal that comes once either copy has been replaced leaves both new" {
+  with_monday_saved(() => {
+    desk().set_disk_fault(:slow(1s))
+    command = start_on_desk(save_tuesday)
+    expect becomes_true(1m, () => copies_on_desk() != mondays_copies())
+    command.signal(each(:int, :term, :hup))
+    _ = result_of(command)
+    expect copies_on_desk() == tuesdays_copies() and files_on(desk()).size == 3
   })
 }
 
