@@ -5,8 +5,10 @@ import file_details
 import io
 import net
 import sha256
+import sim
 import system
 import tasks
+import unix
 import server/scenarios {
   CommandResult, HostProcess, TestHost, becomes_true, checkpoint, close, host, kill, listen_at,
   main_host, read_file, remove_file, start, wait, write_bytes, write_file,
@@ -694,6 +696,37 @@ test "a signal that comes once either copy has been replaced leaves both new" {
     command.signal(each(:int, :term, :hup))
     _ = result_of(command)
     expect copies_on_desk() == tuesdays_copies() and files_on(desk()).size == 3
+  })
+}
+
+// Runs a command, and calls `interfere` just before one of the file operations that it or the
+// server makes. The test runs once for each of them.
+fn run_with_interference(arguments: Str, interfere: concurrent fn(HostProcess)) -> CommandResult {
+  last = 150
+  operation = each(1..=last)
+  desk().pause(1s)
+  command = start_on_desk(arguments)
+  (result, interfered) =
+    sim.pause_at_file_operation(operation, 1m, () => result_of(command), _ => interfere(command))
+  if operation == 1 { expect interfered is not none }
+  if operation == last { expect interfered is none }  // So no operation was left out.
+  result
+}
+
+test "whenever signals come, and however slow the disk is, both copies are old or both are new" {
+  set_time_limit(120s)
+  signals: List<unix.SignalKind> = each([:term], [:hup], [:int, :int], [:quit], [:usr1])
+  with_monday_saved(() => {
+    desk().set_disk_fault(:slow(3s))
+    result = run_with_interference(save_tuesday, command => {
+      for signal in signals {
+        command.signal(signal)
+        wait(300ms)
+      }
+    })
+
+    expect copies_on_desk() == tuesdays_copies()
+      or (result.exit_code > 128 and copies_on_desk() == mondays_copies())
   })
 }
 
