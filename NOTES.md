@@ -26,6 +26,7 @@ None.
     whether `send` succeeds, what it then prints and saves, or the reason for which it fails.
 15. Nothing that a command sent for a deleted upload changes or removes a later one, even one with the
     same name, size and id.
+16. A signal that can be caught never leaves COPY and COPY.positions from different transcripts.
 
 ## Other rules
 - Every stretch of digit groups that passes the rules is masked, so a group beside a card is masked

@@ -29,6 +29,8 @@ in this run, and the number of positions.
   1 to 100 of `a-z`, `0-9`, `-` and `_`.
 - `--out` saves the `MASKED` lines as COPY.positions, and then the masked text as COPY. Each replaces
   any earlier file whole, and only once the check has passed.
+- A signal leaves both files old or both new. One that comes just as they're replaced is ignored, and
+  `send` finishes.
 - Masking leaves every other byte alone, so if FILE has the token in it, so do COPY and the server's text.
 
 **`list`** prints `UPLOAD name size needed id` for each of your uploads, where `needed` is how many
@@ -197,8 +199,10 @@ a large transcript.
   doesn't change an upload that's there.
 - `send` keeps a list of more than 16,384 positions in a file with no name, in `TMPDIR` or /tmp. It
   takes 16 bytes for each.
-- A `kill -9` or a power cut can leave a hidden draft beside COPY, which the next `--out` with that name
-  removes. That, or a failing disk, can also leave a new COPY.positions beside the old COPY.
+- A `kill -9`, a crash such as SIGABRT, or a power cut can leave a hidden draft beside COPY, which the
+  next `--out` with that name removes. That, or a failing disk, can also leave a new COPY.positions
+  beside the old COPY. A draft can also stay after a second Ctrl-C, or a signal other than SIGINT, SIGTERM
+  and SIGHUP.
 
 ## What's proved
 
@@ -306,4 +310,5 @@ By hand, 1 GiB with a card on every line took 77 seconds, and 16 GiB with one ca
 - **commands** reads a command's options, and **send** carries out that one. **client** makes each
   request, over a **link** that connects again after trouble. **failure** has the messages.
 - **check** compares the masked text with the **transcript**, by the **positions** that `FINISH` gave,
-  and **copies** saves the result. **difference** shows the text around a wrong byte.
+  and **copies** saves the result, while **signals** keeps it from being stopped halfway. **difference**
+  shows the text around a wrong byte.

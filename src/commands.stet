@@ -9,6 +9,7 @@ import ./copies { Copies }
 import ./link { Link }
 import ./protocol { Name }
 import ./send
+import ./signals
 
 pub type Command =
   | send(file: cli.File, SendOptions)  // upload a transcript, and check its masked text
@@ -48,8 +49,11 @@ pub DeleteOptions is cli.Cli { name as "--name NAME", wait as "--wait SECONDS" }
 // `positions_path` is COPY.positions, if there's a COPY.
 pub fn run(command: Command, positions_path: Path?) -> u8 {
   // A signal cancels the work, so that it removes its draft.
-  (exit_code, signal) =
-    sockets.until_signal([:int, :term, :hup], 5s, () => run_and_print(command, positions_path))
+  (exit_code, signal) = sockets.until_signal(
+    signals.canceling,
+    signals.grace,
+    () => run_and_print(command, positions_path),
+  )
   if exit_code != 0 and signal is some(received) { Signals.exit_with_signal(received) }
   exit_code
 }

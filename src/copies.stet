@@ -4,6 +4,7 @@ import file_trees
 import io
 import ./failure { Failure }
 import ./positions { Positions }
+import ./signals { Shield }
 
 pub data Copies { text: Path, positions: Path }
 
@@ -24,18 +25,20 @@ pub fn Copies.save(
   positions: Positions,
   fill: fn(fn([u8]) fails io.Error) fails io.Error | Failure,
 ) {
-  saving(() => file_changes.save_by_writer(@text, draft => {
+  signals.with_shield(shield => saving(() => file_changes.save_by_writer(@text, draft => {
     fill(bytes => draft.add(bytes))
     draft.sync()  // so that a full disk can't leave the new list beside an old text
-    save_positions(@positions, positions)
-  }))
+    save_positions(@positions, positions, edit shield)
+  })))
 }
 
-fn save_positions(path: Path, positions: Positions) {
+fn save_positions(path: Path, positions: Positions, edit shield: Shield) {
   io.save_with(path, add => {
     for index in 0..positions.batch_count() {
       add(positions.batch(index).map(span => "MASKED {span.start} {span.size()}\n").join(""))
     }
+
+    shield.raise()  // The list is replaced next, and then the text has to follow.
   })
 }
 

@@ -22,7 +22,7 @@ pub fn send(edit server: Link, name: Name, given_id: Name?, path: Path, out: Cop
   claim never uses files except [files.read, Copies.save, Positions.add]
   claim never uses client.delete
   claim before Copies.save(saved, _, _) { Copies.check_spares(saved, path) returned _ }
-  claim before copies.save_positions(_, _) { check.compare(path: path) returned _ }
+  claim before copies.save_positions(_, _, _) { check.compare(path: path) returned _ }
 
   transcript = Transcript.open(path)
   size = Offset.of(transcript.opened_as.size) else fail Failure.too_large
