@@ -66,6 +66,8 @@ fn printed(stdout: Str) -> CommandResult { CommandResult { stdout } }
 const differs_message = "seams: differs: The server's text isn't FILE's, so don't pass it on. Once "
   + "nothing is writing FILE, delete the upload and send it again, or use another name."
 
+const interrupted_message = "seams: interrupted: Run this again to carry on.\n"
+
 // Returns the reason that a command gave, and the place if it named one, once it has failed as
 // every command has to.
 fn reason(result: CommandResult) -> Text {
@@ -727,6 +729,28 @@ test "whenever signals come, and however slow the disk is, both copies are old o
 
     expect copies_on_desk() == tuesdays_copies()
       or (result.exit_code > 128 and copies_on_desk() == mondays_copies())
+  })
+}
+
+// ## Reasons
+
+test "a FILE that's renamed while its pieces are sent is unreadable, with or without --out" {
+  with_played_server("{send_chat} {each("", "--out safe.txt")}", command => {
+    play_until(1)
+    main_host().run_function(() => io.rename("chat.log", "chat.log.1"))
+    play_from(1)
+    expect reason(result_of(command)) == "unreadable"
+    expect files_on(main_host()) == [("chat.log.1", chat)]
+  })
+}
+
+test "Ctrl-C while COPY is being synced doesn't blame its folder" {
+  with_monday_saved(() => {
+    desk().set_disk_fault(:slow(2s))
+    command = start_on_desk(save_tuesday)
+    wait(1s)
+    command.signal(:int)
+    expect result_of(command).stderr == interrupted_message and copies_on_desk() == mondays_copies()
   })
 }
 
