@@ -754,6 +754,46 @@ test "Ctrl-C while COPY is being synced doesn't blame its folder" {
   })
 }
 
+test "whenever a signal stops a command, it says interrupted and leaves no draft" {
+  set_time_limit(120s)
+  arguments = each(save_tuesday, "send --name tue chat.log", "delete --name mon")
+  with_monday_saved(() => {
+    result = run_with_interference(arguments, command => {
+      command.signal(:int)
+      wait(100ms)
+    })
+
+    expect files_on(desk()).size == 3
+    if result.exit_code != 0 {
+      expect result == CommandResult { exit_code: 130, stderr: interrupted_message }
+    }
+  })
+}
+
+test "whenever FILE goes away or can't be reached, it's FILE that's blamed" {
+  set_time_limit(120s)
+  is_removed = each(true, false)
+  with_server(() => {
+    desk().write_file("logs/chat.log", chat)
+    write_earlier_copies(desk())
+    result = run_with_interference("send --name chat --out safe.txt logs/chat.log", _ => {
+      desk().edit_disk(disk => {
+        if is_removed {
+          _ = disk.files.swap_remove("logs/chat.log")
+        } else {
+          disk.denied.push("logs/chat.log")
+        }
+      })
+    })
+
+    // A FILE that goes while it's being compared has changed.
+    if result.exit_code != 0 {
+      expect reason(result) == "unreadable" or (is_removed and reason(result) == "differs")
+      expect copies_on_desk() == ("earlier", "earlier")
+    }
+  })
+}
+
 // ## A FILE on the server's machine
 
 const line = "{chat}\n"
