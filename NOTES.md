@@ -52,7 +52,8 @@ None.
 - A connection that's silent for a minute is closed, and so is one whose request takes five minutes
   to arrive. Its uploads can be resumed.
 - SENT leaves out a piece whose `OK` never arrived, even if the server kept it.
-- A FILE that changes while it's being compared fails with `differs`, even if it was only touched.
+- A FILE that changes while it's being compared fails with `differs`, even if it was only touched or
+  renamed. One that has gone before then is `unreadable`.
 - A command connects again once the server has been silent for half of `--wait`, but at least 3 and at
   most 15 seconds. `BEGIN`, `OPEN` and `FINISH` get a second more for each 64 MiB, and each silence in a
   row doubles the time.

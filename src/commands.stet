@@ -6,6 +6,7 @@ import sockets
 import system
 import ./client
 import ./copies { Copies }
+import ./failure { Failure }
 import ./link { Link }
 import ./protocol { Name }
 import ./send
@@ -59,17 +60,19 @@ pub fn run(command: Command, positions_path: Path?) -> u8 {
 }
 
 fn run_and_print(command: Command, positions_path: Path?) -> u8 {
-  output = carry_out(command, positions_path) catch failure {
-    exit_code = io.report(1, "seams: {system.unquoted_line(failure.message())}")
-    if failure is :differs_at(description) { io.print_error(description) }
-    return exit_code
-  }
-
+  output = carry_out(command, positions_path) catch failure { return report_failure(failure) }
   io.write_stdout(output) catch e {
+    if e.reason is :canceled { return report_failure(:interrupted) }
     return io.report(1, "seams: output_lost: {e}. Run this again to see its result.")
   }
 
   0
+}
+
+fn report_failure(failure: Failure) -> u8 {
+  exit_code = io.report(1, "seams: {system.unquoted_line(failure.message())}")
+  if failure is :differs_at(description) { io.print_error(description) }
+  exit_code
 }
 
 // Returns what to print, so that a command that fails prints nothing.

@@ -1,20 +1,28 @@
 // Saves COPY and COPY.positions.
 import file_changes
+import file_details
 import file_trees
 import io
 import ./failure { Failure }
 import ./positions { Positions }
 import ./signals { Shield }
+import ./transcript
 
 pub data Copies { text: Path, positions: Path }
 
 // Fails if saving them would replace or remove the file at `path`.
 pub fn Copies.check_spares(self, path: Path) {
+  (real_path, file) = transcript.locate(path)
+
+  // A save also removes the hidden draft that a killed one left.
+  if real_path.cut_last('/').1 is some(name) and file_trees.is_unfinished(name) {
+    fail Failure.same_file
+  }
+
   saving(() => {
-    // A save also removes the hidden draft that a killed one left.
-    is_draft = io.real_path(path).cut_last('/').1 is some(name) and file_trees.is_unfinished(name)
-    if is_draft or io.is_same_file(@text, path) or io.is_same_file(@positions, path) {
-      fail Failure.same_file
+    for saved in [@text, @positions] {
+      earlier = file_details.metadata(saved, follow: true) else continue
+      if earlier.is_same_file(file) { fail Failure.same_file }
     }
   })
 }
@@ -42,6 +50,7 @@ fn save_positions(path: Path, positions: Positions, edit shield: Shield) {
   })
 }
 
+// `work` mustn't use any other file, since its failures are all put down to the copies.
 fn saving(work: fn() fails io.Error | Failure) {
   work() catch io.Error(e) { fail Failure.cant_save(e.reason) }
 }

@@ -43,7 +43,9 @@ pub fn Failure.message(self) -> Text {
       "bad_request: The server refused a request. Ask its operator whether it's up to date."
     :bad_reply =>
       "bad_reply: A reply made no sense. Check that --to is the masking server's address."
-    :interrupted => "interrupted: Run this again to carry on."
+    // Only a signal cancels a command, and then whichever file it was using isn't at fault.
+    :interrupted | :unreadable(:canceled) | :cant_save(:canceled) | :temp_file(:canceled) =>
+      "interrupted: Run this again to carry on."
     :unreadable(why) =>
       "unreadable: FILE can't be read ({why.name}). Name a regular file that you may read."
     :too_large => "too_large: FILE is over 16 GiB. Split it between two lines, and send each part."

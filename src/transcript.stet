@@ -40,6 +40,13 @@ pub fn Transcript.check_unchanged(self) {
   if not is_unchanged { fail Failure.differs }
 }
 
+// Returns the path with its links resolved, and the file that's there now.
+pub fn locate(path: Path) -> (Text, unix.Metadata) {
+  file =
+    reading(() => file_details.metadata(path, follow: true)) else fail Failure.unreadable(:missing)
+  (reading(() => io.real_path(path)), file)
+}
+
 fn reading<T: Owned>(work: fn() -> T fails io.Error) -> T {
   work() catch e { fail Failure.unreadable(e.reason) }
 }

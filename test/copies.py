@@ -1,12 +1,13 @@
 #!/usr/bin/env python3
-"""Stops the built program's send --out with real signals, as it replaces its two files."""
+"""Runs the built program's send --out with real signals, and with a FILE that's renamed."""
 import os
 import signal
 import sys
+import time
 
 sys.dont_write_bytecode = True
 from load import start_server
-from send import LINE, MASKED_LINE, output_of, start
+from send import LINE, MASKED_LINE, assert_fails, output_of, start
 
 COPIES = ["copies/safe.txt", "copies/safe.txt.positions"]
 MONDAY = [b"Hi. " + MASKED_LINE, b"MASKED 13 19\n"]
@@ -39,16 +40,34 @@ def check_signal_between_copies(name):
     _, stderr = command.communicate()
     assert [read(path) for path in COPIES] == TUESDAY, (name, stderr)
     assert len(os.listdir("copies")) == 2
+    assert stderr == "" or stderr.startswith("seams: interrupted: "), stderr
+
+
+def check_rotated_file():
+    write("large.log", LINE * 1_500_000)
+    before = inodes()
+    command = start("send --name large --out copies/safe.txt large.log")
+    while not os.path.exists("data/transcripts/ann/large.txt"):
+        assert command.poll() is None, command.communicate()
+        time.sleep(0.002)
+    os.rename("large.log", "large.log.1")
+    stdout, stderr = command.communicate()
+    assert (command.returncode, stdout) == (1, ""), stderr
+    assert stderr.startswith("seams: unreadable: "), stderr
+    assert inodes() == before and len(os.listdir("copies")) == 2
 
 
 def main():
-    os.mkdir("copies")
+    for folder in ["copies", "temp"]:
+        os.mkdir(folder)
     write("mon.log", b"Hi. " + LINE)
     write("tue.log", LINE)
     server = start_server()
     try:
         for name in SIGNALS * 10:
             check_signal_between_copies(name)
+        check_rotated_file()
+        assert_fails("send --name tue --out nowhere/safe.txt tue.log", "cant_save")
     finally:
         server.kill()
 
