@@ -236,7 +236,12 @@ tested.
   kept apart is only tested.
 - A piece's text is synced before its marks are written, and both are synced before the server records
   the piece. Adding a piece writes no other file but the server's records.
-- `OPEN` only resumes an upload that has the size and the id that it was given.
+- `OPEN` and `BEGIN` only resume an upload that has the size and the id that they were given.
+- With a tag, `PIECE` only writes text, and `FINISH` only saves a list, after finding an upload with that
+  tag. `DELETE` removes no upload or file if it finds another, and `OPEN` creates no files. It's only
+  tested that the upload can't be replaced in between, and that the right tag is sent and passed on.
+- `BEGIN` only creates an upload's files after its check for FILE has passed. What that check finds is
+  only tested.
 - `FINISH` only saves a list of positions after its checks for missing text, damage and UTF-16 have
   passed. What those checks find is only tested.
 
@@ -281,6 +286,11 @@ time don't run out, and that the request or command isn't interrupted.
 - The commands, against the real server and one that refuses, stalls, drops the connection or talks
   nonsense at each request. That covers resuming, giving up, several sends at once, and a FILE that
   changes.
+- No request of `send` or `delete` touches a later upload, whichever one is late, and whether the command
+  waits, connects again or has ended. That two uploads never get one tag is left to chance, at 1 in 2^62.
+- A FILE in the server's folder stays as it was, through each kind of link.
+- With signals before each file operation, both copies are old or both are new. The reason is right after
+  Ctrl-C at each of those points, and if FILE goes away. test/copies.py sends real signals.
 - What's shown around a wrong byte, wherever reads end and if the server goes away. That includes hiding
   the token, the listed positions and the other side's cards, and showing all other numbers.
 - Each copy is the old one or the new, through kills, power cuts and disk faults. No card's digit or

@@ -33,6 +33,11 @@ pub fn Uploads.open(
     upload.size == size and upload.transcript_id == transcript_id
   }
 
+  // It makes no files for a request that has a tag, or in place of one that's to be spared.
+  claim before Files.create(files, _) {
+    tag is none and Files.check_spares(files, spared) returned _
+  }
+
   with_lock(key, () => {
     files = Files(@data, key)
     files.check_spares(spared)
@@ -118,6 +123,7 @@ pub type Ending = finished(positions: io.File) | incomplete(needed: List<Span>)
 
 pub fn Uploads.finish(self, key: Key, tag: Tag?) -> Ending {
   claim before Files.save_positions(_, _) { last State.is_all_written(_, _) returned true }
+  claim before Files.save_positions(_, _) { find(key, tag) returned _ }
   claim before Files.save_positions(_, _) { Files.check_lengths returned _ }
   claim before Files.save_positions(_, _) { last Files.is_utf16(_, _) returned false }
   claim if succeeds and result is :finished(_) { Files.save_positions returned _ }
@@ -139,14 +145,19 @@ pub fn Uploads.delete(self, key: Key, tag: Tag?) {
   // It has to work when memory is short, so it only takes out a few rows at a time.
   claim before store.Table.remove_range(_, _, limit) { limit <= 500 }
 
+  // With a tag, it leaves any other upload and its files alone.
+  claim before remove_record(deleted) {
+    deleted == key and last latest(key) returned found and is_gone_or_tagged(found, tag)
+  }
+
+  claim before Files.remove(_) {
+    last latest(key) returned found and is_gone_or_tagged(found, tag)
+  }
+
   with_lock(key, () => {
     if latest(key) is some(upload) and not upload.answers_to(tag) { return }
 
-    database.change(rules.no_caller(), (state, tx) => {
-      tx.allow_when_full()
-      state.delete(key)
-    })
-
+    remove_record(key)
     Files(@data, key).remove()
   })
 
@@ -157,6 +168,13 @@ pub fn Uploads.delete(self, key: Key, tag: Tag?) {
       state.remove_leftovers()
     })
   }
+}
+
+fn remove_record(key: Key) {
+  database.change(rules.no_caller(), (state, tx) => {
+    tx.allow_when_full()
+    state.delete(key)
+  })
 }
 
 // It takes no locks, so it doesn't wait for a long OPEN or FINISH.
@@ -176,7 +194,13 @@ pub fn Uploads.list(self, user: Str) -> List<Summary> {
   summaries
 }
 
+spec fn is_gone_or_tagged(found: Upload?, tag: Tag?) -> Bool {
+  if found is some(upload) and tag is some(wanted) { upload.tag == wanted } else { true }
+}
+
 fn find(key: Key, tag: Tag?) -> Upload {
+  claim if succeeds and tag is some(wanted) { result.tag == wanted }
+
   upload = database.state().upload(key) else fail Refusal.unknown_upload
   if not upload.answers_to(tag) { fail Refusal.unknown_upload }
   upload
