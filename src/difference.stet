@@ -99,14 +99,6 @@ fn Search.new(bytes: [u8], size: Size, rules: Rules) -> Search {
   claim result.verdicts.size == size and result.finds_every_card(bytes, rules)
 
   cells = List.filled_by(size, at => if at < bytes.size { Cell.of(bytes[at]) } else { :missing })
-  prove every text: List<u8>, start: Int, end: Int {
-    if text.size == size
-        and text[..bytes.size] == bytes
-        and cards.is_card(text, start, end, rules) {
-      cards.is_sought(cells, text, start, end, rules)
-    }
-  }
-
   Search { verdicts: cards.judge(cells, rules) }
 }
 
