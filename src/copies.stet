@@ -3,6 +3,7 @@ import file_changes
 import file_details
 import file_trees
 import io
+import tasks
 import ./failure { Failure }
 import ./positions { Positions }
 import ./signals { Shield }
@@ -43,6 +44,8 @@ pub fn Copies.save(
 fn save_positions(path: Path, positions: Positions, edit shield: Shield) {
   io.save_with(path, add => {
     for index in 0..positions.batch_count() {
+      // A long list takes more time than a signal leaves for removing the drafts.
+      if not tasks.yield_now() { fail Failure.interrupted }
       add(positions.batch(index).map(span => "MASKED {span.start} {span.size()}\n").join(""))
     }
 
