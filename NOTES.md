@@ -1,7 +1,9 @@
 # Notes
 
 ## Open questions
-None.
+- Should the server remember deleted uploads? It doesn't, so a `BEGIN` that arrives after the delete can
+  start an empty upload under a free name, which a `send` with another id then has to delete. It never
+  changes a later upload, so rule 15 holds.
 
 ## Rules that must always hold
 1. The masked file and the list of positions are the same whatever the sizes and order of the pieces.

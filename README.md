@@ -36,9 +36,9 @@ in this run, and the number of positions.
 **`list`** prints `UPLOAD name size needed id` for each of your uploads, where `needed` is how many
 bytes the server still wants. **`delete`** removes an upload if there is one, and prints nothing.
 
-Once the server has answered it, a command keeps to the upload that had the name then. Nothing that it
-sends can touch a later one, however late it arrives. `send` and `delete` need a server that has tags
-(below), and get `bad_request` from an older one.
+`send` and `delete` keep to the upload that the first answer they receive is about. Nothing that they send
+for it can touch a later one, however late it arrives. They need a server that has tags (below), and get
+`bad_request` from an older one.
 
 If the server can't be reached, drops the connection, is silent or is busy, a command keeps trying. It
 gives up after `--wait SECONDS` (300 by default, 1 to 86,400) in which no piece was accepted and no text
@@ -131,7 +131,8 @@ A piece's `OK` doesn't cover its undecided edges, which a restart loses. So keep
 
 **Give each transcript an id of its own,** such as its export's date. Without one, another text with
 the same name and size resumes the first, and gets its result or a mix of the two. An upload keeps
-its id for life. Only `OPEN` and `BEGIN` check it, so wait for that `OK` before you send pieces.
+its id for life. Only `OPEN` and `BEGIN` check it, so wait for that `OK` before you send pieces or
+`FINISH`.
 **Don't use a checksum of the text as the id.** The id is saved, and someone who has it and the
 masked file could try digits until they match.
 
@@ -195,6 +196,8 @@ a large transcript.
   copy of it won't be.
 - Keep nothing of your own in the server's folder. A `delete` or another client's `OPEN` removes
   whatever has the name of one of that upload's files.
+- A command that's still waiting for its first answer is like one that's started later, and takes
+  whichever upload has the name by then.
 - A `BEGIN` that arrives after its upload was deleted can start an empty one, if the name is free. It
   doesn't change an upload that's there.
 - `send` keeps a list of more than 16,384 positions in a file with no name, in `TMPDIR` or /tmp. It
