@@ -1,10 +1,8 @@
 // These tests run the real main as a command on the machine "desk". It talks to the real server, or
 // to one that the test plays line by line.
-import codec
 import file_details
 import io
 import net
-import sha256
 import sim
 import system
 import tasks
@@ -16,33 +14,24 @@ import server/scenarios {
 import ./cards { Length, Rules }
 import ./main
 import ./model { Part }
+import ./scenes/common {
+  card_line, files_on, folder_of, masked_card_line, masked_short_chat, path_of, piece_request,
+  short_chat, token, upload_files, usual_settings, with_server,
+}
 
 with scenarios
 
-const token = "token-of-ann-0123456789"
-
-const server_settings: List<Text> = [
-  "TOKENS=ann:{token}",
-  "--listen",
-  "0.0.0.0:8090",
-  "--data",
-  "data",
-]
-
 fn desk() -> TestHost { host("desk") }
-
-const chat = "Use card 4111 1111 1111-1111, thx"
-const masked_chat = "Use card **** **** ****-****, thx"
-const text_on_server = "data/transcripts/ann/chat.txt"
 
 fn set_modified(path: Path, seconds: Int) {
   time = system.FileTime.from_seconds(seconds, 999_999_999)
   desk().run_function(() => file_details.set_times(path, time, time))
 }
 
-fn with_server(scenario: fn()) {
-  scenarios.run(main.main, settings: server_settings, () => {
-    desk().write_file("chat.log", chat)
+// Runs `scenario` with the real server, and with `short_chat` in the desk's chat.log.
+fn with_desk(scenario: fn()) {
+  with_server(() => {
+    desk().write_file("chat.log", short_chat)
     set_modified("chat.log", 1799400000)
     scenario()
   })
@@ -83,8 +72,8 @@ fn reason(result: CommandResult) -> Text {
 }
 
 // Sends requests to the real server as ann, and returns its replies.
-fn by_protocol(requests: Str) -> Text {
-  replies = write_bytes("by hand", "AUTH {token}\n{requests}", 10s).bytes().utf8_lossy()
+fn by_protocol(requests: [u8]) -> Text {
+  replies = write_bytes("by hand", concat(["AUTH {token}\n", requests]), 10s).bytes().utf8_lossy()
   close("by hand")
   replies
 }
@@ -93,7 +82,7 @@ fn now() -> Duration { Duration.from_ms(checkpoint().at) }
 
 // Runs `scenario` with no real server, once the command has connected to the test and signed in.
 fn with_played_server(arguments: Str, scenario: fn(HostProcess)) {
-  scenarios.run(main.main, autostart: false, files: [("chat.log", chat)], () => {
+  scenarios.run(main.main, autostart: false, files: [("chat.log", short_chat)], () => {
     listen_at("played", 8090)
     command = scenarios.start_command("TOKEN={token} {arguments} --to 127.0.0.1:8090")
     expect answer("") == "AUTH {token}\n"
@@ -114,7 +103,7 @@ fn accept_again() -> Text {
 // ## Listing and deleting
 
 test "list prints the uploads, and delete prints nothing even if there's none" {
-  with_server(() => {
+  with_desk(() => {
     expect run_on_desk("list") == printed("")
     _ = by_protocol("OPEN chat 33 mon\nOPEN a-1 5\n")
     expect run_on_desk("list") == printed("UPLOAD a-1 5 5\nUPLOAD chat 33 33 mon\n")
@@ -124,7 +113,7 @@ test "list prints the uploads, and delete prints nothing even if there's none" {
 }
 
 test "a wrong command line is refused" {
-  with_server(() => {
+  with_desk(() => {
     result = run_on_desk(
       each(
         "list --wait 0",
@@ -143,7 +132,7 @@ test "a wrong command line is refused" {
 
 test "with no command, the server still needs its address and its folder" {
   (arguments, missing) = each(("", "--listen"), ("--data d", "--listen"), ("--listen :1", "--data"))
-  with_server(() => {
+  with_desk(() => {
     result = desk().run_command(arguments)
     expect result.exit_code == 2 and result.stderr.contains("{missing} is needed")
   })
@@ -155,7 +144,7 @@ test "a token that's wrong, missing or on two lines ends a command at once, and 
     ("", "no_token"),
     ("TOKEN='{token}\nDELETE chat'", "no_token"),
   )
-  with_server(() => {
+  with_desk(() => {
     began = now()
     expect reason(desk().run_command("{setting} list --to server:8090")) == expected
     expect now() - began < 1s
@@ -164,18 +153,14 @@ test "a token that's wrong, missing or on two lines ends a command at once, and 
 
 // ## Sending
 
-fn piece_request(offset: Int, piece: Str, which: Str = "chat@7") -> Text {
-  "PIECE {which} {offset} {piece.size} {codec.hex(sha256.sha256(piece))}\n{piece}"
-}
-
 fn sent(size: Int) -> CommandResult { printed("chat: 33 bytes, {size} sent, 1 masked\n") }
 
 const send_chat = "send --name chat --id mon chat.log"
 
 test "send uploads a file once, with its modification time as the id" {
-  with_server(() => {
+  with_desk(() => {
     expect run_on_desk("send --name chat chat.log") == sent(33)
-    expect read_file(text_on_server) == masked_chat
+    expect read_file(path_of("txt")) == masked_short_chat
     expect run_on_desk("send --name chat chat.log") == sent(0)
     expect run_on_desk("list") == printed("UPLOAD chat 33 0 1799400000\n")
   })
@@ -183,15 +168,15 @@ test "send uploads a file once, with its modification time as the id" {
 
 test "send carries on with an upload, and sends again what a restart lost" {
   (has_restarted, size) = each((false, 17), (true, 23))
-  with_server(() => {
-    _ = by_protocol("OPEN chat 33 mon\n" + piece_request(0, chat[..16], "chat"))
-    if has_restarted { start(server_settings) }
+  with_desk(() => {
+    _ = by_protocol(concat(["OPEN chat 33 mon\n", piece_request(0, short_chat[..16])]))
+    if has_restarted { start(usual_settings) }
     expect run_on_desk(send_chat) == sent(size)
   })
 }
 
 test "another file that's sent with the same name, size and id differs" {
-  with_server(() => {
+  with_desk(() => {
     send_day = "send --name day --id mon day.log"
     desk().write_file("day.log", "pay 4111 1111 1111 1112 ok")
     expect run_on_desk(send_day) == printed("day: 26 bytes, 26 sent, 0 masked\n")
@@ -204,7 +189,7 @@ test "another file that's sent with the same name, size and id differs" {
 }
 
 test "a file that only differs in masked digits has the same masked text, so it passes" {
-  with_server(() => {
+  with_desk(() => {
     expect run_on_desk(send_chat) == sent(33)
     desk().write_file("chat.log", "Use card 5555 5555 5555-4444, thx")
     expect run_on_desk(send_chat) == sent(0)
@@ -219,8 +204,9 @@ test "a file that's missing, a folder or UTF-16 is refused before anything is op
     ("little", "utf16"),
     ("big", "utf16"),
   )
-  with_server(() => {
-    desk().write_file("little", concat([[0xff, 0xfe], chat.bytes.flat_map(byte => [byte, 0])]))
+  with_desk(() => {
+    desk()
+      .write_file("little", concat([[0xff, 0xfe], short_chat.bytes.flat_map(byte => [byte, 0])]))
     desk().write_file("big", [0xfe, 0xff])
     expect reason(run_on_desk("send --name chat {file}")) == expected
     expect run_on_desk("list") == printed("")
@@ -230,6 +216,10 @@ test "a file that's missing, a folder or UTF-16 is refused before anything is op
 // How the played server's reply to BEGIN starts.
 const heading = "TAG 7\nRULES 13 19 luhn wide\n"
 
+fn tagged_piece(offset: Int, piece: Str) -> Text {
+  piece_request(offset, piece, "chat@7").utf8_lossy()
+}
+
 const reopen = "OPEN chat@7 33 mon\n"
 
 // The requests of an undisturbed `send_chat` after it has signed in, and the replies to them.
@@ -237,9 +227,9 @@ fn usual_talk() -> List<(Text, Text)> {
   file = main_host().run_function(() => file_details.metadata("chat.log", follow: true))
   [
     ("BEGIN chat 33 mon {file?.device else 0}:{file?.inode else 0}\n", "{heading}NEED 0 33\nOK\n"),
-    (piece_request(0, chat), "OK\n"),
+    (tagged_piece(0, short_chat), "OK\n"),
     ("FINISH chat@7\n", "MASKED 9 19\nOK\n"),
-    ("READ chat@7 0 33\n", "TEXT 33\n{masked_chat}\nOK\n"),
+    ("READ chat@7 0 33\n", "TEXT 33\n{masked_short_chat}\nOK\n"),
     (reopen, "OK\n"),
   ]
 }
@@ -262,12 +252,12 @@ fn play_from(first: Int) {
 test "send gives FINISH just what it asks for, and reads on from a short text" {
   with_played_server(send_chat, command => {
     play_until(2)
-    expect answer("NEED 9 4\nNEED 14 2\nERR incomplete\n") == piece_request(9, "4111")
-    expect answer("OK\n") == piece_request(14, "11")
+    expect answer("NEED 9 4\nNEED 14 2\nERR incomplete\n") == tagged_piece(9, "4111")
+    expect answer("OK\n") == tagged_piece(14, "11")
     expect answer("OK\n") == "FINISH chat@7\n"
     expect answer("MASKED 9 19\nOK\n") == "READ chat@7 0 33\n"
-    expect answer("TEXT 11\n{masked_chat[..11]}\nOK\n") == "READ chat@7 11 22\n"
-    expect answer("TEXT 22\n{masked_chat[11..]}\nOK\n") == reopen
+    expect answer("TEXT 11\n{masked_short_chat[..11]}\nOK\n") == "READ chat@7 11 22\n"
+    expect answer("TEXT 22\n{masked_short_chat[11..]}\nOK\n") == reopen
     _ = answer("OK\n")
     expect result_of(command) == sent(39)
   })
@@ -297,9 +287,9 @@ test "send fails at once if a reply is a refusal, makes no sense or doesn't fit 
     (2, "OK\n", "differs at byte 9, line 1"),
     (3, "ERR unknown_upload\n", "unknown_upload"),
     (3, "OK\n", "bad_reply"),
-    (3, "TEXT 34\n{masked_chat}!\nOK\n", "bad_reply"),
-    (3, "TEXT 32\n{masked_chat}\nOK\n", "bad_reply"),
-    (3, "TEXT 33\n{chat}\nOK\n", "differs at byte 9, line 1"),
+    (3, "TEXT 34\n{masked_short_chat}!\nOK\n", "bad_reply"),
+    (3, "TEXT 32\n{masked_short_chat}\nOK\n", "bad_reply"),
+    (3, "TEXT 33\n{short_chat}\nOK\n", "differs at byte 9, line 1"),
     (3, "TEXT 0\n\nOK\n", "differs"),
     (4, "ERR other_size\n", "other_size"),
     (4, "NEED 0 33\nOK\n", "differs"),
@@ -309,7 +299,7 @@ test "send fails at once if a reply is a refusal, makes no sense or doesn't fit 
     if answer(reply) != "" { play_from(step + 1) }
     expect command.exit_code() is not none
     expect reason(result_of(command)) == expected
-    expect files_on(main_host()) == [("chat.log", chat)]
+    expect files_on(main_host()) == [("chat.log", short_chat)]
   })
 }
 
@@ -321,13 +311,13 @@ test "a FILE that changes while it's sent or read back differs" {
     play_until(step)
     change = each(Change.all)
     match change {
-      :rewritten => write_file("chat.log", chat.replace("thx", "bye"))
+      :rewritten => write_file("chat.log", short_chat.replace("thx", "bye"))
       :replaced => {
         remove_file("chat.log")
-        write_file("chat.log", chat.replace("thx", "bye"))
+        write_file("chat.log", short_chat.replace("thx", "bye"))
       }
-      :grown => write_file("chat.log", "{chat}!")
-      :cut => write_file("chat.log", chat[..32])
+      :grown => write_file("chat.log", "{short_chat}!")
+      :cut => write_file("chat.log", short_chat[..32])
     }
 
     play_from(step)
@@ -352,7 +342,7 @@ fn send_as_day(text: [u8]) -> CommandResult {
 }
 
 fn expect_second_send(first: Str, second: Str, expected: CommandResult) {
-  with_server(() => {
+  with_desk(() => {
     expect send_as_day(first).exit_code == 0
     expect send_as_day(second) == expected
   })
@@ -389,9 +379,9 @@ test "quotes, backslashes and spaces at the ends are shown as they are" {
 }
 
 test "a byte that has changed on the server is shown" {
-  with_server(() => {
+  with_desk(() => {
     expect send_as_day(late).exit_code == 0
-    write_file("data/transcripts/ann/day.txt", "X{late[1..]}")
+    write_file(path_of("txt", "day"), "X{late[1..]}")
     expect send_as_day(late) == differs_at("0, line 1", late, "Xello, my parcel is late")
   })
 }
@@ -399,7 +389,7 @@ test "a byte that has changed on the server is shown" {
 test "a FILE that gains a line while its pieces are sent has no wrong byte to show" {
   with_played_server(send_chat, command => {
     play_until(1)
-    write_file("chat.log", "{chat}\nagent: thanks\n")
+    write_file("chat.log", "{short_chat}\nagent: thanks\n")
     play_from(1)
     expect result_of(command) == CommandResult { exit_code: 1, stderr: "{differs_message}\n" }
   })
@@ -408,7 +398,7 @@ test "a FILE that gains a line while its pieces are sent has no wrong byte to sh
 test "a FILE that's only touched while it's compared has no wrong byte to show" {
   with_played_server(send_chat, command => {
     play_until(3)
-    write_file("chat.log", chat)
+    write_file("chat.log", short_chat)
     play_from(3)
     expect result_of(command) == CommandResult { exit_code: 1, stderr: "{differs_message}\n" }
   })
@@ -416,24 +406,24 @@ test "a FILE that's only touched while it's compared has no wrong byte to show" 
 
 test "a card near a wrong byte is hidden, whether both sides have it or only FILE" {
   (first, place, server) = each(
-    (chat.replace("thx", "bye"), "30, line 1", masked_chat.replace("thx", "bye")),
-    (chat.replace("-1111", "-1112"), "27, line 1", masked_chat),
+    (short_chat.replace("thx", "bye"), "30, line 1", masked_short_chat.replace("thx", "bye")),
+    (short_chat.replace("-1111", "-1112"), "27, line 1", masked_short_chat),
     ("Use card 4111 1111 and that's all", "19, line 1", "Use card **** **** and that's all"),
   )
-  expect_second_send(first, chat, differs_at(place, masked_chat, server))
+  expect_second_send(first, short_chat, differs_at(place, masked_short_chat, server))
 }
 
 test "a card that the server's text has left readable is hidden" {
-  with_server(() => {
+  with_desk(() => {
     expect run_on_desk(send_chat) == sent(33)
-    write_file(text_on_server, chat)
-    expect run_on_desk(send_chat) == differs_at("9, line 1", masked_chat, masked_chat)
+    write_file(path_of("txt"), short_chat)
+    expect run_on_desk(send_chat) == differs_at("9, line 1", masked_short_chat, masked_short_chat)
   })
 }
 
 test "a listed card is hidden if the server has other rules" {
-  with_server(() => {
-    start(server_settings + ["--min-digits", "4", "--check", "any"])
+  with_desk(() => {
+    start(usual_settings + ["--min-digits", "4", "--check", "any"])
     expect send_as_day("pin 1234 at 9 ok").exit_code == 0
     expect send_as_day("pin 1234 at 9 no")
       == differs_at("14, line 1", "pin **** at 9 no", "pin **** at 9 ok")
@@ -442,11 +432,11 @@ test "a listed card is hidden if the server has other rules" {
 
 test "a card by the upload's own rules is hidden, even if the server has other flags by now" {
   (first, second) = ("axxxxxxxxxxxxxxxxxxxx", "b pay 501800000009 ok")
-  with_server(() => {
+  with_desk(() => {
     has_flag = each(true, false)
-    if has_flag { start(server_settings + ["--min-digits", "12"]) }
+    if has_flag { start(usual_settings + ["--min-digits", "12"]) }
     expect send_as_day(first).exit_code == 0
-    if each(false, true) { start(server_settings) }
+    if each(false, true) { start(usual_settings) }
     expect send_as_day(second)
       == differs_at("0, line 1", if has_flag { "b pay ************ ok" } else { second }, first)
   })
@@ -454,8 +444,8 @@ test "a card by the upload's own rules is hidden, even if the server has other f
 
 test "a card with no check digit is hidden if the server takes any" {
   first = "order 12 xxxxxxxxxxxxxxxxxxxxxxx"
-  with_server(() => {
-    start(server_settings + ["--check", "any"])
+  with_desk(() => {
+    start(usual_settings + ["--check", "any"])
     expect send_as_day(first).exit_code == 0
     expect send_as_day("order 13 pay 6212 3456 7890 1234")
       == differs_at("7, line 1", "order 13 pay **** **** **** ****", first)
@@ -488,17 +478,17 @@ test "whatever the flags, just the cards by the upload's rules or the usual ones
   })
 
   flags = "--min-digits {rules.min_digits} --max-digits {rules.max_digits} --check {check.name}"
-  with_server(() => {
-    start(server_settings + flags.words().map(word => copy word))
+  with_desk(() => {
+    start(usual_settings + flags.words().map(word => copy word))
     expect send_as_day("x".repeat(text.size)).exit_code == 0
-    start(server_settings + ["--min-digits", "1", "--check", "any"])
+    start(usual_settings + ["--min-digits", "1", "--check", "any"])
     expect send_as_day(text) == differs_at("0, line 1", shown.utf8_lossy(), "x".repeat(shown.size))
   })
 }
 
 test "the token near a wrong byte is hidden" {
   hidden = "*".repeat(token.size)
-  with_server(() => {
+  with_desk(() => {
     expect send_as_day("{token} ok").exit_code == 0
     desk().write_file("day.log", "{token} no")
     setting = "TOKEN='{token}{each("", "\r")}'"
@@ -519,9 +509,9 @@ test "the rest of the server's line is read, even after short texts and some tro
     expect answer("TEXT 2\n *\nOK\n") == "READ chat@7 10 23\n"
     _ = write_bytes("played", "ERR try_later\n", 1s)
     expect accept_again() == "READ chat@7 10 23\n"
-    _ = answer("TEXT 23\n{masked_chat[10..]}\nOK\n")
+    _ = answer("TEXT 23\n{masked_short_chat[10..]}\nOK\n")
     expect result_of(command)
-      == differs_at("7, line 1", masked_chat, masked_chat.replace("card", "cart"))
+      == differs_at("7, line 1", masked_short_chat, masked_short_chat.replace("card", "cart"))
   })
 }
 
@@ -535,8 +525,8 @@ test "if the rest of the server's line can't be read, it ends early, and the tex
       reply => _ = answer(reply)
     }
 
-    expect result_of(command) == differs_at("7, line 1", masked_chat, "Use cart")
-    expect now() - began < limit and files_on(main_host()) == [("chat.log", chat)]
+    expect result_of(command) == differs_at("7, line 1", masked_short_chat, "Use cart")
+    expect now() - began < limit and files_on(main_host()) == [("chat.log", short_chat)]
   })
 }
 
@@ -544,7 +534,7 @@ test "a FILE that's cut just after a wrong byte still differs, and what's left o
   with_played_server(send_chat, command => {
     play_until(2)
     _ = answer("OK\n")
-    write_file("chat.log", chat[..18])
+    write_file("chat.log", short_chat[..18])
     _ = answer("TEXT 18\nUse cart and horse\nOK\n")
     _ = answer("TEXT 15\n if it is late.\nOK\n")
     expect result_of(command)
@@ -556,13 +546,12 @@ test "a FILE that's cut just after a wrong byte still differs, and what's left o
 
 const save_chat = "send --name chat --out safe.txt chat.log"
 
-// Returns each of a machine's files and what it holds, even if it's hidden.
-fn files_on(machine: TestHost) -> List<(Text, Text)> {
-  machine.edit_disk(disk => disk.files.map((path, bytes) => (path, bytes.utf8_lossy()))).sorted()
-}
-
 fn saved_files() -> List<(Text, Text)> {
-  [("chat.log", chat), ("safe.txt", masked_chat), ("safe.txt.positions", "MASKED 9 19\n")]
+  [
+    ("chat.log", short_chat),
+    ("safe.txt", masked_short_chat),
+    ("safe.txt.positions", "MASKED 9 19\n"),
+  ]
 }
 
 fn write_earlier_copies(machine: TestHost) {
@@ -570,7 +559,7 @@ fn write_earlier_copies(machine: TestHost) {
 }
 
 test "send saves the masked text and its positions, in place of any earlier files" {
-  with_server(() => {
+  with_desk(() => {
     if each(false, true) { write_earlier_copies(desk()) }
     for size in [33, 0] {
       expect run_on_desk(save_chat) == sent(size)
@@ -585,19 +574,19 @@ test "send saves the masked text and its positions, in place of any earlier file
 }
 
 test "if FILE has the token in it, so does COPY" {
-  with_server(() => {
-    desk().write_file("chat.log", "{token} {chat}")
+  with_desk(() => {
+    desk().write_file("chat.log", "{token} {short_chat}")
     expect run_on_desk(save_chat).exit_code == 0
-    expect desk().read_file("safe.txt") == "{token} {masked_chat}"
+    expect desk().read_file("safe.txt") == "{token} {masked_short_chat}"
   })
 }
 
 test "a file with a later time is another transcript, until the first is deleted" {
-  with_server(() => {
+  with_desk(() => {
     expect run_on_desk(save_chat) == sent(33)
     set_modified("chat.log", 1799400000 + 86400)
     expect reason(run_on_desk(save_chat)) == "other_transcript"
-    expect files_on(desk()) == saved_files() and read_file(text_on_server) == masked_chat
+    expect files_on(desk()) == saved_files() and read_file(path_of("txt")) == masked_short_chat
     expect run_on_desk("list") == printed("UPLOAD chat 33 0 1799400000\n")
 
     for _ in 0..2 { expect run_on_desk("delete --name chat") == printed("") }
@@ -606,11 +595,13 @@ test "a file with a later time is another transcript, until the first is deleted
 }
 
 test "a text that's cut or changed on the server leaves the copies as they were" {
-  (text, expected) =
-    each((masked_chat[..32], "damaged"), ("X{masked_chat[1..]}", "differs at byte 0, line 1"))
-  with_server(() => {
+  (text, expected) = each(
+    (masked_short_chat[..32], "damaged"),
+    ("X{masked_short_chat[1..]}", "differs at byte 0, line 1"),
+  )
+  with_desk(() => {
     expect run_on_desk(save_chat) == sent(33)
-    write_file(text_on_server, text)
+    write_file(path_of("txt"), text)
     expect reason(run_on_desk(save_chat)) == expected
     expect files_on(desk()) == saved_files()
   })
@@ -625,8 +616,11 @@ test "copies that would replace FILE are refused before anything is opened" {
     "--out safe safe.positions",
     "--out b .b.af63df4c8601f1a5.saving~",
   )
-  with_server(() => {
-    for path in ["safe.positions", ".b.af63df4c8601f1a5.saving~"] { desk().write_file(path, chat) }
+  with_desk(() => {
+    for path in ["safe.positions", ".b.af63df4c8601f1a5.saving~"] {
+      desk().write_file(path, short_chat)
+    }
+
     desk().run_function(() => {
       file_details.make_symlink("chat.log", "link")
       file_details.make_hard_link("chat.log", "hard")
@@ -647,13 +641,13 @@ test "a FILE that becomes a link to COPY during the upload isn't replaced either
     })
 
     play_from(2)
-    expect reason(result_of(command)) == "same_file" and read_file("safe.txt") == chat
+    expect reason(result_of(command)) == "same_file" and read_file("safe.txt") == short_chat
   })
 }
 
 test "if either copy can't be saved, neither appears" {
   (folder, out) = each(("safe.txt", "safe.txt"), ("safe.txt.positions", "safe.txt"), ("a", "b/c"))
-  with_server(() => {
+  with_desk(() => {
     desk().write_file("{folder}/kept", "")
     before = files_on(desk())
     expect reason(run_on_desk("send --name chat --out {out} chat.log")) == "cant_save"
@@ -666,7 +660,7 @@ test "a send that's interrupted at any request leaves no draft" {
     play_until(each(0..=4))
     command.signal(each(:int, :term, :hup))
     expect command.wait_for_exit(1s) is some(code) and code > 128 and command.stdout() == ""
-    expect files_on(main_host()) == [("chat.log", chat)]
+    expect files_on(main_host()) == [("chat.log", short_chat)]
   })
 }
 
@@ -674,18 +668,18 @@ fn copies_on_desk() -> (Text?, Text?) {
   (desk().read_file("safe.txt"), desk().read_file("safe.txt.positions"))
 }
 
-fn mondays_copies() -> (Text?, Text?) { ("Hi. {masked_line}", "MASKED 13 19\n") }
+fn mondays_copies() -> (Text?, Text?) { ("Hi. {masked_card_line}", "MASKED 13 19\n") }
 
-fn tuesdays_copies() -> (Text?, Text?) { (masked_line, "MASKED 9 19\n") }
+fn tuesdays_copies() -> (Text?, Text?) { (masked_card_line, "MASKED 9 19\n") }
 
 const save_tuesday = "send --name tue --out safe.txt chat.log"
 
 fn with_monday_saved(scenario: fn()) {
-  with_server(() => {
-    desk().write_file("chat.log", "Hi. {line}")
+  with_desk(() => {
+    desk().write_file("chat.log", "Hi. {card_line}")
     expect run_on_desk("send --name mon --out safe.txt chat.log").exit_code == 0
     expect copies_on_desk() == mondays_copies()
-    desk().write_file("chat.log", line)
+    desk().write_file("chat.log", card_line)
     scenario()
   })
 }
@@ -740,7 +734,7 @@ test "a FILE that's renamed while its pieces are sent is unreadable, with or wit
     main_host().run_function(() => io.rename("chat.log", "chat.log.1"))
     play_from(1)
     expect reason(result_of(command)) == "unreadable"
-    expect files_on(main_host()) == [("chat.log.1", chat)]
+    expect files_on(main_host()) == [("chat.log.1", short_chat)]
   })
 }
 
@@ -773,8 +767,8 @@ test "whenever a signal stops a command, it says interrupted and leaves no draft
 test "whenever FILE goes away or can't be reached, it's FILE that's blamed" {
   set_time_limit(120s)
   is_removed = each(true, false)
-  with_server(() => {
-    desk().write_file("logs/chat.log", chat)
+  with_desk(() => {
+    desk().write_file("logs/chat.log", short_chat)
     write_earlier_copies(desk())
     result = run_with_interference("send --name chat --out safe.txt logs/chat.log", _ => {
       desk().edit_disk(disk => {
@@ -796,30 +790,27 @@ test "whenever FILE goes away or can't be reached, it's FILE that's blamed" {
 
 // ## A FILE on the server's machine
 
-const line = "{chat}\n"
-const masked_line = "{masked_chat}\n"
-
 fn run_beside_server(arguments: Str) -> CommandResult {
   scenarios.run_command("TOKEN={token} {arguments} --to 127.0.0.1:8090")
 }
 
 test "a FILE that's where the server would keep that upload is refused, and stays as it was" {
-  path = "data/transcripts/ann/own.{each("txt", "marks", "positions")}"
-  with_server(() => {
-    write_file(path, line)
+  path = path_of(each("txt", "marks", "positions"), "own")
+  with_desk(() => {
+    write_file(path, card_line)
     result = run_beside_server("send --name own {each("", "--out safe.txt")} {path}")
-    expect read_file(path) == line and reason(result) == "same_file"
+    expect read_file(path) == card_line and reason(result) == "same_file"
     expect run_on_desk("list") == printed("") and read_file("safe.txt") is none
   })
 }
 
 test "a FILE in a folder that only has a similar name is sent" {
   path = "home/transcripts/ann/own.txt"
-  with_server(() => {
-    write_file(path, line)
+  with_desk(() => {
+    write_file(path, card_line)
     expect run_beside_server("send --name own {path}")
       == printed("own: 34 bytes, 34 sent, 1 masked\n")
-    expect read_file(path) == line
+    expect read_file(path) == card_line
   })
 }
 
@@ -851,17 +842,17 @@ test "no FILE in the server's folder changes, and just those of the upload itsel
   set_time_limit(120s)
   name = each("own.txt", "own.marks", "own.positions", "own.draft", "own.log", "other.txt")
   user = each("ann", "bo")
-  with_server(() => {
+  with_desk(() => {
     if each(false, true) { _ = by_protocol("OPEN own 34 mon\n") }
-    write_file("data/transcripts/{user}/{name}", line)
-    path = lay_route(each(Route.all), "data/transcripts/{user}", name)
-    before = (by_protocol("LIST\n"), transcript_files())
+    write_file("{folder_of(user)}/{name}", card_line)
+    path = lay_route(each(Route.all), folder_of(user), name)
+    before = (by_protocol("LIST\n"), upload_files())
 
     result = run_beside_server("send --name own --id mon {path}")
-    expect main_host().run_function(() => io.read(system.any_path(path))) == line
+    expect main_host().run_function(() => io.read(system.any_path(path))) == card_line
     if user == "ann" and name is not "own.log" | "other.txt" {
       expect reason(result) == "same_file"
-      expect (by_protocol("LIST\n"), transcript_files()) == before
+      expect (by_protocol("LIST\n"), upload_files()) == before
     } else {
       expect result == printed("own: 34 bytes, 34 sent, 1 masked\n")
     }
@@ -923,14 +914,10 @@ fn Proxied.stall(edit self) -> Stalled {
   stalled
 }
 
-fn transcript_files() -> List<(Text, Text)> {
-  files_on(main_host()).filter(((path, _)) => path.starts_with("data/transcripts/"))
-}
-
 test "a piece that's delayed until its upload is deleted doesn't go into the next one" {
-  with_server(() => {
+  with_desk(() => {
     write_file("mon.log", "Hello, agent.")
-    write_file("tue.log", line)
+    write_file("tue.log", card_line)
     var first = Proxied("send --name chat --id mon mon.log")
     first.pass_until("PIECE")
     expect run_on_desk("delete --name chat") == printed("")
@@ -939,16 +926,16 @@ test "a piece that's delayed until its upload is deleted doesn't go into the nex
 
     expect reason(first.pass_all()) == "unknown_upload"
     expect second.pass_all() == printed("chat: 34 bytes, 34 sent, 1 masked\n")
-    expect read_file(text_on_server) == masked_line
+    expect read_file(path_of("txt")) == masked_card_line
   })
 }
 
 test "a delete's stalled request doesn't remove the upload that's sent after the delete" {
-  with_server(() => {
-    desk().write_file("a.log", line)
+  with_desk(() => {
+    desk().write_file("a.log", card_line)
     send_a = "send --name a --id mon a.log"
     expect run_on_desk(send_a) == printed("a: 34 bytes, 34 sent, 1 masked\n")
-    files = transcript_files()
+    files = upload_files()
 
     var delete = Proxied("delete --name a")
     delete.pass_until("DELETE")
@@ -957,8 +944,8 @@ test "a delete's stalled request doesn't remove the upload that's sent after the
     expect run_on_desk(send_a) == printed("a: 34 bytes, 34 sent, 1 masked\n")
 
     stalled.arrive()
-    expect run_on_desk("list") == printed("UPLOAD a 34 0 mon\n") and transcript_files() == files
-    expect run_on_desk("delete --name a") == printed("") and transcript_files() == []
+    expect run_on_desk("list") == printed("UPLOAD a 34 0 mon\n") and upload_files() == files
+    expect run_on_desk("delete --name a") == printed("") and upload_files() == []
   })
 }
 
@@ -971,8 +958,8 @@ test "whichever request is late, a later upload with the same name, size and id 
   step = each(0..5)
   meanwhile = each(Meanwhile.all)
   later_size = each(0, 5, 33)
-  with_server(() => {
-    write_file("chat.log", chat)
+  with_desk(() => {
+    write_file("chat.log", short_chat)
     _ = by_protocol("OPEN chat 33 mon\n")
     var proxied = Proxied(arguments)
     for _ in 0..step { proxied.pass() }
@@ -989,15 +976,15 @@ test "whichever request is late, a later upload with the same name, size and id 
     _ = by_protocol("DELETE chat\n")
     _ = by_protocol("OPEN chat 33 mon\n")
     if later_size > 0 {
-      expect by_protocol(piece_request(0, chat[..later_size], "chat")) == "OK\nOK\n"
+      expect by_protocol(piece_request(0, short_chat[..later_size])) == "OK\nOK\n"
     }
 
-    before = (by_protocol("LIST\n"), transcript_files())
+    before = (by_protocol("LIST\n"), upload_files())
 
     if meanwhile is :connects_again { stalled = proxied.stall() }
     result = proxied.pass_all()
     stalled?.arrive()
-    expect (by_protocol("LIST\n"), transcript_files()) == before
+    expect (by_protocol("LIST\n"), upload_files()) == before
     if arguments == send_chat and meanwhile is not :has_ended {
       expect reason(result) == "unknown_upload"
     } else {
@@ -1009,19 +996,19 @@ test "whichever request is late, a later upload with the same name, size and id 
 // ## Trouble
 
 test "a command waits for a server that's down" {
-  with_server(() => {
+  with_desk(() => {
     _ = by_protocol("OPEN chat 5\n")
     kill()
     command = start_on_desk("list")
     wait(4m)
-    start(server_settings)
+    start(usual_settings)
     expect result_of(command) == printed("UPLOAD chat 5 5\n")
   })
 }
 
 test "with nothing listening, a command gives up after its wait" {
   (arguments, limit) = each(("list --wait 2", 2s), ("delete --name chat", 300s))
-  with_server(() => {
+  with_desk(() => {
     kill()
     began = now()
     result = run_on_desk(arguments)
@@ -1129,7 +1116,7 @@ test "each piece that's accepted and each text that's read back starts the wait 
     _ = answer("{heading}NEED 0 1\nNEED 2 1\nNEED 4 1\nOK\n")
     var replies: List<Text> = ["OK\n", "OK\n", "OK\n"]
     for index in 0..3 {
-      replies.push("TEXT 11\n{masked_chat[11 * index..11 * index + 11]}\nOK\n")
+      replies.push("TEXT 11\n{masked_short_chat[11 * index..11 * index + 11]}\nOK\n")
     }
 
     for reply in replies {
@@ -1143,7 +1130,7 @@ test "each piece that's accepted and each text that's read back starts the wait 
 }
 
 test "send gives up on a server whose disk stays full, and carries on when it's run again" {
-  with_server(() => {
+  with_desk(() => {
     _ = by_protocol("OPEN chat 33 mon\n")
     main_host().set_disk_fault(:full)
     began = now()
@@ -1157,7 +1144,7 @@ test "send gives up on a server whose disk stays full, and carries on when it's 
 }
 
 test "several sends of one file can run at once" {
-  with_server(() => {
+  with_desk(() => {
     results = simulate(only: [], () => tasks.map_index(3, _ => run_on_desk(save_chat)))
     for result in results { expect result == sent(33) or result == sent(0) }
     expect results.has(sent(33)) and files_on(desk()) == saved_files()
@@ -1165,16 +1152,16 @@ test "several sends of one file can run at once" {
 }
 
 test "of two files that are sent at once with one name and id, only the server's succeeds" {
-  texts = [chat, "Use code 4111 1111 1111-1112, thx"]
-  with_server(() => {
+  texts = [short_chat, "Use code 4111 1111 1111-1112, thx"]
+  with_desk(() => {
     for index, text in texts { desk().write_file("{index}.log", text) }
     results = simulate(only: [], () => tasks.map_index(2, index => {
       run_on_desk("send --name chat --id mon --out {index}.txt {index}.log")
     }))
 
-    winner = if read_file(text_on_server) == masked_chat { 0 } else { 1 }
+    winner = if read_file(path_of("txt")) == masked_short_chat { 0 } else { 1 }
     expect results[winner].exit_code == 0
-    expect desk().read_file("{winner}.txt") == read_file(text_on_server)
+    expect desk().read_file("{winner}.txt") == read_file(path_of("txt"))
     expect reason(results[1 - winner]) is "conflict" | "differs at byte 5, line 1"
     expect desk().read_file("{1 - winner}.txt") is none
   })
@@ -1183,7 +1170,7 @@ test "of two files that are sent at once with one name and id, only the server's
 // This runs many times, with a crash, a power loss or a bad disk on either machine at each step.
 test "whatever fails, each copy is the old one or the new, and running send again completes it" {
   set_time_limit(120s)
-  with_server(() => {
+  with_desk(() => {
     write_earlier_copies(desk())
     arguments = "{save_chat} --id mon"  // A power loss takes away the time that the test gave FILE.
 
@@ -1192,7 +1179,7 @@ test "whatever fails, each copy is the old one or the new, and running send agai
 
     text = desk().read_file("safe.txt")
     positions = desk().read_file("safe.txt.positions")
-    is_new = text == masked_chat and positions == "MASKED 9 19\n"
+    is_new = text == masked_short_chat and positions == "MASKED 9 19\n"
     if result.exit_code == 0 {
       expect is_new
     } else {
@@ -1210,13 +1197,13 @@ test "whatever fails, each copy is the old one or the new, and running send agai
 }
 
 test "send writes no card's digit and no token, even if the server's text has lost its masks" {
-  with_server(() => {
+  with_desk(() => {
     expect run_on_desk(save_chat) == sent(33)
-    write_file(text_on_server, chat)
+    write_file(path_of("txt"), short_chat)
     expect reason(run_on_desk(save_chat)) == "differs at byte 9, line 1"
 
     writes = Disk.write_at.calls.map(write => write.args.data.utf8_lossy())
-    expect writes.count(data => data.contains(masked_chat)) == 2  // The server's, and COPY's.
+    expect writes.count(data => data.contains(masked_short_chat)) == 2  // The server's, and COPY's.
     expect not writes.any(data => data.contains("1111") or data.contains(token))
   })
 }

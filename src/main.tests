@@ -5,22 +5,17 @@ import sha256
 import sim
 import tasks
 import server/scenarios {
-  DiskFault, checkpoint, close, count_writes_containing, main_host, read_file, read_file_bytes,
-  power_loss, send_sigterm, set_disk_fault, start, stored_rows, remove_file, wait, write_bytes,
-  write_file,
+  DiskFault, checkpoint, close, count_writes_containing, power_loss, read_file, read_file_bytes,
+  remove_file, send_sigterm, set_disk_fault, start, stored_rows, wait, write_bytes, write_file,
 }
 import ./model { Part }
 import ./window { Event }
+import ./scenes/common {
+  anns_file_names, chat, masked_chat, masked_pasted, pasted, path_of, payment, piece_request,
+  short_chat, token_of, tokens_setting, usual_settings, with_server,
+}
 
 with scenarios
-
-const tokens = "TOKENS=ann:token-of-ann-0123456789,bo:token-of-bo-0123456789"
-
-const usual_settings: List<Text> = [tokens, "--listen", "127.0.0.1:8090", "--data", "data"]
-
-fn with_server(flags: List<Text> = [], scenario: fn()) {
-  scenarios.run(main, settings: usual_settings + flags, scenario)
-}
 
 // Sends text on the named connection, which stays open, and returns the reply.
 fn send(connection: Str, text: [u8]) -> Text {
@@ -28,7 +23,7 @@ fn send(connection: Str, text: [u8]) -> Text {
 }
 
 fn sign_in(connection: Str, user: Str = "ann") {
-  expect send(connection, "AUTH token-of-{user}-0123456789\n") == "OK\n"
+  expect send(connection, "AUTH {token_of(user)}\n") == "OK\n"
 }
 
 // Cuts the power, starts the server, and signs in again on the connection "a".
@@ -41,23 +36,16 @@ fn restart(flags: List<Text> = []) {
 
 fn open(text: [u8], connection: Str = "a") -> Text { send(connection, "OPEN chat {text.size}\n") }
 
-fn piece_request(offset: Int, piece: [u8]) -> List<u8> {
-  concat(["PIECE chat {offset} {piece.size} {codec.hex(sha256.sha256(piece))}\n", piece])
-}
-
 fn send_piece(text: [u8], start: Int, end: Int, connection: Str = "a") -> Text {
   send(connection, piece_request(start, text[start..end]))
 }
 
 fn file_bytes() -> List<u8> {
-  read_file_bytes("data/transcripts/ann/chat.txt") else panic("there's no file")
+  read_file_bytes(path_of("txt")) else panic("there's no file")
 }
 
 // Returns the masked file, with _ for each byte that hasn't been released.
 fn file() -> Text { file_bytes().replace([0], "_").utf8_lossy() }
-
-const chat = "Hi, it's 4929 1735-8264 0194, order 77"
-const masked_chat = "Hi, it's **** ****-**** ****, order 77"
 
 // Runs `scenario` once ann has opened an upload of `chat` on the connection "a".
 fn with_chat(scenario: fn()) {
@@ -70,7 +58,7 @@ fn with_chat(scenario: fn()) {
 
 // ## Starting
 
-fn start_with_user(name: Str) { start(["{tokens},{name}:token-of-cy-0123456789"]) }
+fn start_with_user(name: Str) { start(["{tokens_setting},{name}:{token_of("cy")}"]) }
 
 test "the server doesn't start with a user whose name can't be a folder's, and says which" {
   name = each("night/ann", "/", "ann/", "../bo", ".", "..")
@@ -89,7 +77,7 @@ test "a user whose name just has dots in it can upload" {
     start_with_user(name)
     sign_in("c", user: "cy")
     expect resume(chat, "c") == "MASKED 9 19\nOK\n"
-    expect read_file("data/transcripts/{name}/chat.txt") == masked_chat
+    expect read_file(path_of("txt", user: name)) == masked_chat
   })
 }
 
@@ -137,8 +125,6 @@ test "an upload keeps its size through a restart, and each user has their own na
   })
 }
 
-const payment = "pay 4111 1111 1111 1111 ok"
-
 test "another transcript with the same name and size doesn't resume a finished one" {
   with_server(() => {
     sign_in("a")
@@ -178,15 +164,14 @@ test "an OPEN only resumes an upload with its size and id, and otherwise changes
           size = if is_longer { 27 } else { 26 }
           (first_label, first_size) = opened else (label, size)
           opened = (first_label, first_size)
-          before = (stored_rows("uploads"), read_file_bytes("data/transcripts/ann/chat.txt"))
+          before = (stored_rows("uploads"), read_file_bytes(path_of("txt")))
           reply = open_as(label, size)
           if (label, size) == opened {
             expect reply == if is_sent { "OK\n" } else { "NEED 0 {size}\nOK\n" }
           } else {
             expect reply
               == if size != first_size { "ERR other_size\n" } else { "ERR other_transcript\n" }
-            expect (stored_rows("uploads"), read_file_bytes("data/transcripts/ann/chat.txt"))
-              == before
+            expect (stored_rows("uploads"), read_file_bytes(path_of("txt"))) == before
           }
         }
         :send_all => if opened is some((_, size)) {
@@ -352,11 +337,11 @@ test "an upload is finished with a list of positions, once nothing is needed" {
   with_chat(() => {
     expect send_piece(chat, 5, 20) == "OK\n"
     expect finish() == "NEED 0 5\nNEED 20 18\nERR incomplete\n"
-    expect read_file("data/transcripts/ann/chat.positions") is none
+    expect read_file(path_of("positions")) is none
 
     expect send_piece(chat, 0, 38) == "OK\n"
     for _ in 0..2 { expect finish() == "MASKED 9 19\nOK\n" }
-    expect read_file("data/transcripts/ann/chat.positions") == "MASKED 9 19\n"
+    expect read_file(path_of("positions")) == "MASKED 9 19\n"
   })
 }
 
@@ -399,7 +384,7 @@ test "a UTF-16 transcript is refused once all of it has come, and UTF-8's mark d
     expect send_piece(text, 1, 54) == "OK\n"
     expect finish() == "NEED 0 1\nERR incomplete\n"
     expect resume(text) == "ERR utf16\n"
-    expect anns_files() == ["chat.marks", "chat.txt"]
+    expect anns_file_names() == ["chat.marks", "chat.txt"]
 
     expect upload_anew("\u{feff}{payment}") == "MASKED 7 19\nOK\n"
   })
@@ -412,13 +397,11 @@ test "just the first two bytes say whether a transcript is UTF-16" {
     text = concat([choices[each(0..4)], choices[each(0..5)], each("", payment)])
     ending = model.ending(text, model.usual_rules)
     expect resume(text) == ending
-    expect anns_files().has("chat.positions") == ending.ends_with("OK\n")
+    expect anns_file_names().has("chat.positions") == ending.ends_with("OK\n")
   })
 }
 
 // ## Damaged files
-
-fn path_of(kind: Str) -> Text { "data/transcripts/ann/chat.{kind}" }
 
 test "an upload whose file is cut or removed can't be finished, but can be deleted" {
   with_server(() => {
@@ -433,7 +416,7 @@ test "an upload whose file is cut or removed can't be finished, but can be delet
     expect finish() == "ERR damaged\n"
     expect read_file(path_of("positions")) == "MASKED 4 19\n"
     expect send("a", "DELETE chat\n") == "OK\n"
-    expect anns_files() == []
+    expect anns_file_names() == []
   })
 }
 
@@ -462,9 +445,9 @@ test "FINISH says damaged exactly if a file is missing or has another length, an
     if text.size > 0 { expect send_piece(text, 0, text.size) == "OK\n" }
     if each(false, true) { _ = finish() }
     if damage_file(each("txt", "marks"), each(Damage.all)) {
-      before = (anns_files(), read_file(path_of("positions")))
+      before = (anns_file_names(), read_file(path_of("positions")))
       expect resume(text) == "ERR damaged\n"
-      expect (anns_files(), read_file(path_of("positions"))) == before
+      expect (anns_file_names(), read_file(path_of("positions"))) == before
     } else {
       expect finish() == "OK\n"
     }
@@ -493,12 +476,12 @@ test "a file that's cut while FINISH writes its list is noticed too" {
       () => send("a", "FINISH chat\n"),
       () => {
         wait(500ms)
-        expect anns_files().has("chat.draft") and damage_file(kind, :emptied)
+        expect anns_file_names().has("chat.draft") and damage_file(kind, :emptied)
       },
     )
 
     expect reply == "ERR damaged\n"
-    expect anns_files() == ["chat.marks", "chat.txt"]
+    expect anns_file_names() == ["chat.marks", "chat.txt"]
   })
 }
 
@@ -509,9 +492,6 @@ fn upload_anew(text: [u8]) -> Text {
   expect send("a", "DELETE chat\n") == "OK\n"
   resume(text)
 }
-
-const pasted = "pay 4111\u{2013}1111\u{2013}1111\u{2013}1111 ok"
-const masked_pasted = "pay ****\u{2013}****\u{2013}****\u{2013}**** ok"
 
 test "a card with en dashes or no-break spaces is masked, and its position is in bytes" {
   (between, size) = each(("\u{2013}", 25), ("\u{a0}", 22), (" \u{2013} ", 31))
@@ -581,9 +561,9 @@ test "an older upload has no id, and keeps its old separators until it's deleted
 
 test "an older UTF-16 upload is refused too, and its list is left as it was" {
   with_older_data(() => {
-    write_file("data/transcripts/ann/wide.positions", "earlier")
+    write_file(path_of("positions", "wide"), "earlier")
     expect send("a", "FINISH wide\n") == "ERR utf16\n"
-    expect read_file("data/transcripts/ann/wide.positions") == "earlier"
+    expect read_file(path_of("positions", "wide")) == "earlier"
   })
 }
 
@@ -594,9 +574,7 @@ test "a deleted upload is gone, with its files" {
     expect resume(chat) == "MASKED 9 19\nOK\n"
     for _ in 0..2 { expect send("a", "DELETE chat\n") == "OK\n" }
     expect finish() == "ERR unknown_upload\n"
-    for kind in ["txt", "marks", "positions"] {
-      expect read_file_bytes("data/transcripts/ann/chat.{kind}") is none
-    }
+    for kind in ["txt", "marks", "positions"] { expect read_file_bytes(path_of(kind)) is none }
   })
 }
 
@@ -700,7 +678,7 @@ test "BEGIN and TAG give an upload's tag, which lasts through a restart and work
     sign_in("b", user: "bo")
     expect send("b", "TAG chat\n") == "TAG 0\nOK\n"
     expect send_tagged(tag, "READ chat 0 38\n", "b") == "ERR unknown_upload\n"
-    expect send_tagged(tag, "DELETE chat\n") == "OK\n" and anns_files() == []
+    expect send_tagged(tag, "DELETE chat\n") == "OK\n" and anns_file_names() == []
   })
 }
 
@@ -719,10 +697,10 @@ test "a request with a deleted upload's tag changes nothing, whether or not ther
     if each(false, true) { restart() }
     if each(false, true) { expect begin_chat() != tag }
 
-    before = (send("a", "LIST\n"), anns_files())
+    before = (send("a", "LIST\n"), anns_file_names())
     expect send_tagged(tag, request)
       == if request == "DELETE chat\n" { "OK\n" } else { "ERR unknown_upload\n" }
-    expect (send("a", "LIST\n"), anns_files()) == before
+    expect (send("a", "LIST\n"), anns_file_names()) == before
   })
 }
 
@@ -771,7 +749,7 @@ test "LIST gives a user's own uploads, with what each needs now" {
   with_server(() => {
     sign_in("a")
     _ = open_as(:mon, 33)
-    expect send_piece("Use card 4111 1111 1111-1111, thx", 0, 16) == "OK\n"
+    expect send_piece(short_chat, 0, 16) == "OK\n"
     expect send("a", "OPEN a-1 5\n") == "NEED 0 5\nOK\n"
     expect send("a", "LIST\n") == "UPLOAD a-1 5 5\nUPLOAD chat 33 17 mon\nOK\n"
 
@@ -826,7 +804,7 @@ fn with_small_quotas(scenario: fn()) {
 }
 
 fn has_files(name: Str) -> Bool {
-  ["txt", "marks"].any(kind => read_file_bytes("data/transcripts/ann/{name}.{kind}") is not none)
+  ["txt", "marks"].any(kind => read_file_bytes(path_of(kind, name)) is not none)
 }
 
 test "a user who has too many uploads can resume them, and has to delete one to start another" {
@@ -972,23 +950,17 @@ test "an upload that doesn't fit on the disk leaves no files" {
     sign_in("a")
     set_disk_fault(:full)
     expect open(chat) == "ERR try_later\n"
-    expect read_file_bytes("data/transcripts/ann/chat.txt") is none
+    expect read_file_bytes(path_of("txt")) is none
     set_disk_fault(:ok)
     expect resume(chat) == "MASKED 9 19\nOK\n"
   })
-}
-
-// Returns the names in ann's folder, even hidden ones.
-fn anns_files() -> List<Text> {
-  paths = main_host().edit_disk(disk => disk.files.keys())
-  paths.filter_map(path => copy try path.strip_prefix("data/transcripts/ann/")).sorted()
 }
 
 // The files of an unfinished upload are there exactly if the server knows of it.
 fn expect_no_stray_files() {
   sign_in("b")
   is_known = finish("b") != "ERR unknown_upload\n"
-  expect anns_files() == if is_known { ["chat.marks", "chat.txt"] } else { [] }
+  expect anns_file_names() == if is_known { ["chat.marks", "chat.txt"] } else { [] }
 }
 
 test "a shutdown during an OPEN leaves no stray files" {
@@ -1031,7 +1003,7 @@ test "an OPEN whose syncs fail from any point on only leaves files if it may hav
     since = checkpoint()
     reply = send_with_fault("a", "OPEN chat 38\n", :error_after(each(0..14)))
     may_be_saved = reply.ends_with("OK\n") or since.was_logged("may or may not have been saved")
-    expect anns_files() == if may_be_saved { ["chat.marks", "chat.txt"] } else { [] }
+    expect anns_file_names() == if may_be_saved { ["chat.marks", "chat.txt"] } else { [] }
   })
 }
 
@@ -1042,7 +1014,7 @@ test "an upload that's deleted after a kill during FINISH leaves no files" {
 
     sign_in("b")
     expect send("b", "DELETE chat\n") == "OK\n"
-    expect anns_files() == []
+    expect anns_file_names() == []
   })
 }
 
@@ -1059,7 +1031,7 @@ test "whatever failed in an upload's life, a DELETE that succeeds leaves no file
 
     sign_in("b")
     expect send("b", "DELETE chat\n") == "OK\n"
-    expect anns_files() == []
+    expect anns_file_names() == []
     for name in ["uploads", "unwritten", "deleted"] { expect stored_rows(name) == [] }
   })
 }
@@ -1079,7 +1051,7 @@ test "whatever fails, no card reaches the disk, and sending what's asked for giv
     expect resume(chat, "b") == "MASKED 9 19\nOK\n"
     power_loss()
     expect file() == masked_chat
-    expect read_file("data/transcripts/ann/chat.positions") == "MASKED 9 19\n"
+    expect read_file(path_of("positions")) == "MASKED 9 19\n"
     expect_card_was_never_written()
   })
 }
@@ -1089,7 +1061,7 @@ fn expect_server_agrees_with_proofs(text: [u8], events: [Event]) {
   whole = window.upload(text.size, events, model.usual_rules)
   expect file_bytes() == whole.text
 
-  bits = read_file_bytes("data/transcripts/ann/chat.marks") else panic("there's no file")
+  bits = read_file_bytes(path_of("marks")) else panic("there's no file")
   expect List.filled_by(text.size, at => (bits[at / 8] >> (at % 8)) & 1 == 1) == whole.marks
 
   var is_needed = List.filled(text.size, false)
