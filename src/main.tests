@@ -5,60 +5,24 @@ import sha256
 import sim
 import tasks
 import server/scenarios {
-  DiskFault, checkpoint, close, count_writes_containing, power_loss, read_file, read_file_bytes,
-  remove_file, send_sigterm, set_disk_fault, start, stored_rows, wait, write_bytes, write_file,
+  checkpoint, close, count_writes_containing, power_loss, read_file, read_file_bytes, remove_file,
+  send_sigterm, set_disk_fault, start, stored_rows, wait, write_bytes, write_file,
 }
 import ./model { Part }
 import ./window { Event }
+import ./scenes/by_hand {
+  Label, file, file_bytes, finish, has_files, needs_in, open, open_as, read_text, restart, resume,
+  send, send_piece, send_with_fault, sign_in, start_with_user, upload_anew, with_chat,
+  with_older_data,
+}
 import ./scenes/common {
   anns_file_names, chat, masked_chat, masked_pasted, pasted, path_of, payment, piece_request,
-  short_chat, token_of, tokens_setting, usual_settings, with_server,
+  short_chat, usual_settings, with_server,
 }
 
 with scenarios
 
-// Sends text on the named connection, which stays open, and returns the reply.
-fn send(connection: Str, text: [u8]) -> Text {
-  write_bytes(connection, text, 10s).bytes().utf8_lossy()
-}
-
-fn sign_in(connection: Str, user: Str = "ann") {
-  expect send(connection, "AUTH {token_of(user)}\n") == "OK\n"
-}
-
-// Cuts the power, starts the server, and signs in again on the connection "a".
-fn restart(flags: List<Text> = []) {
-  power_loss()
-  close("a")
-  start(usual_settings + flags)
-  sign_in("a")
-}
-
-fn open(text: [u8], connection: Str = "a") -> Text { send(connection, "OPEN chat {text.size}\n") }
-
-fn send_piece(text: [u8], start: Int, end: Int, connection: Str = "a") -> Text {
-  send(connection, piece_request(start, text[start..end]))
-}
-
-fn file_bytes() -> List<u8> {
-  read_file_bytes(path_of("txt")) else panic("there's no file")
-}
-
-// Returns the masked file, with _ for each byte that hasn't been released.
-fn file() -> Text { file_bytes().replace([0], "_").utf8_lossy() }
-
-// Runs `scenario` once ann has opened an upload of `chat` on the connection "a".
-fn with_chat(scenario: fn()) {
-  with_server(() => {
-    sign_in("a")
-    expect open(chat) == "NEED 0 38\nOK\n"
-    scenario()
-  })
-}
-
 // ## Starting
-
-fn start_with_user(name: Str) { start(["{tokens_setting},{name}:{token_of("cy")}"]) }
 
 test "the server doesn't start with a user whose name can't be a folder's, and says which" {
   name = each("night/ann", "/", "ann/", "../bo", ".", "..")
@@ -144,12 +108,7 @@ test "another transcript with the same name and size doesn't resume a finished o
   })
 }
 
-type Label = unlabeled | mon | tue
 type Visit = open(label: Label, is_longer: Bool) | send_all | restart | delete
-
-fn open_as(label: Label, size: Int, connection: Str = "a") -> Text {
-  send(connection, "OPEN chat {size}{if label is :unlabeled { "" } else { " {label.name}" }}\n")
-}
 
 test "an OPEN only resumes an upload with its size and id, and otherwise changes nothing" (
   visits: List<Visit>,
@@ -265,15 +224,6 @@ test "neighboring pieces can arrive at once, on different connections" {
 
 // ## Reading
 
-// Returns the text that READ gives for the first `size` bytes.
-fn read_text(size: Int) -> List<u8> {
-  reply = write_bytes("a", "READ chat 0 {size}\n", 10s).bytes()
-  (line, rest) = reply.cut('\n')
-  text = rest?.strip_suffix("\nOK\n") else panic("the read was refused")
-  expect line == "TEXT {text.size}"
-  copy text
-}
-
 test "a transcript's own zero bytes aren't taken for bytes that haven't been released" {
   with_server(() => {
     text = concat([[0, 0], "4111111111111111", [0], "\nOK\n", [0xff, 0, 0]])
@@ -330,8 +280,6 @@ test "a masked digit that was lost in a restart has to come back as a digit" {
 }
 
 // ## Finishing
-
-fn finish(connection: Str = "a") -> Text { send(connection, "FINISH chat\n") }
 
 test "an upload is finished with a list of positions, once nothing is needed" {
   with_chat(() => {
@@ -487,12 +435,6 @@ test "a file that's cut while FINISH writes its list is noticed too" {
 
 // ## Pasted cards
 
-// Sends a whole text in place of any earlier one, and returns the reply to FINISH.
-fn upload_anew(text: [u8]) -> Text {
-  expect send("a", "DELETE chat\n") == "OK\n"
-  resume(text)
-}
-
 test "a card with en dashes or no-break spaces is masked, and its position is in bytes" {
   (between, size) = each(("\u{2013}", 25), ("\u{a0}", 22), (" \u{2013} ", 31))
   with_server(() => {
@@ -533,19 +475,6 @@ test "a card may have three narrow spaces in a row, but not a fourth space or an
 }
 
 // ## Older uploads
-
-// The data folder of a build that only knew ASCII's space and dash, less the store's spare room.
-// In it, "chat" has had the first 16 bytes of `pasted`, and "wide" is a finished UTF-16 transcript.
-const older_data = embed "../test/older_data/"
-
-fn with_older_data(scenario: fn()) {
-  scenarios.run(main, autostart: false, () => {
-    for (name, bytes) in older_data { write_file("data/{name}", bytes) }
-    start(usual_settings)
-    sign_in("a")
-    scenario()
-  })
-}
 
 test "an older upload has no id, and keeps its old separators until it's deleted and sent again" {
   with_older_data(() => {
@@ -803,10 +732,6 @@ fn with_small_quotas(scenario: fn()) {
   scenarios.run(main_with_small_quotas, settings: usual_settings, scenario)
 }
 
-fn has_files(name: Str) -> Bool {
-  ["txt", "marks"].any(kind => read_file_bytes(path_of(kind, name)) is not none)
-}
-
 test "a user who has too many uploads can resume them, and has to delete one to start another" {
   with_small_quotas(() => {
     sign_in("a")
@@ -865,24 +790,6 @@ test "uploads that are opened at once can't pass the quota together" {
 }
 
 // ## Restarts and failures
-
-// Returns the start and end of each span that a reply asks for.
-fn needs_in(reply: Str) -> List<(Int, Int)> {
-  reply.lines().filter_map(line => {
-    ["NEED", offset, size] = line.words().list() else return none
-    start = try offset.to_int()
-    (start, start + try size.to_int())
-  })
-}
-
-// Sends just what the server asks for, and returns its reply to FINISH.
-fn resume(text: [u8], connection: Str = "a") -> Text {
-  for (start, end) in needs_in(open(text, connection)) {
-    expect send_piece(text, start, end, connection) == "OK\n"
-  }
-
-  finish(connection)
-}
 
 fn expect_card_was_never_written() {
   expect count_writes_containing("order 77") > 0  // This shows that the search works.
@@ -1132,13 +1039,6 @@ type Steps = List<Step> where it.size <= 8
 
 fn request_between(text: Str, a: Cut, b: Cut) -> List<u8> {
   piece_request(min(a, b), text[min(a, b)..=max(a, b)])
-}
-
-fn send_with_fault(connection: Str, request: [u8], fault: DiskFault) -> Text {
-  set_disk_fault(fault, optional: true)
-  reply = send(connection, request)
-  set_disk_fault(:ok)
-  reply
 }
 
 // Takes a step in an upload of `text`, on the connection "a" for ann or "b" for bo.
