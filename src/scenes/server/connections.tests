@@ -1,0 +1,33 @@
+// Signing in, bad lines and shutting down.
+import server/scenarios { checkpoint, send_sigterm, write_bytes }
+import ../by_hand { sign_in }
+import ../common { with_server }
+
+with scenarios
+
+test "a client without a token is turned away" {
+  with_server(() => {
+    reply = write_bytes("a", each("AUTH guess\nOPEN chat 5\n", "OPEN chat 5\n", "AUTH \n"), 1s)
+    expect reply.bytes() == "ERR denied\n"
+    expect reply.is_closed()
+  })
+}
+
+test "a line that isn't a request closes the connection, and the lines after it aren't run" {
+  with_server(() => {
+    sign_in("a")
+    reply = write_bytes("a", "{each("HELLO", "x".repeat(513))}\nOPEN chat 5\n", 1s)
+    expect reply.bytes() == "ERR bad_request\n"
+    expect reply.is_closed()
+  })
+}
+
+test "a shutdown doesn't wait for an idle client" {
+  with_server(() => {
+    sign_in("a")
+    since = checkpoint()
+    send_sigterm()
+    expect since.exit_codes() == [0]
+    expect checkpoint().at - since.at < 1000
+  })
+}
