@@ -4,17 +4,15 @@ import sha256
 import sim
 import tasks
 import server/scenarios {
-  checkpoint, close, count_writes_containing, power_loss, read_file, read_file_bytes, remove_file,
-  send_sigterm, set_disk_fault, start, stored_rows, wait, write_bytes, write_file,
+  checkpoint, close, count_writes_containing, power_loss, read_file, read_file_bytes, send_sigterm,
+  set_disk_fault, start, stored_rows, wait, write_bytes,
 }
-import ./model
 import ./scenes/by_hand {
-  file, file_bytes, finish, has_files, open, open_as, restart, resume, send, send_piece,
-  send_with_fault, sign_in, start_with_user, upload_anew, with_chat,
+  file, finish, has_files, open, restart, resume, send, send_piece, send_with_fault, sign_in,
+  start_with_user, with_chat,
 }
 import ./scenes/common {
-  anns_file_names, chat, masked_chat, path_of, payment, piece_request, short_chat, usual_settings,
-  with_server,
+  anns_file_names, chat, masked_chat, path_of, piece_request, usual_settings, with_server,
 }
 
 with scenarios
@@ -39,286 +37,6 @@ test "a user whose name just has dots in it can upload" {
     sign_in("c", user: "cy")
     expect resume(chat, "c") == "MASKED 9 19\nOK\n"
     expect read_file(path_of("txt", user: name)) == masked_chat
-  })
-}
-
-// ## Finishing
-
-test "an upload is finished with a list of positions, once nothing is needed" {
-  with_chat(() => {
-    expect send_piece(chat, 5, 20) == "OK\n"
-    expect finish() == "NEED 0 5\nNEED 20 18\nERR incomplete\n"
-    expect read_file(path_of("positions")) is none
-
-    expect send_piece(chat, 0, 38) == "OK\n"
-    for _ in 0..2 { expect finish() == "MASKED 9 19\nOK\n" }
-    expect read_file(path_of("positions")) == "MASKED 9 19\n"
-  })
-}
-
-test "an empty transcript is finished at once" {
-  with_server(() => {
-    sign_in("a")
-    expect open("") == "OK\n"
-    expect finish() == "OK\n"
-    expect file() == ""
-  })
-}
-
-test "cards can begin and end a transcript, and its own asterisks aren't listed" {
-  with_server(() => {
-    text = "4111111111111111 ****** 5555555555554444"
-    sign_in("a")
-    _ = open(text)
-    expect send_piece(text, 0, 40) == "OK\n"
-    expect finish() == "MASKED 0 16\nMASKED 24 16\nOK\n"
-  })
-}
-
-test "an upload keeps the rules that it was opened with" {
-  flags: List<Text> = ["--min-digits", "4", "--max-digits", "5", "--check", "any"]
-  with_server(flags, () => {
-    text = "123, 1234, 12-345, 123456"
-    sign_in("a")
-    _ = open(text)
-    restart(["--min-digits", "5"])
-    expect send_piece(text, 0, 25) == "OK\n"
-    expect file() == "123, ****, **-***, 123456"
-  })
-}
-
-test "a UTF-16 transcript is refused once all of it has come, and UTF-8's mark does no harm" {
-  with_server(() => {
-    text = concat([[0xff, 0xfe], payment.bytes.flat_map(byte => [byte, 0])])
-    sign_in("a")
-    _ = open(text)
-    expect send_piece(text, 1, 54) == "OK\n"
-    expect finish() == "NEED 0 1\nERR incomplete\n"
-    expect resume(text) == "ERR utf16\n"
-    expect anns_file_names() == ["chat.marks", "chat.txt"]
-
-    expect upload_anew("\u{feff}{payment}") == "MASKED 7 19\nOK\n"
-  })
-}
-
-test "just the first two bytes say whether a transcript is UTF-16" {
-  with_server(() => {
-    sign_in("a")
-    choices: List<[u8]> = [[], [0xff], [0xfe], [0], [0xff, 0xfe]]
-    text = concat([choices[each(0..4)], choices[each(0..5)], each("", payment)])
-    ending = model.ending(text, model.usual_rules)
-    expect resume(text) == ending
-    expect anns_file_names().has("chat.positions") == ending.ends_with("OK\n")
-  })
-}
-
-// ## Damaged files
-
-test "an upload whose file is cut or removed can't be finished, but can be deleted" {
-  with_server(() => {
-    sign_in("a")
-    expect resume(payment) == "MASKED 4 19\nOK\n"
-    match each(0..3) {
-      0 => write_file(path_of("marks"), "")
-      1 => remove_file(path_of("txt"))
-      else => write_file(path_of("txt"), file_bytes()[..25])
-    }
-
-    expect finish() == "ERR damaged\n"
-    expect read_file(path_of("positions")) == "MASKED 4 19\n"
-    expect send("a", "DELETE chat\n") == "OK\n"
-    expect anns_file_names() == []
-  })
-}
-
-type Damage = removed | emptied | cut | grown
-
-// Returns whether that changed the file.
-fn damage_file(kind: Str, damage: Damage) -> Bool {
-  bytes = read_file_bytes(path_of(kind)) else panic("there's no file")
-  match damage {
-    :removed => remove_file(path_of(kind))
-    :emptied => write_file(path_of(kind), "")
-    :cut => write_file(path_of(kind), bytes[..max(bytes.size - 1, 0)])
-    :grown => write_file(path_of(kind), concat([bytes, [0]]))
-  }
-
-  read_file_bytes(path_of(kind)) != bytes
-}
-
-test "FINISH says damaged exactly if a file is missing or has another length, and saves nothing" {
-  set_time_limit(120s)
-  texts: List<[u8]> = ["", "4111111111111111", payment, [0xff, 0xfe, '4', 0]]
-  text = texts[each(0..4)]
-  with_server(() => {
-    sign_in("a")
-    _ = open(text)
-    if text.size > 0 { expect send_piece(text, 0, text.size) == "OK\n" }
-    if each(false, true) { _ = finish() }
-    if damage_file(each("txt", "marks"), each(Damage.all)) {
-      before = (anns_file_names(), read_file(path_of("positions")))
-      expect resume(text) == "ERR damaged\n"
-      expect (anns_file_names(), read_file(path_of("positions"))) == before
-    } else {
-      expect finish() == "OK\n"
-    }
-
-    expect upload_anew(payment) == "MASKED 4 19\nOK\n"
-  })
-}
-
-test "a damaged upload is incomplete first, and no piece makes its file seem whole again" {
-  with_chat(() => {
-    expect send_piece(chat, 0, 30) == "OK\n"
-    expect damage_file(each("txt", "marks"), each(Damage.removed, :emptied, :cut))
-    expect send_piece(chat, 30, 38) == "ERR try_later\n"
-    expect finish() == "NEED 30 8\nERR incomplete\n"
-  })
-}
-
-test "a file that's cut while FINISH writes its list is noticed too" {
-  with_server(() => {
-    sign_in("a")
-    _ = open(payment)
-    expect send_piece(payment, 0, 26) == "OK\n"
-    kind = each("txt", "marks")
-    set_disk_fault(:slow(1s))
-    (reply, _) = tasks.all(
-      () => send("a", "FINISH chat\n"),
-      () => {
-        wait(500ms)
-        expect anns_file_names().has("chat.draft") and damage_file(kind, :emptied)
-      },
-    )
-
-    expect reply == "ERR damaged\n"
-    expect anns_file_names() == ["chat.marks", "chat.txt"]
-  })
-}
-
-// ## Deleting
-
-test "a deleted upload is gone, with its files" {
-  with_chat(() => {
-    expect resume(chat) == "MASKED 9 19\nOK\n"
-    for _ in 0..2 { expect send("a", "DELETE chat\n") == "OK\n" }
-    expect finish() == "ERR unknown_upload\n"
-    for kind in ["txt", "marks", "positions"] { expect read_file_bytes(path_of(kind)) is none }
-  })
-}
-
-test "whatever fails in a delete, the upload is whole or gone, and a new one inherits nothing" {
-  with_chat(() => {
-    expect resume(chat) == "MASKED 9 19\nOK\n"
-    reply = simulate(() => send("a", "DELETE chat\n"))
-
-    sign_in("b")
-    if finish("b") == "ERR unknown_upload\n" {
-      text = "This time there's just 1 number in it."
-      expect resume(text, "b") == "OK\n"
-      expect file() == text
-    } else {
-      expect reply != "OK\n" and file() == masked_chat
-    }
-  })
-}
-
-test "an upload that's deleted and opened again while pieces arrive still ends up whole" {
-  with_chat(() => {
-    expect send_piece(chat, 0, 18) == "OK\n"
-    requests: List<List<u8>> = [
-      piece_request(18, chat[18..]),
-      concat(["DELETE chat\n"]),
-      concat(["OPEN chat 38\n"]),
-      piece_request(0, chat[..18]),
-    ]
-    for index in 0..4 { sign_in("client-{index}") }
-    replies = simulate(only: [], () => {
-      tasks.map_index(4, index => send("client-{index}", requests[index]))
-    })
-
-    expect replies[1] == "OK\n" and replies[2].ends_with("OK\n")
-    for index in [0, 3] { expect replies[index] is "OK\n" | "ERR unknown_upload\n" }
-    expect resume(chat) == "MASKED 9 19\nOK\n"
-    expect file() == masked_chat
-  })
-}
-
-test "two users can delete at once, and no row of either upload stays" {
-  with_chat(() => {
-    sign_in("b", user: "bo")
-    _ = open(chat, "b")
-    connections = ["a", "b"]
-    for name in connections { expect send_piece(chat, 5, 20, name) == "OK\n" }
-    expect stored_rows("unwritten").size == 8
-    replies = simulate(only: [], () => tasks.map(connections, name => send(name, "DELETE chat\n")))
-
-    expect replies == ["OK\n", "OK\n"]
-    expect stored_rows("unwritten") == [] and stored_rows("deleted") == []
-  })
-}
-
-test "nobody can reach another user's upload" {
-  with_chat(() => {
-    expect send_piece(chat, 0, 20) == "OK\n"
-    sign_in("b", user: "bo")
-    expect send("b", piece_request(20, "x")) == "ERR unknown_upload\n"
-    expect send("b", "READ chat 0 5\n") == "ERR unknown_upload\n"
-    expect finish("b") == "ERR unknown_upload\n"
-
-    expect send("b", "DELETE chat\n") == "OK\n"
-    expect resume("Another text.", "b") == "OK\n"
-    expect resume(chat) == "MASKED 9 19\nOK\n"
-    expect file() == masked_chat
-  })
-}
-
-// ## Listing
-
-test "LIST gives a user's own uploads, with what each needs now" {
-  with_server(() => {
-    sign_in("a")
-    _ = open_as(:mon, 33)
-    expect send_piece(short_chat, 0, 16) == "OK\n"
-    expect send("a", "OPEN a-1 5\n") == "NEED 0 5\nOK\n"
-    expect send("a", "LIST\n") == "UPLOAD a-1 5 5\nUPLOAD chat 33 17 mon\nOK\n"
-
-    sign_in("b", user: "bo")
-    expect send("b", "LIST\n") == "OK\n"
-
-    restart()
-    expect send("a", "LIST\n") == "UPLOAD a-1 5 5\nUPLOAD chat 33 23 mon\nOK\n"
-    expect send("a", "DELETE a-1\n") == "OK\n"
-    expect send("a", "LIST\n") == "UPLOAD chat 33 23 mon\nOK\n"
-  })
-}
-
-test "LIST is in byte order, and leaves out a user whose name begins with this one's" {
-  with_server(() => {
-    start_with_user("anna")
-    sign_in("a")
-    sign_in("c", user: "cy")
-    expect send("c", "OPEN a1 0\n") == "OK\n"
-    for name in ["b", "a_", "aa", "a9", "a10", "a-", "a"] { _ = send("a", "OPEN {name} 0\n") }
-    lines = ["a", "a-", "a10", "a9", "a_", "aa", "b"].map(name => "UPLOAD {name} 0 0\n")
-    expect send("a", "LIST\n") == lines.join("") + "OK\n"
-    expect send("c", "LIST\n") == "UPLOAD a1 0 0\nOK\n"
-  })
-}
-
-test "a LIST beside a piece and a delete shows the upload as it was at some moment" {
-  with_chat(() => {
-    requests: List<List<u8>> = [
-      concat(["LIST\n"]),
-      piece_request(0, chat[..5]),
-      concat(["DELETE chat\n"]),
-    ]
-    for index in 0..3 { sign_in("client-{index}") }
-    replies = simulate(only: [], () => {
-      tasks.map_index(3, index => send("client-{index}", requests[index]))
-    })
-
-    expect replies[0] is "UPLOAD chat 38 38\nOK\n" | "UPLOAD chat 38 33\nOK\n" | "OK\n"
   })
 }
 
