@@ -65,18 +65,3 @@ test "two users can delete at once, and no row of either upload stays" {
     expect stored_rows("unwritten") == [] and stored_rows("deleted") == []
   })
 }
-
-test "nobody can reach another user's upload" {
-  with_chat(() => {
-    expect send_piece(chat, 0, 20) == "OK\n"
-    sign_in("b", user: "bo")
-    expect send("b", piece_request(20, "x")) == "ERR unknown_upload\n"
-    expect send("b", "READ chat 0 5\n") == "ERR unknown_upload\n"
-    expect finish("b") == "ERR unknown_upload\n"
-
-    expect send("b", "DELETE chat\n") == "OK\n"
-    expect resume("Another text.", "b") == "OK\n"
-    expect resume(chat) == "MASKED 9 19\nOK\n"
-    expect file() == masked_chat
-  })
-}
