@@ -8,97 +8,27 @@ import system
 import tasks
 import unix
 import server/scenarios {
-  CommandResult, HostProcess, TestHost, becomes_true, checkpoint, close, host, kill, listen_at,
-  main_host, read_file, remove_file, start, wait, write_bytes, write_file,
+  CommandResult, HostProcess, becomes_true, close, kill, listen_at, main_host, read_file,
+  remove_file, start, wait, write_bytes, write_file,
 }
 import ./cards { Length, Rules }
-import ./main
 import ./model { Part }
 import ./scenes/common {
   card_line, files_on, folder_of, masked_card_line, masked_short_chat, path_of, piece_request,
-  short_chat, token, upload_files, usual_settings, with_server,
+  short_chat, token, upload_files, usual_settings,
+}
+import ./scenes/desk {
+  by_protocol, desk, differs_message, now, printed, reason, result_of, run_on_desk, save_chat,
+  saved_files, send_chat, sent, set_modified, start_on_desk, with_desk, write_earlier_copies,
+}
+import ./scenes/played_server {
+  Step, accept_again, answer, heading, play_after, play_from, play_until, tagged_piece,
+  usual_request, with_played_server,
 }
 
 with scenarios
 
-fn desk() -> TestHost { host("desk") }
-
-fn set_modified(path: Path, seconds: Int) {
-  time = system.FileTime.from_seconds(seconds, 999_999_999)
-  desk().run_function(() => file_details.set_times(path, time, time))
-}
-
-// Runs `scenario` with the real server, and with `short_chat` in the desk's chat.log.
-fn with_desk(scenario: fn()) {
-  with_server(() => {
-    desk().write_file("chat.log", short_chat)
-    set_modified("chat.log", 1799400000)
-    scenario()
-  })
-}
-
-fn run_on_desk(arguments: Str) -> CommandResult {
-  desk().run_command("TOKEN={token} {arguments} --to server:8090")
-}
-
-fn start_on_desk(arguments: Str) -> HostProcess {
-  desk().start_command("TOKEN={token} {arguments} --to server:8090")
-}
-
-fn result_of(command: HostProcess) -> CommandResult {
-  exit_code = command.wait_for_exit(10m) else panic("it's still running")
-  CommandResult { exit_code, stdout: command.stdout(), stderr: command.stderr() }
-}
-
-fn printed(stdout: Str) -> CommandResult { CommandResult { stdout } }
-
-const differs_message = "seams: differs: The server's text isn't FILE's, so don't pass it on. Once "
-  + "nothing is writing FILE, delete the upload and send it again, or use another name."
-
 const interrupted_message = "seams: interrupted: Run this again to carry on.\n"
-
-// Returns the reason that a command gave, and the place if it named one, once it has failed as
-// every command has to.
-fn reason(result: CommandResult) -> Text {
-  expect result.exit_code == 1 and result.stdout == ""
-  expect not result.stderr.contains("token-of") and not result.stderr.contains("4111")
-  ["seams:", word, _, ..] = result.stderr.words().list() else panic("there's no advice")
-  if result.stderr.lines().size == 1 { return copy word.trim_suffix(":") }
-
-  [message, place, file, server] = result.stderr.lines() else panic("it has other lines")
-  expect message == differs_message
-  expect file.starts_with("file:   ") and server.starts_with("server: ")
-  "differs {place}"
-}
-
-// Sends requests to the real server as ann, and returns its replies.
-fn by_protocol(requests: [u8]) -> Text {
-  replies = write_bytes("by hand", concat(["AUTH {token}\n", requests]), 10s).bytes().utf8_lossy()
-  close("by hand")
-  replies
-}
-
-fn now() -> Duration { Duration.from_ms(checkpoint().at) }
-
-// Runs `scenario` with no real server, once the command has connected to the test and signed in.
-fn with_played_server(arguments: Str, scenario: fn(HostProcess)) {
-  scenarios.run(main.main, autostart: false, files: [("chat.log", short_chat)], () => {
-    listen_at("played", 8090)
-    command = scenarios.start_command("TOKEN={token} {arguments} --to 127.0.0.1:8090")
-    expect answer("") == "AUTH {token}\n"
-    scenario(command)
-  })
-}
-
-// Sends the played server's reply, and returns the command's next request.
-fn answer(reply: [u8]) -> Text { write_bytes("played", reply, 1s).bytes().utf8_lossy() }
-
-// Drops the played server's connection, and returns the first request on the next one.
-fn accept_again() -> Text {
-  listen_at("played", 8090)
-  expect write_bytes("played", "", 1m).bytes() == "AUTH {token}\n"
-  answer("OK\n")
-}
 
 // ## Listing and deleting
 
@@ -152,10 +82,6 @@ test "a token that's wrong, missing or on two lines ends a command at once, and 
 }
 
 // ## Sending
-
-fn sent(size: Int) -> CommandResult { printed("chat: 33 bytes, {size} sent, 1 masked\n") }
-
-const send_chat = "send --name chat --id mon chat.log"
 
 test "send uploads a file once, with its modification time as the id" {
   with_desk(() => {
@@ -213,51 +139,15 @@ test "a file that's missing, a folder or UTF-16 is refused before anything is op
   })
 }
 
-// How the played server's reply to BEGIN starts.
-const heading = "TAG 7\nRULES 13 19 luhn wide\n"
-
-fn tagged_piece(offset: Int, piece: Str) -> Text {
-  piece_request(offset, piece, "chat@7").utf8_lossy()
-}
-
-const reopen = "OPEN chat@7 33 mon\n"
-
-// The requests of an undisturbed `send_chat` after it has signed in, and the replies to them.
-fn usual_talk() -> List<(Text, Text)> {
-  file = main_host().run_function(() => file_details.metadata("chat.log", follow: true))
-  [
-    ("BEGIN chat 33 mon {file?.device else 0}:{file?.inode else 0}\n", "{heading}NEED 0 33\nOK\n"),
-    (tagged_piece(0, short_chat), "OK\n"),
-    ("FINISH chat@7\n", "MASKED 9 19\nOK\n"),
-    ("READ chat@7 0 33\n", "TEXT 33\n{masked_short_chat}\nOK\n"),
-    (reopen, "OK\n"),
-  ]
-}
-
-// Plays the usual talk up to the request with this index, which is left unanswered.
-fn play_until(last: Int) {
-  talk = usual_talk()
-  for index in 0..=last {
-    expect answer(if index == 0 { "OK\n" } else { talk[index - 1].1 }) == talk[index].0
-  }
-}
-
-// Plays the rest of the usual talk, for as long as the command goes on.
-fn play_from(first: Int) {
-  for (_, reply) in usual_talk()[first..] {
-    if answer(reply) == "" { return }
-  }
-}
-
 test "send gives FINISH just what it asks for, and reads on from a short text" {
   with_played_server(send_chat, command => {
-    play_until(2)
+    play_until(:finish)
     expect answer("NEED 9 4\nNEED 14 2\nERR incomplete\n") == tagged_piece(9, "4111")
     expect answer("OK\n") == tagged_piece(14, "11")
     expect answer("OK\n") == "FINISH chat@7\n"
     expect answer("MASKED 9 19\nOK\n") == "READ chat@7 0 33\n"
     expect answer("TEXT 11\n{masked_short_chat[..11]}\nOK\n") == "READ chat@7 11 22\n"
-    expect answer("TEXT 22\n{masked_short_chat[11..]}\nOK\n") == reopen
+    expect answer("TEXT 22\n{masked_short_chat[11..]}\nOK\n") == usual_request(:reopen)
     _ = answer("OK\n")
     expect result_of(command) == sent(39)
   })
@@ -265,38 +155,38 @@ test "send gives FINISH just what it asks for, and reads on from a short text" {
 
 test "send fails at once if a reply is a refusal, makes no sense or doesn't fit FILE" {
   (step, reply, expected) = each(
-    (0, "ERR other_size\n", "other_size"),
-    (0, "NEED 0 33\nOK\n", "bad_reply"),
-    (0, "OK\n", "bad_reply"),
-    (0, "TAG x\nOK\n", "bad_reply"),
-    (0, "TAG 7\nOK\n", "bad_reply"),
-    (0, "TAG 7\nRULES 13 20 luhn wide\nOK\n", "bad_reply"),
-    (0, "TAG 7\nRULES 13 19 luhn tabs\nOK\n", "bad_reply"),
-    (0, "{heading}NEED 0 34\nOK\n", "bad_reply"),
-    (0, "{heading}NEED 0 0\nOK\n", "bad_reply"),
-    (0, "{heading}NEED 0 9\nNEED 8 25\nOK\n", "bad_reply"),
-    (0, "{heading}NEED 17179869184 1\nOK\n", "bad_reply"),
-    (1, "ERR conflict\n", "conflict"),
-    (1, "NEED 0 33\nOK\n", "bad_reply"),
-    (2, "ERR checksum\n", "checksum"),
-    (2, "NEED 0 33\nOK\n", "bad_reply"),
-    (2, "MASKED 9 19\nERR incomplete\n", "bad_reply"),
-    (2, "MASKED 9 25\nOK\n", "bad_reply"),
-    (2, "MASKED 19 9\nMASKED 9 9\nOK\n", "bad_reply"),
-    (2, "MASKED 9 18\nOK\n", "differs at byte 27, line 1"),
-    (2, "OK\n", "differs at byte 9, line 1"),
-    (3, "ERR unknown_upload\n", "unknown_upload"),
-    (3, "OK\n", "bad_reply"),
-    (3, "TEXT 34\n{masked_short_chat}!\nOK\n", "bad_reply"),
-    (3, "TEXT 32\n{masked_short_chat}\nOK\n", "bad_reply"),
-    (3, "TEXT 33\n{short_chat}\nOK\n", "differs at byte 9, line 1"),
-    (3, "TEXT 0\n\nOK\n", "differs"),
-    (4, "ERR other_size\n", "other_size"),
-    (4, "NEED 0 33\nOK\n", "differs"),
+    (Step.begin, "ERR other_size\n", "other_size"),
+    (:begin, "NEED 0 33\nOK\n", "bad_reply"),
+    (:begin, "OK\n", "bad_reply"),
+    (:begin, "TAG x\nOK\n", "bad_reply"),
+    (:begin, "TAG 7\nOK\n", "bad_reply"),
+    (:begin, "TAG 7\nRULES 13 20 luhn wide\nOK\n", "bad_reply"),
+    (:begin, "TAG 7\nRULES 13 19 luhn tabs\nOK\n", "bad_reply"),
+    (:begin, "{heading}NEED 0 34\nOK\n", "bad_reply"),
+    (:begin, "{heading}NEED 0 0\nOK\n", "bad_reply"),
+    (:begin, "{heading}NEED 0 9\nNEED 8 25\nOK\n", "bad_reply"),
+    (:begin, "{heading}NEED 17179869184 1\nOK\n", "bad_reply"),
+    (:piece, "ERR conflict\n", "conflict"),
+    (:piece, "NEED 0 33\nOK\n", "bad_reply"),
+    (:finish, "ERR checksum\n", "checksum"),
+    (:finish, "NEED 0 33\nOK\n", "bad_reply"),
+    (:finish, "MASKED 9 19\nERR incomplete\n", "bad_reply"),
+    (:finish, "MASKED 9 25\nOK\n", "bad_reply"),
+    (:finish, "MASKED 19 9\nMASKED 9 9\nOK\n", "bad_reply"),
+    (:finish, "MASKED 9 18\nOK\n", "differs at byte 27, line 1"),
+    (:finish, "OK\n", "differs at byte 9, line 1"),
+    (:read, "ERR unknown_upload\n", "unknown_upload"),
+    (:read, "OK\n", "bad_reply"),
+    (:read, "TEXT 34\n{masked_short_chat}!\nOK\n", "bad_reply"),
+    (:read, "TEXT 32\n{masked_short_chat}\nOK\n", "bad_reply"),
+    (:read, "TEXT 33\n{short_chat}\nOK\n", "differs at byte 9, line 1"),
+    (:read, "TEXT 0\n\nOK\n", "differs"),
+    (:reopen, "ERR other_size\n", "other_size"),
+    (:reopen, "NEED 0 33\nOK\n", "differs"),
   )
   with_played_server("{send_chat} --out safe.txt", command => {
     play_until(step)
-    if answer(reply) != "" { play_from(step + 1) }
+    if answer(reply) != "" { play_after(step) }
     expect command.exit_code() is not none
     expect reason(result_of(command)) == expected
     expect files_on(main_host()) == [("chat.log", short_chat)]
@@ -307,7 +197,7 @@ type Change = rewritten | replaced | grown | cut
 
 test "a FILE that changes while it's sent or read back differs" {
   with_played_server(send_chat, command => {
-    step = each(1..=3)
+    step = each(Step.piece, :finish, :read)
     play_until(step)
     change = each(Change.all)
     match change {
@@ -322,8 +212,8 @@ test "a FILE that changes while it's sent or read back differs" {
 
     play_from(step)
 
-    // By step 3, the comparison has opened FILE, but hasn't read it.
-    has_wrong_byte = change is :rewritten or (change is :replaced and step < 3)
+    // By the READ, the comparison has opened FILE, but hasn't read it.
+    has_wrong_byte = change is :rewritten or (change is :replaced and step is not :read)
     expect reason(result_of(command))
       == if has_wrong_byte { "differs at byte 30, line 1" } else { "differs" }
   })
@@ -388,18 +278,18 @@ test "a byte that has changed on the server is shown" {
 
 test "a FILE that gains a line while its pieces are sent has no wrong byte to show" {
   with_played_server(send_chat, command => {
-    play_until(1)
+    play_until(:piece)
     write_file("chat.log", "{short_chat}\nagent: thanks\n")
-    play_from(1)
+    play_from(:piece)
     expect result_of(command) == CommandResult { exit_code: 1, stderr: "{differs_message}\n" }
   })
 }
 
 test "a FILE that's only touched while it's compared has no wrong byte to show" {
   with_played_server(send_chat, command => {
-    play_until(3)
+    play_until(:read)
     write_file("chat.log", short_chat)
-    play_from(3)
+    play_from(:read)
     expect result_of(command) == CommandResult { exit_code: 1, stderr: "{differs_message}\n" }
   })
 }
@@ -499,7 +389,7 @@ test "the token near a wrong byte is hidden" {
 
 // Plays a server whose first text has a wrong byte, and ends before the rest of its line.
 fn play_short_wrong_text() {
-  play_until(3)
+  play_until(:read)
   expect answer("TEXT 8\nUse cart\nOK\n") == "READ chat@7 8 25\n"
 }
 
@@ -532,7 +422,7 @@ test "if the rest of the server's line can't be read, it ends early, and the tex
 
 test "a FILE that's cut just after a wrong byte still differs, and what's left of a card is hidden" {
   with_played_server(send_chat, command => {
-    play_until(2)
+    play_until(:finish)
     _ = answer("OK\n")
     write_file("chat.log", short_chat[..18])
     _ = answer("TEXT 18\nUse cart and horse\nOK\n")
@@ -543,20 +433,6 @@ test "a FILE that's cut just after a wrong byte still differs, and what's left o
 }
 
 // ## Copies
-
-const save_chat = "send --name chat --out safe.txt chat.log"
-
-fn saved_files() -> List<(Text, Text)> {
-  [
-    ("chat.log", short_chat),
-    ("safe.txt", masked_short_chat),
-    ("safe.txt.positions", "MASKED 9 19\n"),
-  ]
-}
-
-fn write_earlier_copies(machine: TestHost) {
-  for path in ["safe.txt", "safe.txt.positions"] { machine.write_file(path, "earlier") }
-}
 
 test "send saves the masked text and its positions, in place of any earlier files" {
   with_desk(() => {
@@ -634,13 +510,13 @@ test "copies that would replace FILE are refused before anything is opened" {
 
 test "a FILE that becomes a link to COPY during the upload isn't replaced either" {
   with_played_server("{send_chat} --out safe.txt", command => {
-    play_until(2)
+    play_until(:finish)
     main_host().run_function(() => {
       io.rename("chat.log", "safe.txt")
       file_details.make_symlink("safe.txt", "chat.log")
     })
 
-    play_from(2)
+    play_from(:finish)
     expect reason(result_of(command)) == "same_file" and read_file("safe.txt") == short_chat
   })
 }
@@ -657,7 +533,7 @@ test "if either copy can't be saved, neither appears" {
 
 test "a send that's interrupted at any request leaves no draft" {
   with_played_server("{send_chat} --out safe.txt", command => {
-    play_until(each(0..=4))
+    play_until(each(Step.all))
     command.signal(each(:int, :term, :hup))
     expect command.wait_for_exit(1s) is some(code) and code > 128 and command.stdout() == ""
     expect files_on(main_host()) == [("chat.log", short_chat)]
@@ -730,9 +606,9 @@ test "whenever signals come, and however slow the disk is, both copies are old o
 
 test "a FILE that's renamed while its pieces are sent is unreadable, with or without --out" {
   with_played_server("{send_chat} {each("", "--out safe.txt")}", command => {
-    play_until(1)
+    play_until(:piece)
     main_host().run_function(() => io.rename("chat.log", "chat.log.1"))
-    play_from(1)
+    play_from(:piece)
     expect reason(result_of(command)) == "unreadable"
     expect files_on(main_host()) == [("chat.log.1", short_chat)]
   })
@@ -955,17 +831,17 @@ type Meanwhile = waits | connects_again | has_ended
 test "whichever request is late, a later upload with the same name, size and id stays as it is" {
   set_time_limit(120s)
   arguments = each(send_chat, "delete --name chat")
-  step = each(0..5)
+  requests_passed = each(0..Step.all.size)
   meanwhile = each(Meanwhile.all)
   later_size = each(0, 5, 33)
   with_desk(() => {
     write_file("chat.log", short_chat)
     _ = by_protocol("OPEN chat 33 mon\n")
     var proxied = Proxied(arguments)
-    for _ in 0..step { proxied.pass() }
+    for _ in 0..requests_passed { proxied.pass() }
 
     // Until a command has had an answer, it's no different from one that's started later.
-    if proxied.held == "" or (step == 0 and meanwhile is not :has_ended) { return }
+    if proxied.held == "" or (requests_passed == 0 and meanwhile is not :has_ended) { return }
 
     var stalled: Stalled? = none
     if meanwhile is :has_ended {
@@ -1074,7 +950,7 @@ test "send gives up on a server that never answers, or that puts off or spoils e
   with_played_server("{send_chat} --wait 2", command => {
     began = now()
     if reply != "" {
-      play_until(1)
+      play_until(:piece)
       while command.exit_code() is none {
         _ = answer(reply)
         listen_at("played", 8090)
@@ -1089,30 +965,34 @@ test "send gives up on a server that never answers, or that puts off or spoils e
 }
 
 test "after trouble at any request, send resumes where it can" {
-  step = each(0..=4)
-  reply =
-    each("ERR try_later\n", if step == 1 { "ERR checksum\n" } else { "ERR incomplete\n" }, "O", "")
+  step = each(Step.all)
+  reply = each(
+    "ERR try_later\n",
+    if step is :piece { "ERR checksum\n" } else { "ERR incomplete\n" },
+    "O",
+    "",
+  )
   with_played_server("{send_chat} --out safe.txt", command => {
     play_until(step)
     _ = write_bytes("played", reply, if reply == "O" { 100ms } else { 20s })
-    if step is 1 | 2 {
-      expect accept_again() == reopen
-      expect answer("NEED 0 33\nOK\n") == usual_talk()[1].0
-      play_from(1)
+    if step is :piece | :finish {
+      expect accept_again() == usual_request(:reopen)
+      expect answer("NEED 0 33\nOK\n") == usual_request(:piece)
+      play_from(:piece)
     } else {
-      expect accept_again() == usual_talk()[step].0
+      expect accept_again() == usual_request(step)
       play_from(step)
     }
 
     // The played server asks for the piece again, even if it had accepted it.
-    expect result_of(command) == sent(if step == 2 { 66 } else { 33 })
+    expect result_of(command) == sent(if step is :finish { 66 } else { 33 })
     expect files_on(main_host()) == saved_files()
   })
 }
 
 test "each piece that's accepted and each text that's read back starts the wait again" {
   with_played_server("{send_chat} --wait 2", command => {
-    play_until(0)
+    play_until(:begin)
     _ = answer("{heading}NEED 0 1\nNEED 2 1\nNEED 4 1\nOK\n")
     var replies: List<Text> = ["OK\n", "OK\n", "OK\n"]
     for index in 0..3 {
