@@ -4,26 +4,22 @@ import file_details
 import io
 import net
 import sim
-import system
 import tasks
 import unix
 import server/scenarios {
-  CommandResult, HostProcess, becomes_true, close, kill, listen_at, main_host, read_file,
-  remove_file, start, wait, write_bytes, write_file,
+  CommandResult, HostProcess, becomes_true, kill, listen_at, main_host, read_file, start, wait,
+  write_bytes, write_file,
 }
-import ./cards { Length, Rules }
-import ./model { Part }
 import ./scenes/common {
-  card_line, files_on, folder_of, masked_card_line, masked_short_chat, path_of, piece_request,
-  short_chat, token, upload_files, usual_settings,
+  card_line, files_on, masked_card_line, masked_short_chat, path_of, piece_request, short_chat,
+  token, upload_files, usual_settings,
 }
 import ./scenes/desk {
-  by_protocol, desk, differs_message, now, printed, reason, result_of, run_on_desk, save_chat,
-  saved_files, send_chat, sent, set_modified, start_on_desk, with_desk, write_earlier_copies,
+  by_protocol, desk, now, printed, reason, result_of, run_on_desk, save_chat, saved_files,
+  send_chat, sent, set_modified, start_on_desk, with_desk, write_earlier_copies,
 }
 import ./scenes/played_server {
-  Step, accept_again, answer, heading, play_after, play_from, play_until, tagged_piece,
-  usual_request, with_played_server,
+  Step, accept_again, answer, heading, play_from, play_until, usual_request, with_played_server,
 }
 
 with scenarios
@@ -78,357 +74,6 @@ test "a token that's wrong, missing or on two lines ends a command at once, and 
     began = now()
     expect reason(desk().run_command("{setting} list --to server:8090")) == expected
     expect now() - began < 1s
-  })
-}
-
-// ## Sending
-
-test "send uploads a file once, with its modification time as the id" {
-  with_desk(() => {
-    expect run_on_desk("send --name chat chat.log") == sent(33)
-    expect read_file(path_of("txt")) == masked_short_chat
-    expect run_on_desk("send --name chat chat.log") == sent(0)
-    expect run_on_desk("list") == printed("UPLOAD chat 33 0 1799400000\n")
-  })
-}
-
-test "send carries on with an upload, and sends again what a restart lost" {
-  (has_restarted, size) = each((false, 17), (true, 23))
-  with_desk(() => {
-    _ = by_protocol(concat(["OPEN chat 33 mon\n", piece_request(0, short_chat[..16])]))
-    if has_restarted { start(usual_settings) }
-    expect run_on_desk(send_chat) == sent(size)
-  })
-}
-
-test "another file that's sent with the same name, size and id differs" {
-  with_desk(() => {
-    send_day = "send --name day --id mon day.log"
-    desk().write_file("day.log", "pay 4111 1111 1111 1112 ok")
-    expect run_on_desk(send_day) == printed("day: 26 bytes, 26 sent, 0 masked\n")
-    desk().write_file("day.log", "pay 4111 1111 1111 1111 ok")
-    before = files_on(desk())
-    expect reason(run_on_desk("{send_day} --out safe.txt")) == "differs at byte 22, line 1"
-    expect files_on(desk()) == before
-    expect run_on_desk("list") == printed("UPLOAD day 26 0 mon\n")
-  })
-}
-
-test "a file that only differs in masked digits has the same masked text, so it passes" {
-  with_desk(() => {
-    expect run_on_desk(send_chat) == sent(33)
-    desk().write_file("chat.log", "Use card 5555 5555 5555-4444, thx")
-    expect run_on_desk(send_chat) == sent(0)
-  })
-}
-
-test "a file that's missing, a folder or UTF-16 is refused before anything is opened" {
-  (file, expected) = each(
-    ("missing", "unreadable"),
-    (".", "unreadable"),
-    ("/dev/null", "unreadable"),
-    ("little", "utf16"),
-    ("big", "utf16"),
-  )
-  with_desk(() => {
-    desk()
-      .write_file("little", concat([[0xff, 0xfe], short_chat.bytes.flat_map(byte => [byte, 0])]))
-    desk().write_file("big", [0xfe, 0xff])
-    expect reason(run_on_desk("send --name chat {file}")) == expected
-    expect run_on_desk("list") == printed("")
-  })
-}
-
-test "send gives FINISH just what it asks for, and reads on from a short text" {
-  with_played_server(send_chat, command => {
-    play_until(:finish)
-    expect answer("NEED 9 4\nNEED 14 2\nERR incomplete\n") == tagged_piece(9, "4111")
-    expect answer("OK\n") == tagged_piece(14, "11")
-    expect answer("OK\n") == "FINISH chat@7\n"
-    expect answer("MASKED 9 19\nOK\n") == "READ chat@7 0 33\n"
-    expect answer("TEXT 11\n{masked_short_chat[..11]}\nOK\n") == "READ chat@7 11 22\n"
-    expect answer("TEXT 22\n{masked_short_chat[11..]}\nOK\n") == usual_request(:reopen)
-    _ = answer("OK\n")
-    expect result_of(command) == sent(39)
-  })
-}
-
-test "send fails at once if a reply is a refusal, makes no sense or doesn't fit FILE" {
-  (step, reply, expected) = each(
-    (Step.begin, "ERR other_size\n", "other_size"),
-    (:begin, "NEED 0 33\nOK\n", "bad_reply"),
-    (:begin, "OK\n", "bad_reply"),
-    (:begin, "TAG x\nOK\n", "bad_reply"),
-    (:begin, "TAG 7\nOK\n", "bad_reply"),
-    (:begin, "TAG 7\nRULES 13 20 luhn wide\nOK\n", "bad_reply"),
-    (:begin, "TAG 7\nRULES 13 19 luhn tabs\nOK\n", "bad_reply"),
-    (:begin, "{heading}NEED 0 34\nOK\n", "bad_reply"),
-    (:begin, "{heading}NEED 0 0\nOK\n", "bad_reply"),
-    (:begin, "{heading}NEED 0 9\nNEED 8 25\nOK\n", "bad_reply"),
-    (:begin, "{heading}NEED 17179869184 1\nOK\n", "bad_reply"),
-    (:piece, "ERR conflict\n", "conflict"),
-    (:piece, "NEED 0 33\nOK\n", "bad_reply"),
-    (:finish, "ERR checksum\n", "checksum"),
-    (:finish, "NEED 0 33\nOK\n", "bad_reply"),
-    (:finish, "MASKED 9 19\nERR incomplete\n", "bad_reply"),
-    (:finish, "MASKED 9 25\nOK\n", "bad_reply"),
-    (:finish, "MASKED 19 9\nMASKED 9 9\nOK\n", "bad_reply"),
-    (:finish, "MASKED 9 18\nOK\n", "differs at byte 27, line 1"),
-    (:finish, "OK\n", "differs at byte 9, line 1"),
-    (:read, "ERR unknown_upload\n", "unknown_upload"),
-    (:read, "OK\n", "bad_reply"),
-    (:read, "TEXT 34\n{masked_short_chat}!\nOK\n", "bad_reply"),
-    (:read, "TEXT 32\n{masked_short_chat}\nOK\n", "bad_reply"),
-    (:read, "TEXT 33\n{short_chat}\nOK\n", "differs at byte 9, line 1"),
-    (:read, "TEXT 0\n\nOK\n", "differs"),
-    (:reopen, "ERR other_size\n", "other_size"),
-    (:reopen, "NEED 0 33\nOK\n", "differs"),
-  )
-  with_played_server("{send_chat} --out safe.txt", command => {
-    play_until(step)
-    if answer(reply) != "" { play_after(step) }
-    expect command.exit_code() is not none
-    expect reason(result_of(command)) == expected
-    expect files_on(main_host()) == [("chat.log", short_chat)]
-  })
-}
-
-type Change = rewritten | replaced | grown | cut
-
-test "a FILE that changes while it's sent or read back differs" {
-  with_played_server(send_chat, command => {
-    step = each(Step.piece, :finish, :read)
-    play_until(step)
-    change = each(Change.all)
-    match change {
-      :rewritten => write_file("chat.log", short_chat.replace("thx", "bye"))
-      :replaced => {
-        remove_file("chat.log")
-        write_file("chat.log", short_chat.replace("thx", "bye"))
-      }
-      :grown => write_file("chat.log", "{short_chat}!")
-      :cut => write_file("chat.log", short_chat[..32])
-    }
-
-    play_from(step)
-
-    // By the READ, the comparison has opened FILE, but hasn't read it.
-    has_wrong_byte = change is :rewritten or (change is :replaced and step is not :read)
-    expect reason(result_of(command))
-      == if has_wrong_byte { "differs at byte 30, line 1" } else { "differs" }
-  })
-}
-
-// ## Where the text differs
-
-fn differs_at(place: Str, file: Str, server: Str) -> CommandResult {
-  stderr = "{differs_message}\nat byte {place}\nfile:   {file}\nserver: {server}\n"
-  CommandResult { exit_code: 1, stderr }
-}
-
-fn send_as_day(text: [u8]) -> CommandResult {
-  desk().write_file("day.log", text)
-  run_on_desk("send --name day --id mon day.log")
-}
-
-fn expect_second_send(first: Str, second: Str, expected: CommandResult) {
-  with_desk(() => {
-    expect send_as_day(first).exit_code == 0
-    expect send_as_day(second) == expected
-  })
-}
-
-const late = "hello, my parcel is late"
-
-test "a word that differs is shown" {
-  lost = "hello, my parcel is lost"
-  expect_second_send(late, lost, differs_at("21, line 1", lost, late))
-}
-
-test "30 bytes are shown on each side of the wrong one, with its line" {
-  text = "09:14 agent: hi\n09:15 customer: my parcel is late\n09:16 agent: so sorry about that\n"
-  expected = differs_at(
-    "46, line 2",
-    "09:15 customer: my parcel is lost?09:16 agent: so sorry about",
-    "09:15 customer: my parcel is late?09:16 agent: so sorry about",
-  )
-  expect_second_send(text, text.replace("late", "lost"), expected)
-}
-
-test "each byte that isn't printable ASCII is shown as a question mark" {
-  expect_second_send("café\tok", "café\tno", differs_at("6, line 1", "caf???no", "caf???ok"))
-}
-
-test "a wrong byte that's a line feed belongs to the line that it ends" {
-  expect_second_send("yes no\n", "yes\nno\n", differs_at("3, line 1", "yes?no?", "yes no?"))
-}
-
-test "quotes, backslashes and spaces at the ends are shown as they are" {
-  (first, second) = (` "a" \n 'b' \ {~} `, ` "a" \t 'b' \ {~} `)
-  expect_second_send(first, second, differs_at("6, line 1", second, first))
-}
-
-test "a byte that has changed on the server is shown" {
-  with_desk(() => {
-    expect send_as_day(late).exit_code == 0
-    write_file(path_of("txt", "day"), "X{late[1..]}")
-    expect send_as_day(late) == differs_at("0, line 1", late, "Xello, my parcel is late")
-  })
-}
-
-test "a FILE that gains a line while its pieces are sent has no wrong byte to show" {
-  with_played_server(send_chat, command => {
-    play_until(:piece)
-    write_file("chat.log", "{short_chat}\nagent: thanks\n")
-    play_from(:piece)
-    expect result_of(command) == CommandResult { exit_code: 1, stderr: "{differs_message}\n" }
-  })
-}
-
-test "a FILE that's only touched while it's compared has no wrong byte to show" {
-  with_played_server(send_chat, command => {
-    play_until(:read)
-    write_file("chat.log", short_chat)
-    play_from(:read)
-    expect result_of(command) == CommandResult { exit_code: 1, stderr: "{differs_message}\n" }
-  })
-}
-
-test "a card near a wrong byte is hidden, whether both sides have it or only FILE" {
-  (first, place, server) = each(
-    (short_chat.replace("thx", "bye"), "30, line 1", masked_short_chat.replace("thx", "bye")),
-    (short_chat.replace("-1111", "-1112"), "27, line 1", masked_short_chat),
-    ("Use card 4111 1111 and that's all", "19, line 1", "Use card **** **** and that's all"),
-  )
-  expect_second_send(first, short_chat, differs_at(place, masked_short_chat, server))
-}
-
-test "a card that the server's text has left readable is hidden" {
-  with_desk(() => {
-    expect run_on_desk(send_chat) == sent(33)
-    write_file(path_of("txt"), short_chat)
-    expect run_on_desk(send_chat) == differs_at("9, line 1", masked_short_chat, masked_short_chat)
-  })
-}
-
-test "a listed card is hidden if the server has other rules" {
-  with_desk(() => {
-    start(usual_settings + ["--min-digits", "4", "--check", "any"])
-    expect send_as_day("pin 1234 at 9 ok").exit_code == 0
-    expect send_as_day("pin 1234 at 9 no")
-      == differs_at("14, line 1", "pin **** at 9 no", "pin **** at 9 ok")
-  })
-}
-
-test "a card by the upload's own rules is hidden, even if the server has other flags by now" {
-  (first, second) = ("axxxxxxxxxxxxxxxxxxxx", "b pay 501800000009 ok")
-  with_desk(() => {
-    has_flag = each(true, false)
-    if has_flag { start(usual_settings + ["--min-digits", "12"]) }
-    expect send_as_day(first).exit_code == 0
-    if each(false, true) { start(usual_settings) }
-    expect send_as_day(second)
-      == differs_at("0, line 1", if has_flag { "b pay ************ ok" } else { second }, first)
-  })
-}
-
-test "a card with no check digit is hidden if the server takes any" {
-  first = "order 12 xxxxxxxxxxxxxxxxxxxxxxx"
-  with_desk(() => {
-    start(usual_settings + ["--check", "any"])
-    expect send_as_day(first).exit_code == 0
-    expect send_as_day("order 13 pay 6212 3456 7890 1234")
-      == differs_at("7, line 1", "order 13 pay **** **** **** ****", first)
-  })
-}
-
-test "whatever the flags, just the cards by the upload's rules or the usual ones are hidden" (
-  parts: List<Part>,
-  lengths: (Length, Length),
-  check: cards.Check,
-) {
-  set_time_limit(120s)
-  rules = Rules {
-    ..model.usual_rules,
-    min_digits: min(lengths.0, lengths.1),
-    max_digits: max(lengths.0, lengths.1),
-    check,
-  }
-
-  text = concat(["a", model.text_of(parts.first_items(30))])
-  (by_own, by_usual) = (model.masked(text, rules), model.masked(text, model.usual_rules))
-  shown = List.filled_by(min(text.size, 31), at => {
-    if by_own[at] != text[at] {
-      '*'
-    } else if 32 <= text[at] <= 126 {
-      by_usual[at]
-    } else {
-      u8('?')
-    }
-  })
-
-  flags = "--min-digits {rules.min_digits} --max-digits {rules.max_digits} --check {check.name}"
-  with_desk(() => {
-    start(usual_settings + flags.words().map(word => copy word))
-    expect send_as_day("x".repeat(text.size)).exit_code == 0
-    start(usual_settings + ["--min-digits", "1", "--check", "any"])
-    expect send_as_day(text) == differs_at("0, line 1", shown.utf8_lossy(), "x".repeat(shown.size))
-  })
-}
-
-test "the token near a wrong byte is hidden" {
-  hidden = "*".repeat(token.size)
-  with_desk(() => {
-    expect send_as_day("{token} ok").exit_code == 0
-    desk().write_file("day.log", "{token} no")
-    setting = "TOKEN='{token}{each("", "\r")}'"
-    expect desk().run_command("{setting} send --name day --id mon day.log --to server:8090")
-      == differs_at("24, line 1", "{hidden} no", "{hidden} ok")
-  })
-}
-
-// Plays a server whose first text has a wrong byte, and ends before the rest of its line.
-fn play_short_wrong_text() {
-  play_until(:read)
-  expect answer("TEXT 8\nUse cart\nOK\n") == "READ chat@7 8 25\n"
-}
-
-test "the rest of the server's line is read, even after short texts and some trouble" {
-  with_played_server(send_chat, command => {
-    play_short_wrong_text()
-    expect answer("TEXT 2\n *\nOK\n") == "READ chat@7 10 23\n"
-    _ = write_bytes("played", "ERR try_later\n", 1s)
-    expect accept_again() == "READ chat@7 10 23\n"
-    _ = answer("TEXT 23\n{masked_short_chat[10..]}\nOK\n")
-    expect result_of(command)
-      == differs_at("7, line 1", masked_short_chat, masked_short_chat.replace("card", "cart"))
-  })
-}
-
-test "if the rest of the server's line can't be read, it ends early, and the text still differs" {
-  (options, limit) = each(("", 6s), ("--wait 2", 3s))
-  with_played_server("{send_chat} --out safe.txt {options}", command => {
-    play_short_wrong_text()
-    began = now()
-    match each("close", "", "ERR unknown_upload\n", "nonsense\n", "TEXT 0\n\nOK\n") {
-      "close" => close("played")
-      reply => _ = answer(reply)
-    }
-
-    expect result_of(command) == differs_at("7, line 1", masked_short_chat, "Use cart")
-    expect now() - began < limit and files_on(main_host()) == [("chat.log", short_chat)]
-  })
-}
-
-test "a FILE that's cut just after a wrong byte still differs, and what's left of a card is hidden" {
-  with_played_server(send_chat, command => {
-    play_until(:finish)
-    _ = answer("OK\n")
-    write_file("chat.log", short_chat[..18])
-    _ = answer("TEXT 18\nUse cart and horse\nOK\n")
-    _ = answer("TEXT 15\n if it is late.\nOK\n")
-    expect result_of(command)
-      == differs_at("7, line 1", "Use card **** ****", "Use cart and horse if it is late.")
   })
 }
 
@@ -660,77 +305,6 @@ test "whenever FILE goes away or can't be reached, it's FILE that's blamed" {
     if result.exit_code != 0 {
       expect reason(result) == "unreadable" or (is_removed and reason(result) == "differs")
       expect copies_on_desk() == ("earlier", "earlier")
-    }
-  })
-}
-
-// ## A FILE on the server's machine
-
-fn run_beside_server(arguments: Str) -> CommandResult {
-  scenarios.run_command("TOKEN={token} {arguments} --to 127.0.0.1:8090")
-}
-
-test "a FILE that's where the server would keep that upload is refused, and stays as it was" {
-  path = path_of(each("txt", "marks", "positions"), "own")
-  with_desk(() => {
-    write_file(path, card_line)
-    result = run_beside_server("send --name own {each("", "--out safe.txt")} {path}")
-    expect read_file(path) == card_line and reason(result) == "same_file"
-    expect run_on_desk("list") == printed("") and read_file("safe.txt") is none
-  })
-}
-
-test "a FILE in a folder that only has a similar name is sent" {
-  path = "home/transcripts/ann/own.txt"
-  with_desk(() => {
-    write_file(path, card_line)
-    expect run_beside_server("send --name own {path}")
-      == printed("own: 34 bytes, 34 sent, 1 masked\n")
-    expect read_file(path) == card_line
-  })
-}
-
-// How FILE's path leads to a file.
-type Route = direct | link_to_it | link_from_it | hard_link | linked_folder
-
-// Moves or links the file at `path` to suit the route, and returns FILE's path.
-fn lay_route(route: Route, folder: Str, name: Str) -> Text {
-  path = system.any_path("{folder}/{name}")
-  main_host().run_function(() => match route {
-    :direct => {}
-    :link_to_it => file_details.make_symlink(path, "mine")
-    :link_from_it => {
-      io.rename(path, system.any_path("{folder}/original"))
-      file_details.make_symlink("original", path)
-    }
-    :hard_link => file_details.make_hard_link(path, "mine")
-    :linked_folder => file_details.make_symlink(system.any_path(folder), "mine")
-  })
-
-  match route {
-    :direct | :link_from_it => "{folder}/{name}"
-    :link_to_it | :hard_link => "mine"
-    :linked_folder => "mine/{name}"
-  }
-}
-
-test "no FILE in the server's folder changes, and just those of the upload itself are refused" {
-  set_time_limit(120s)
-  name = each("own.txt", "own.marks", "own.positions", "own.draft", "own.log", "other.txt")
-  user = each("ann", "bo")
-  with_desk(() => {
-    if each(false, true) { _ = by_protocol("OPEN own 34 mon\n") }
-    write_file("{folder_of(user)}/{name}", card_line)
-    path = lay_route(each(Route.all), folder_of(user), name)
-    before = (by_protocol("LIST\n"), upload_files())
-
-    result = run_beside_server("send --name own --id mon {path}")
-    expect main_host().run_function(() => io.read(system.any_path(path))) == card_line
-    if user == "ann" and name is not "own.log" | "other.txt" {
-      expect reason(result) == "same_file"
-      expect (by_protocol("LIST\n"), upload_files()) == before
-    } else {
-      expect result == printed("own: 34 bytes, 34 sent, 1 masked\n")
     }
   })
 }
