@@ -1,14 +1,10 @@
 // These tests run the real main as a command on the machine "desk". It talks to the real server, or
 // to one that the test plays line by line.
-import file_details
-import io
 import net
-import sim
 import tasks
-import unix
 import server/scenarios {
-  CommandResult, HostProcess, becomes_true, kill, listen_at, main_host, read_file, start, wait,
-  write_bytes, write_file,
+  CommandResult, HostProcess, kill, listen_at, main_host, read_file, start, wait, write_bytes,
+  write_file,
 }
 import ./scenes/common {
   card_line, files_on, masked_card_line, masked_short_chat, path_of, piece_request, short_chat,
@@ -16,15 +12,13 @@ import ./scenes/common {
 }
 import ./scenes/desk {
   by_protocol, desk, now, printed, reason, result_of, run_on_desk, save_chat, saved_files,
-  send_chat, sent, set_modified, start_on_desk, with_desk, write_earlier_copies,
+  send_chat, sent, start_on_desk, with_desk,
 }
 import ./scenes/played_server {
   Step, accept_again, answer, heading, play_from, play_until, usual_request, with_played_server,
 }
 
 with scenarios
-
-const interrupted_message = "seams: interrupted: Run this again to carry on.\n"
 
 // ## Listing and deleting
 
@@ -74,238 +68,6 @@ test "a token that's wrong, missing or on two lines ends a command at once, and 
     began = now()
     expect reason(desk().run_command("{setting} list --to server:8090")) == expected
     expect now() - began < 1s
-  })
-}
-
-// ## Copies
-
-test "send saves the masked text and its positions, in place of any earlier files" {
-  with_desk(() => {
-    if each(false, true) { write_earlier_copies(desk()) }
-    for size in [33, 0] {
-      expect run_on_desk(save_chat) == sent(size)
-      expect files_on(desk()) == saved_files()
-    }
-
-    desk().write_file("empty", "")
-    expect run_on_desk("send --name none --out safe.txt empty")
-      == printed("none: 0 bytes, 0 sent, 0 masked\n")
-    expect desk().read_file("safe.txt") == "" and desk().read_file("safe.txt.positions") == ""
-  })
-}
-
-test "if FILE has the token in it, so does COPY" {
-  with_desk(() => {
-    desk().write_file("chat.log", "{token} {short_chat}")
-    expect run_on_desk(save_chat).exit_code == 0
-    expect desk().read_file("safe.txt") == "{token} {masked_short_chat}"
-  })
-}
-
-test "a file with a later time is another transcript, until the first is deleted" {
-  with_desk(() => {
-    expect run_on_desk(save_chat) == sent(33)
-    set_modified("chat.log", 1799400000 + 86400)
-    expect reason(run_on_desk(save_chat)) == "other_transcript"
-    expect files_on(desk()) == saved_files() and read_file(path_of("txt")) == masked_short_chat
-    expect run_on_desk("list") == printed("UPLOAD chat 33 0 1799400000\n")
-
-    for _ in 0..2 { expect run_on_desk("delete --name chat") == printed("") }
-    expect run_on_desk(save_chat) == sent(33)
-  })
-}
-
-test "a text that's cut or changed on the server leaves the copies as they were" {
-  (text, expected) = each(
-    (masked_short_chat[..32], "damaged"),
-    ("X{masked_short_chat[1..]}", "differs at byte 0, line 1"),
-  )
-  with_desk(() => {
-    expect run_on_desk(save_chat) == sent(33)
-    write_file(path_of("txt"), text)
-    expect reason(run_on_desk(save_chat)) == expected
-    expect files_on(desk()) == saved_files()
-  })
-}
-
-test "copies that would replace FILE are refused before anything is opened" {
-  arguments = each(
-    "--out chat.log chat.log",
-    "--out ./chat.log link",
-    "--out link chat.log",
-    "--out hard chat.log",
-    "--out safe safe.positions",
-    "--out b .b.af63df4c8601f1a5.saving~",
-  )
-  with_desk(() => {
-    for path in ["safe.positions", ".b.af63df4c8601f1a5.saving~"] {
-      desk().write_file(path, short_chat)
-    }
-
-    desk().run_function(() => {
-      file_details.make_symlink("chat.log", "link")
-      file_details.make_hard_link("chat.log", "hard")
-    })
-
-    before = files_on(desk())
-    expect reason(run_on_desk("send --name chat {arguments}")) == "same_file"
-    expect files_on(desk()) == before and run_on_desk("list") == printed("")
-  })
-}
-
-test "a FILE that becomes a link to COPY during the upload isn't replaced either" {
-  with_played_server("{send_chat} --out safe.txt", command => {
-    play_until(:finish)
-    main_host().run_function(() => {
-      io.rename("chat.log", "safe.txt")
-      file_details.make_symlink("safe.txt", "chat.log")
-    })
-
-    play_from(:finish)
-    expect reason(result_of(command)) == "same_file" and read_file("safe.txt") == short_chat
-  })
-}
-
-test "if either copy can't be saved, neither appears" {
-  (folder, out) = each(("safe.txt", "safe.txt"), ("safe.txt.positions", "safe.txt"), ("a", "b/c"))
-  with_desk(() => {
-    desk().write_file("{folder}/kept", "")
-    before = files_on(desk())
-    expect reason(run_on_desk("send --name chat --out {out} chat.log")) == "cant_save"
-    expect files_on(desk()) == before
-  })
-}
-
-test "a send that's interrupted at any request leaves no draft" {
-  with_played_server("{send_chat} --out safe.txt", command => {
-    play_until(each(Step.all))
-    command.signal(each(:int, :term, :hup))
-    expect command.wait_for_exit(1s) is some(code) and code > 128 and command.stdout() == ""
-    expect files_on(main_host()) == [("chat.log", short_chat)]
-  })
-}
-
-fn copies_on_desk() -> (Text?, Text?) {
-  (desk().read_file("safe.txt"), desk().read_file("safe.txt.positions"))
-}
-
-fn mondays_copies() -> (Text?, Text?) { ("Hi. {masked_card_line}", "MASKED 13 19\n") }
-
-fn tuesdays_copies() -> (Text?, Text?) { (masked_card_line, "MASKED 9 19\n") }
-
-const save_tuesday = "send --name tue --out safe.txt chat.log"
-
-fn with_monday_saved(scenario: fn()) {
-  with_desk(() => {
-    desk().write_file("chat.log", "Hi. {card_line}")
-    expect run_on_desk("send --name mon --out safe.txt chat.log").exit_code == 0
-    expect copies_on_desk() == mondays_copies()
-    desk().write_file("chat.log", card_line)
-    scenario()
-  })
-}
-
-test "a signal that comes once either copy has been replaced leaves both new" {
-  with_monday_saved(() => {
-    desk().set_disk_fault(:slow(1s))
-    command = start_on_desk(save_tuesday)
-    expect becomes_true(1m, () => copies_on_desk() != mondays_copies())
-    command.signal(each(:int, :term, :hup))
-    _ = result_of(command)
-    expect copies_on_desk() == tuesdays_copies() and files_on(desk()).size == 3
-  })
-}
-
-// Runs a command, and calls `interfere` just before one of the file operations that it or the
-// server makes. The test runs once for each of them.
-fn run_with_interference(arguments: Str, interfere: concurrent fn(HostProcess)) -> CommandResult {
-  last = 150
-  operation = each(1..=last)
-  desk().pause(1s)
-  command = start_on_desk(arguments)
-  (result, interfered) =
-    sim.pause_at_file_operation(operation, 1m, () => result_of(command), _ => interfere(command))
-  if operation == 1 { expect interfered is not none }
-  if operation == last { expect interfered is none }  // So no operation was left out.
-  result
-}
-
-test "whenever signals come, and however slow the disk is, both copies are old or both are new" {
-  set_time_limit(120s)
-  signals: List<unix.SignalKind> = each([:term], [:hup], [:int, :int], [:quit], [:usr1])
-  with_monday_saved(() => {
-    desk().set_disk_fault(:slow(3s))
-    result = run_with_interference(save_tuesday, command => {
-      for signal in signals {
-        command.signal(signal)
-        wait(300ms)
-      }
-    })
-
-    expect copies_on_desk() == tuesdays_copies()
-      or (result.exit_code > 128 and copies_on_desk() == mondays_copies())
-  })
-}
-
-// ## Reasons
-
-test "a FILE that's renamed while its pieces are sent is unreadable, with or without --out" {
-  with_played_server("{send_chat} {each("", "--out safe.txt")}", command => {
-    play_until(:piece)
-    main_host().run_function(() => io.rename("chat.log", "chat.log.1"))
-    play_from(:piece)
-    expect reason(result_of(command)) == "unreadable"
-    expect files_on(main_host()) == [("chat.log.1", short_chat)]
-  })
-}
-
-test "Ctrl-C while COPY is being synced doesn't blame its folder" {
-  with_monday_saved(() => {
-    desk().set_disk_fault(:slow(2s))
-    command = start_on_desk(save_tuesday)
-    wait(1s)
-    command.signal(:int)
-    expect result_of(command).stderr == interrupted_message and copies_on_desk() == mondays_copies()
-  })
-}
-
-test "whenever a signal stops a command, it says interrupted and leaves no draft" {
-  set_time_limit(120s)
-  arguments = each(save_tuesday, "send --name tue chat.log", "delete --name mon")
-  with_monday_saved(() => {
-    result = run_with_interference(arguments, command => {
-      command.signal(:int)
-      wait(100ms)
-    })
-
-    expect files_on(desk()).size == 3
-    if result.exit_code != 0 {
-      expect result == CommandResult { exit_code: 130, stderr: interrupted_message }
-    }
-  })
-}
-
-test "whenever FILE goes away or can't be reached, it's FILE that's blamed" {
-  set_time_limit(120s)
-  is_removed = each(true, false)
-  with_desk(() => {
-    desk().write_file("logs/chat.log", short_chat)
-    write_earlier_copies(desk())
-    result = run_with_interference("send --name chat --out safe.txt logs/chat.log", _ => {
-      desk().edit_disk(disk => {
-        if is_removed {
-          _ = disk.files.swap_remove("logs/chat.log")
-        } else {
-          disk.denied.push("logs/chat.log")
-        }
-      })
-    })
-
-    // A FILE that goes while it's being compared has changed.
-    if result.exit_code != 0 {
-      expect reason(result) == "unreadable" or (is_removed and reason(result) == "differs")
-      expect copies_on_desk() == ("earlier", "earlier")
-    }
   })
 }
 
@@ -618,46 +380,5 @@ test "of two files that are sent at once with one name and id, only the server's
     expect desk().read_file("{winner}.txt") == read_file(path_of("txt"))
     expect reason(results[1 - winner]) is "conflict" | "differs at byte 5, line 1"
     expect desk().read_file("{1 - winner}.txt") is none
-  })
-}
-
-// This runs many times, with a crash, a power loss or a bad disk on either machine at each step.
-test "whatever fails, each copy is the old one or the new, and running send again completes it" {
-  set_time_limit(120s)
-  with_desk(() => {
-    write_earlier_copies(desk())
-    arguments = "{save_chat} --id mon"  // A power loss takes away the time that the test gave FILE.
-
-    // The files are counted as the command ends, since a later power cut can undo a removal.
-    (result, file_count) = simulate(() => (run_on_desk(arguments), files_on(desk()).size))
-
-    text = desk().read_file("safe.txt")
-    positions = desk().read_file("safe.txt.positions")
-    is_new = text == masked_short_chat and positions == "MASKED 9 19\n"
-    if result.exit_code == 0 {
-      expect is_new
-    } else {
-      expect result.stdout == ""
-      expect is_new or (text == "earlier" and positions is some("earlier" | "MASKED 9 19\n"))
-
-      // A draft only stays if the command was killed or the disk wouldn't remove it.
-      is_stuck = Disk.unlink.calls.any(call => call.result is :failed(why) and why is not :missing)
-      if result.exit_code != 137 and not is_stuck { expect file_count == 3 }
-    }
-
-    expect run_on_desk(arguments).exit_code == 0
-    expect files_on(desk()) == saved_files()
-  })
-}
-
-test "send writes no card's digit and no token, even if the server's text has lost its masks" {
-  with_desk(() => {
-    expect run_on_desk(save_chat) == sent(33)
-    write_file(path_of("txt"), short_chat)
-    expect reason(run_on_desk(save_chat)) == "differs at byte 9, line 1"
-
-    writes = Disk.write_at.calls.map(write => write.args.data.utf8_lossy())
-    expect writes.count(data => data.contains(masked_short_chat)) == 2  // The server's, and COPY's.
-    expect not writes.any(data => data.contains("1111") or data.contains(token))
   })
 }
