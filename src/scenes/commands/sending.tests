@@ -2,13 +2,15 @@
 import file_details
 import io
 import system
+import tasks
 import server/scenarios { CommandResult, main_host, read_file, remove_file, start, write_file }
 import ../common {
   card_line, files_on, folder_of, masked_short_chat, path_of, piece_request, short_chat, token,
   upload_files, usual_settings,
 }
 import ../desk {
-  by_protocol, desk, printed, reason, result_of, run_on_desk, send_chat, sent, with_desk,
+  by_protocol, desk, printed, reason, result_of, run_on_desk, save_chat, saved_files, send_chat,
+  sent, with_desk,
 }
 import ../played_server {
   Step, answer, heading, play_after, play_from, play_until, tagged_piece, usual_request,
@@ -223,5 +225,31 @@ test "no FILE in the server's folder changes, and just those of the upload itsel
     } else {
       expect result == printed("own: 34 bytes, 34 sent, 1 masked\n")
     }
+  })
+}
+
+// ## Several at once
+
+test "several sends of one file can run at once" {
+  with_desk(() => {
+    results = simulate(only: [], () => tasks.map_index(3, _ => run_on_desk(save_chat)))
+    for result in results { expect result == sent(33) or result == sent(0) }
+    expect results.has(sent(33)) and files_on(desk()) == saved_files()
+  })
+}
+
+test "of two files that are sent at once with one name and id, only the server's succeeds" {
+  texts = [short_chat, "Use code 4111 1111 1111-1112, thx"]
+  with_desk(() => {
+    for index, text in texts { desk().write_file("{index}.log", text) }
+    results = simulate(only: [], () => tasks.map_index(2, index => {
+      run_on_desk("send --name chat --id mon --out {index}.txt {index}.log")
+    }))
+
+    winner = if read_file(path_of("txt")) == masked_short_chat { 0 } else { 1 }
+    expect results[winner].exit_code == 0
+    expect desk().read_file("{winner}.txt") == read_file(path_of("txt"))
+    expect reason(results[1 - winner]) is "conflict" | "differs at byte 5, line 1"
+    expect desk().read_file("{1 - winner}.txt") is none
   })
 }
