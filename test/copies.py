@@ -6,23 +6,14 @@ import sys
 import time
 
 sys.dont_write_bytecode = True
-from load import start_server
-from send import LINE, MASKED_LINE, assert_fails, output_of, start
+from support import (
+    LINE, MASKED_LINE, assert_fails, output_of, read, start_command, start_server, write
+)
 
 COPIES = ["copies/safe.txt", "copies/safe.txt.positions"]
 MONDAY = [b"Hi. " + MASKED_LINE, b"MASKED 13 19\n"]
 TUESDAY = [MASKED_LINE, b"MASKED 9 19\n"]
 SIGNALS = ["SIGINT", "SIGTERM", "SIGHUP", "SIGQUIT", "SIGUSR1", "SIGALRM"]
-
-
-def write(path, text):
-    with open(path, "wb") as file:
-        file.write(text)
-
-
-def read(path):
-    with open(path, "rb") as file:
-        return file.read()
 
 
 def inodes():
@@ -33,7 +24,7 @@ def check_signal_between_copies(name):
     output_of("send --name mon --out copies/safe.txt mon.log")
     assert [read(path) for path in COPIES] == MONDAY
     before = inodes()
-    command = start("send --name tue --out copies/safe.txt tue.log")
+    command = start_command("send --name tue --out copies/safe.txt tue.log")
     while inodes() == before and command.poll() is None:
         pass
     command.send_signal(signal.Signals[name])
@@ -46,14 +37,12 @@ def check_signal_between_copies(name):
 def check_rotated_file():
     write("large.log", LINE * 1_500_000)
     before = inodes()
-    command = start("send --name large --out copies/safe.txt large.log")
+    command = start_command("send --name large --out copies/safe.txt large.log")
     while not os.path.exists("data/transcripts/ann/large.txt"):
         assert command.poll() is None, command.communicate()
         time.sleep(0.002)
     os.rename("large.log", "large.log.1")
-    stdout, stderr = command.communicate()
-    assert (command.returncode, stdout) == (1, ""), stderr
-    assert stderr.startswith("seams: unreadable: "), stderr
+    assert_fails(command, "unreadable")
     assert inodes() == before and len(os.listdir("copies")) == 2
 
 
@@ -67,7 +56,7 @@ def main():
         for name in SIGNALS * 10:
             check_signal_between_copies(name)
         check_rotated_file()
-        assert_fails("send --name tue --out nowhere/safe.txt tue.log", "cant_save")
+        assert_fails(start_command("send --name tue --out nowhere/safe.txt tue.log"), "cant_save")
     finally:
         server.kill()
 

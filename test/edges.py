@@ -4,7 +4,7 @@ import concurrent.futures
 import sys
 
 sys.dont_write_bytecode = True
-from load import MAX_PIECE, Client, start_server
+from support import MAX_PIECE, Client, start_server
 
 # Its first byte is left out, which makes a gap between two edges of 19 digits.
 BLOCK = b"," + b"0" * 19 + b"," + b"0" * 19
@@ -12,7 +12,7 @@ BLOCKS = 100_000 // 3
 TEXT = BLOCK * BLOCKS
 
 
-def scatter(client, name):
+def leave_gaps(client, name):
     client.ask(f"OPEN {name} {len(TEXT)}")
     gaps = range(0, len(TEXT), len(BLOCK))
     for gap in gaps:
@@ -21,14 +21,14 @@ def scatter(client, name):
 
 
 def check_largest_pieces(client):
-    scatter(client, "filled")
+    leave_gaps(client, "filled")
     for offset in range(0, len(TEXT), MAX_PIECE):
         client.send_piece("filled", offset, TEXT[offset : offset + MAX_PIECE])
     assert client.ask("FINISH filled") == [(offset, 19) for offset in range(1, len(TEXT), 20)]
 
 
 def check_delete(client):
-    scatter(client, "deleted")
+    leave_gaps(client, "deleted")
     client.ask("DELETE deleted")
     assert client.ask("OPEN deleted 1") == [(0, 1)]
 

@@ -2,61 +2,17 @@
 """Runs the built server over real sockets: a large shuffled upload with a kill in the middle, and
 the slowest kind of piece. MEGABYTES sets the size of the large upload."""
 import concurrent.futures
-import hashlib
 import os
 import random
-import socket
-import subprocess
+import sys
 import time
 
-PORT = int(os.environ["PORT"])
-TOKEN = "a-token-for-this-test-only"
-MAX_PIECE = 1 << 20
-CLIENTS = 4
-
-
-def start_server():
-    server = subprocess.Popen(
-        [os.environ["PROGRAM"], "--listen", f"127.0.0.1:{PORT}", "--data", "data"],
-        env={**os.environ, "TOKENS": f"ann:{TOKEN}"},
-        stdout=subprocess.PIPE,
-    )
-    assert server.stdout.readline().startswith(b"listening")
-    return server
-
-
-class Refused(Exception):
-    def __init__(self, reason):
-        self.reason = reason
-
-
-class Client:
-    def __init__(self):
-        self.socket = socket.create_connection(("127.0.0.1", PORT), timeout=120)
-        self.replies = self.socket.makefile("rb")
-        self.ask(f"AUTH {TOKEN}")
-
-    def ask(self, line, body=b""):
-        """Returns the (offset, size) pairs that the reply lists, and insists that it ends in OK."""
-        self.socket.sendall(line.encode() + b"\n" + body)
-        spans = []
-        while (reply := self.replies.readline()) != b"OK\n":
-            if reply.startswith(b"ERR "):
-                raise Refused(reply.split()[1].decode())
-            assert reply.startswith((b"NEED ", b"MASKED ")), (line, reply)
-            spans.append(tuple(map(int, reply.split()[1:])))
-        return spans
-
-    def send_piece(self, name, offset, piece):
-        self.ask(f"PIECE {name} {offset} {len(piece)} {hashlib.sha256(piece).hexdigest()}", piece)
-
-
-# The large transcript repeats this line, so that neither it nor its masked form has to be stored.
-LINE = b"[10:42] customer: it's 4929 1735-8264 0194, order 4111111111111112, thanks\n"
-MASKED_LINE = LINE.replace(b"4929 1735-8264 0194", b"**** ****-**** ****")
+sys.dont_write_bytecode = True
+from support import CLIENTS, MASKED_ORDER_LINE, MAX_PIECE, ORDER_LINE, Client, start_server
 
 
 def repeated(line, offset, size):
+    """The large transcript repeats a line, so that neither it nor its masked form is stored."""
     skip = offset % len(line)
     return (line * ((skip + size) // len(line) + 1))[skip : skip + size]
 
@@ -65,7 +21,7 @@ def send_in_parallel(spans):
     def send_share(share):
         client = Client()
         for offset, size in share:
-            client.send_piece("large", offset, repeated(LINE, offset, size))
+            client.send_piece("large", offset, repeated(ORDER_LINE, offset, size))
 
     with concurrent.futures.ThreadPoolExecutor(CLIENTS) as pool:
         list(pool.map(send_share, [spans[i::CLIENTS] for i in range(CLIENTS)]))
@@ -92,12 +48,12 @@ def assert_card_is_in_no_file():
 
 
 def check_large_result(size):
-    cards = range(LINE.index(b"4929"), size, len(LINE))
+    cards = range(ORDER_LINE.index(b"4929"), size, len(ORDER_LINE))
     assert Client().ask("FINISH large") == [(offset, 19) for offset in cards]
     assert os.path.getsize("data/transcripts/ann/large.txt") == size
     with open("data/transcripts/ann/large.txt", "rb") as file:
         for offset in range(0, size, MAX_PIECE):
-            expected = repeated(MASKED_LINE, offset, min(MAX_PIECE, size - offset))
+            expected = repeated(MASKED_ORDER_LINE, offset, min(MAX_PIECE, size - offset))
             assert file.read(MAX_PIECE) == expected, offset
 
 
@@ -113,7 +69,7 @@ def check_slowest_piece(name, gap):
 
 def main():
     random.seed(1)
-    size = (int(os.environ.get("MEGABYTES", 64)) << 20) // len(LINE) * len(LINE)
+    size = (int(os.environ.get("MEGABYTES", 64)) << 20) // len(ORDER_LINE) * len(ORDER_LINE)
     began = time.monotonic()
     server = start_server()
     try:

@@ -4,51 +4,23 @@ only a real machine shows. LINE_COUNT sets the size of the large transcript."""
 import glob
 import os
 import socket
-import subprocess
 import sys
 import time
 
 sys.dont_write_bytecode = True
-from load import PORT, TOKEN, start_server
+from support import LINE, MASKED_LINE, PORT, assert_fails, output_of, start_command, start_server
 
-LINE = b"Use card 4111 1111 1111-1111, thx\n"
-MASKED_LINE = b"Use card **** **** ****-****, thx\n"
 LINES = int(os.environ.get("LINE_COUNT", 2_000_000))
 LINES_PER_BLOCK = 10_000
 MAX_MEGABYTES = 32  # The large transcript's positions alone would take more.
 
 
-def start(arguments):
-    return subprocess.Popen(
-        [os.environ["PROGRAM"], *arguments.split(), "--to", f"127.0.0.1:{PORT}"],
-        env={**os.environ, "TOKEN": TOKEN, "TMPDIR": os.path.abspath("temp")},
-        stdout=subprocess.PIPE,
-        stderr=subprocess.PIPE,
-        text=True,
-    )
-
-
-def output_of(arguments):
-    command = start(arguments)
-    stdout, stderr = command.communicate()
-    assert (command.returncode, stderr) == (0, ""), stderr
-    return stdout
-
-
-def assert_fails(arguments, reason):
-    command = start(arguments)
-    stdout, stderr = command.communicate()
-    assert (command.returncode, stdout) == (1, ""), stderr
-    assert stderr.startswith(f"seams: {reason}: "), stderr
-    return stderr
-
-
 def check_refused_files():
     os.mkfifo("pipe")
-    assert_fails("send --name pipe pipe", "unreadable")
+    assert_fails(start_command("send --name pipe pipe"), "unreadable")
     with open("huge", "wb") as file:
         file.truncate((16 << 30) + 1)
-    assert_fails("send --name huge huge", "too_large")
+    assert_fails(start_command("send --name huge huge"), "too_large")
     os.remove("huge")
     assert output_of("list") == ""
 
@@ -61,7 +33,7 @@ def overwrite(path, offset, new):
 
 def assert_differs(arguments, place, file, server):
     before = sorted(os.listdir())
-    stderr = assert_fails(arguments, "differs")
+    stderr = assert_fails(start_command(arguments), "differs")
     assert stderr.split("\n")[1:] == [place, f"file:   {file}", f"server: {server}", ""], stderr
     assert sorted(os.listdir()) == before
 
@@ -106,7 +78,7 @@ def check_difference_at_the_end():
 def check_giving_up():
     def assert_gives_up():
         began = time.monotonic()
-        assert_fails("send --name large --wait 2 large.log", "gave_up")
+        assert_fails(start_command("send --name large --wait 2 large.log"), "gave_up")
         assert 2 <= time.monotonic() - began < 5
 
     assert_gives_up()
@@ -156,7 +128,7 @@ def main():
     try:
         check_refused_files()
         began = time.monotonic()
-        command = start("send --name large --out copies/safe.txt large.log")
+        command = start_command("send --name large --out copies/safe.txt large.log")
         for is_time in [has_sent_a_third, has_read_some_back]:
             while not is_time():
                 assert command.poll() is None, command.communicate()
