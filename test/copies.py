@@ -1,5 +1,5 @@
 #!/usr/bin/env python3
-"""Runs the built program's send --out with real signals, and with a FILE that's renamed."""
+"""Runs the built program's send --out with real signals, a renamed FILE, lost output and a link."""
 import os
 import signal
 import sys
@@ -46,6 +46,24 @@ def check_rotated_file():
     assert inodes() == before and len(os.listdir("copies")) == 2
 
 
+def check_lost_output():
+    with open("/dev/full", "w") as full:
+        command = start_command("send --name lost --out lost.txt tue.log", stdout=full)
+    _, stderr = command.communicate()
+    assert command.returncode == 1 and stderr.startswith("seams: output_lost: "), stderr
+    assert [read("lost.txt"), read("lost.txt.positions")] == TUESDAY
+
+
+def check_copy_that_is_a_link():
+    os.mkdir("kept")
+    write("kept/real.txt", b"earlier")
+    os.symlink("kept/real.txt", "safe.txt")
+    output_of("send --name linked --out safe.txt tue.log")
+    assert os.path.islink("safe.txt") and os.listdir("kept") == ["real.txt"]
+    assert [read("kept/real.txt"), read("safe.txt.positions")] == TUESDAY
+    assert os.stat("safe.txt.positions").st_mode & 0o777 == 0o600
+
+
 def main():
     for folder in ["copies", "temp"]:
         os.mkdir(folder)
@@ -56,6 +74,8 @@ def main():
         for name in SIGNALS * 10:
             check_signal_between_copies(name)
         check_rotated_file()
+        check_lost_output()
+        check_copy_that_is_a_link()
         assert_fails(start_command("send --name tue --out nowhere/safe.txt tue.log"), "cant_save")
     finally:
         server.kill()

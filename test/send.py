@@ -8,7 +8,9 @@ import sys
 import time
 
 sys.dont_write_bytecode = True
-from support import LINE, MASKED_LINE, PORT, assert_fails, output_of, start_command, start_server
+from support import (
+    LINE, MASKED_LINE, PORT, assert_fails, output_of, start_command, start_server, write
+)
 
 LINES = int(os.environ.get("LINE_COUNT", 2_000_000))
 LINES_PER_BLOCK = 10_000
@@ -23,6 +25,15 @@ def check_refused_files():
     assert_fails(start_command("send --name huge huge"), "too_large")
     os.remove("huge")
     assert output_of("list") == ""
+
+
+def check_missing_temp_folder():
+    write("a.log", LINE * 16_384)
+    write("b.log", LINE * 16_385)
+    printed = output_of("send --name a a.log", temp_folder="nowhere")
+    assert printed == "a: 557056 bytes, 557056 sent, 16384 masked\n"
+    assert_fails(start_command("send --name b b.log", temp_folder="nowhere"), "temp_file")
+    assert output_of("send --name b b.log") == "b: 557090 bytes, 0 sent, 16385 masked\n"
 
 
 def overwrite(path, offset, new):
@@ -127,6 +138,7 @@ def main():
     server, command = start_server(), None
     try:
         check_refused_files()
+        check_missing_temp_folder()
         began = time.monotonic()
         command = start_command("send --name large --out copies/safe.txt large.log")
         for is_time in [has_sent_a_third, has_read_some_back]:

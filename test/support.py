@@ -83,18 +83,18 @@ def scatter(client, name, blocks):
         client.send_piece(name, index * len(SCATTERED_BLOCK) + DIGITS_OFFSET, DIGITS)
 
 
-def start_command(arguments):
+def start_command(arguments, temp_folder="temp", stdout=subprocess.PIPE):
     return subprocess.Popen(
         [os.environ["PROGRAM"], *arguments.split(), "--to", f"127.0.0.1:{PORT}"],
-        env={**os.environ, "TOKEN": TOKEN, "TMPDIR": os.path.abspath("temp")},
-        stdout=subprocess.PIPE,
+        env={**os.environ, "TOKEN": TOKEN, "TMPDIR": os.path.abspath(temp_folder)},
+        stdout=stdout,
         stderr=subprocess.PIPE,
         text=True,
     )
 
 
-def output_of(arguments):
-    command = start_command(arguments)
+def output_of(arguments, temp_folder="temp"):
+    command = start_command(arguments, temp_folder)
     stdout, stderr = command.communicate()
     assert (command.returncode, stderr) == (0, ""), stderr
     return stdout

@@ -16,6 +16,9 @@ pub const masked_short_chat = "Use card **** **** ****-****, thx"
 pub const card_line = "{short_chat}\n"
 pub const masked_card_line = "{masked_short_chat}\n"
 
+// It's as long as `card_line`, but begins as UTF-16 does.
+pub const wide_card_line: List<u8> = concat([[0xff, 0xfe], card_line[2..]])
+
 pub const payment = "pay 4111 1111 1111 1111 ok"
 
 pub const pasted = "pay 4111\u{2013}1111\u{2013}1111\u{2013}1111 ok"

@@ -5,6 +5,7 @@ import server/scenarios {
 }
 import ../common {
   card_line, masked_card_line, path_of, piece_request, short_chat, token, upload_files,
+  wide_card_line,
 }
 import ../desk { by_protocol, desk, printed, reason, result_of, run_on_desk, send_chat, with_desk }
 import ../played_server { Step }
@@ -96,6 +97,18 @@ test "a delete's stalled request doesn't remove the upload that's sent after the
     stalled.arrive()
     expect run_on_desk("list") == printed("UPLOAD a 34 0 mon\n") and upload_files() == files
     expect run_on_desk("delete --name a") == printed("") and upload_files() == []
+  })
+}
+
+test "a FILE that becomes UTF-16 while its BEGIN is held up is refused before any piece is sent" {
+  with_desk(() => {
+    write_file("a.log", card_line)
+    var proxied = Proxied("send --name a --id mon a.log")
+    expect proxied.held.starts_with("BEGIN")
+    write_file("a.log", wide_card_line)
+    proxied.pass()
+    expect proxied.held == "" and reason(result_of(proxied.command)) == "utf16"
+    expect run_on_desk("list") == printed("UPLOAD a 34 34 mon\n")
   })
 }
 

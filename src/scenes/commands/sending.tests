@@ -3,18 +3,20 @@ import file_details
 import io
 import system
 import tasks
-import server/scenarios { CommandResult, main_host, read_file, remove_file, start, write_file }
+import server/scenarios {
+  CommandResult, kill, main_host, read_file, remove_file, start, wait, write_file,
+}
 import ../common {
   card_line, files_on, folder_of, masked_short_chat, path_of, piece_request, short_chat, token,
-  upload_files, usual_settings,
+  upload_files, usual_settings, wide_card_line,
 }
 import ../desk {
-  by_protocol, desk, printed, reason, result_of, run_on_desk, save_chat, saved_files, send_chat,
-  sent, with_desk,
+  by_protocol, desk, now, printed, reason, result_of, run_on_desk, save_chat, saved_files,
+  send_chat, sent, start_on_desk, with_desk,
 }
 import ../played_server {
-  Step, answer, heading, play_after, play_from, play_until, tagged_piece, usual_request,
-  with_played_server,
+  Step, accept_again, answer, heading, play_after, play_from, play_until, tagged_piece,
+  usual_request, with_played_server,
 }
 
 with scenarios
@@ -74,6 +76,36 @@ test "a file that's missing, a folder or UTF-16 is refused before anything is op
     desk().write_file("big", [0xfe, 0xff])
     expect reason(run_on_desk("send --name chat {file}")) == expected
     expect run_on_desk("list") == printed("")
+  })
+}
+
+test "UTF-16 is refused at once, even if the server is down" {
+  with_desk(() => {
+    kill()
+    desk().write_file("chat.log", wide_card_line)
+    began = now()
+    expect reason(run_on_desk(send_chat)) == "utf16" and now() - began < 1s
+  })
+}
+
+test "a FILE that becomes UTF-16 while the server is down is refused before anything is opened" {
+  with_desk(() => {
+    kill()
+    desk().write_file("chat.log", card_line)
+    command = start_on_desk(send_chat)
+    wait(10s)
+    desk().write_file("chat.log", wide_card_line)
+    start(usual_settings)
+    expect reason(result_of(command)) == "utf16" and run_on_desk("list") == printed("")
+  })
+}
+
+test "a FILE that becomes UTF-16 during some trouble is refused before the upload is resumed" {
+  with_played_server(send_chat, command => {
+    play_until(:piece)
+    write_file("chat.log", wide_card_line[..short_chat.size])
+    _ = answer("ERR try_later\n")
+    expect accept_again() == "" and reason(result_of(command)) == "utf16"
   })
 }
 

@@ -1,7 +1,9 @@
 // Signing in, bad lines and shutting down.
+import codec
+import sha256
 import server/scenarios { checkpoint, send_sigterm, write_bytes }
-import ../by_hand { sign_in }
-import ../common { with_server }
+import ../by_hand { send, sign_in }
+import ../common { token, with_server }
 
 with scenarios
 
@@ -19,6 +21,17 @@ test "a line that isn't a request closes the connection, and the lines after it 
     reply = write_bytes("a", "{each("HELLO", "x".repeat(513))}\nOPEN chat 5\n", 1s)
     expect reply.bytes() == "ERR bad_request\n"
     expect reply.is_closed()
+  })
+}
+
+test "a line may end with CR LF and a checksum may be in capitals, but a verb has to be" {
+  with_server(() => {
+    checksum = codec.hex(sha256.sha256("hi")).upper_ascii()
+    expect send("a", "AUTH {token}\r\n") == "OK\n"
+    expect send("a", "OPEN a 2 mon\r\n") == "NEED 0 2\nOK\n"
+    expect send("a", "PIECE a 0 2 {checksum}\r\nhi") == "OK\n"
+    expect send("a", "READ a 0 2\r\n") == "TEXT 2\nhi\nOK\n"
+    expect send("a", "list\r\n") == "ERR bad_request\n"
   })
 }
 

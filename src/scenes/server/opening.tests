@@ -138,6 +138,33 @@ test "BEGIN and TAG give an upload's tag, which lasts through a restart and work
   })
 }
 
+test "BEGIN gives the rules that an upload was opened with, and a new upload gets the new ones" {
+  with_server(["--min-digits", "12", "--max-digits", "16", "--check", "any"], () => {
+    sign_in("a")
+    reply = send("a", "BEGIN a 5 mon\n")
+    expect tag_in(reply).to_int() is some(tag) and tag > 1
+    expect reply == "TAG {tag_in(reply)}\nRULES 12 16 any wide\nNEED 0 5\nOK\n"
+
+    restart()
+    expect send("a", "BEGIN a 5 mon\n") == reply
+    expect send("a", "BEGIN b 5 mon\n").lines()[1] == "RULES 13 19 luhn wide"
+  })
+}
+
+test "a request that's wrong in several ways is refused for its checksum, and then for its tag" {
+  with_server(() => {
+    sign_in("a")
+    tag = tag_in(send("a", "BEGIN a 5 mon\n"))
+    expect send("a", "OPEN a@0 6 tue\n") == "ERR unknown_upload\n"
+    expect send("a", "OPEN a@{tag} 6 tue\n") == "ERR other_size\n"
+    expect send("a", "OPEN a@{tag} 5\n") == "ERR other_transcript\n"
+
+    expect send("a", piece_request(9, "x", "a@0").replace("\nx", "\ny")) == "ERR checksum\n"
+    expect send("a", piece_request(9, "x", "a@0")) == "ERR unknown_upload\n"
+    expect send("a", piece_request(9, "x", "a@{tag}")) == "ERR out_of_range\n"
+  })
+}
+
 test "a request with a deleted upload's tag changes nothing, whether or not there's a later one" {
   request = each(
     "OPEN chat 38 mon\n",
