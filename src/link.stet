@@ -14,7 +14,8 @@ pub type Link {
   pub readonly token: settings.Secret,
   wait: Duration,  // how long to go on without progress
   deadline: MonotonicTime,
-  troubles: List<Trouble> = [],  // those since the last progress
+  troubles: List<Trouble> = [],            // those since the last progress
+  pub readonly is_retrying: Bool = false,  // whether the work under way has met trouble before
   socket: net.Conn? = none,
   patience: Duration = 0s,  // how long the server may be silent during this request
   input: List<u8> = [],
@@ -44,6 +45,7 @@ pub fn Link.limit_wait(edit self, longest: Duration) {
 // one.
 pub fn Link.keep_trying<T: Owned>(edit self, work: fn(edit Link) -> T fails Trouble | Failure) -> T
     fails Failure {
+  @is_retrying = false
   loop {
     began = Clock.monotonic()
     return ({
@@ -51,6 +53,7 @@ pub fn Link.keep_trying<T: Owned>(edit self, work: fn(edit Link) -> T fails Trou
       work(edit self)
     }) catch Trouble(trouble) {
       @socket = none
+      @is_retrying = true
 
       // A try that the deadline cut off at once doesn't show that the server has gone silent.
       was_cut_off = trouble is :silent and @deadline - began < 500ms

@@ -26,19 +26,14 @@ pub fn send(edit server: Link, name: Name, given_id: Name?, path: Path, out: Cop
 
   transcript = Transcript.open(path)
   size = Offset.of(transcript.opened_as.size) else fail Failure.too_large
-  refuse_utf16(transcript)
+  refuse_utf16(transcript)  // There's no need to wait for a server to find that out.
   out?.check_spares(path)
   id = given_id else "{transcript.opened_as.modified.seconds}"
-  (target, needed) = server.keep_trying(link => {
-    refuse_utf16(transcript)  // It may have been written anew while the server was away.
+  (target, needed) = keep_sending(edit server, transcript, link => {
     client.begin(edit link, name, size, id, transcript.numbers())
   })
 
-  var sent = 0, first_needed: List<Span>? = needed
-  positions = server.keep_trying(link => {
-    upload(edit link, target, transcript, first_needed.take(), edit sent)
-  })
-
+  (positions, sent) = upload(edit server, target, transcript, needed)
   if out is some(wanted) {
     wanted.check_spares(path)  // An upload takes a while, and files can be moved meanwhile.
     wanted.save(positions, add => verify(edit server, target, path, positions, add))
@@ -49,35 +44,63 @@ pub fn send(edit server: Link, name: Name, given_id: Name?, path: Path, out: Cop
   Report { size, sent, masked: positions.count() }
 }
 
+// The server can't mask UTF-16, and would keep its cards on disk.
 fn refuse_utf16(transcript: Transcript) {
   start = transcript.read(Span { start: 0, end: min(transcript.opened_as.size, 2) })
   if start is [0xff, 0xfe] | [0xfe, 0xff] { fail Failure.refused(:utf16) }
 }
 
-// Sends what the server asks for until it finishes the upload. The pieces go in order, so even an
-// upload that's too scattered takes them. `known` is what it needs, if it has just said so.
+// Keeps trying `work`, and looks at FILE again before each try, since it may have been written anew
+// during any wait for the server.
+fn keep_sending<T: Owned>(
+  edit server: Link,
+  transcript: Transcript,
+  work: fn(edit Link) -> T fails Trouble | Failure,
+) -> T fails Failure {
+  server.keep_trying(link => {
+    refuse_utf16(transcript)
+    work(edit link)
+  })
+}
+
+// Sends what's needed until the server finishes the upload. Returns its positions, and how many
+// bytes it accepted.
 fn upload(
+  edit server: Link,
+  target: client.Target,
+  transcript: Transcript,
+  take needed: List<Span>,
+) -> (Positions, Int) {
+  var sent = 0
+  positions = keep_sending(edit server, transcript, link => {
+    // The server may have kept a piece that it didn't answer, or lost some edges in a restart.
+    if link.is_retrying { needed = client.open(edit link, target) }
+    loop {
+      send_pieces(edit link, target, transcript, needed, edit sent)
+      match client.finish(edit link, target) {
+        :finished(listed) => return listed
+        :incomplete(more) => needed = more
+      }
+    }
+  })
+
+  (positions, sent)
+}
+
+// The pieces go in order, so even an upload that's too scattered takes them.
+fn send_pieces(
   edit link: Link,
   target: client.Target,
   transcript: Transcript,
-  take known: List<Span>?,
+  spans: [Span],
   edit sent: Int,
-) -> Positions {
-  refuse_utf16(transcript)
-  var needed = known else client.open(edit link, target)
-  loop {
-    for span in needed {
-      for start in span.start..span.end by protocol.max_piece_size {
-        piece = transcript.read(Span { start, end: min(start + protocol.max_piece_size, span.end) })
-        client.send_piece(edit link, target, start, piece)
-        sent += piece.size
-        link.note_progress()
-      }
-    }
-
-    match client.finish(edit link, target) {
-      :finished(positions) => return positions
-      :incomplete(more) => needed = more
+) {
+  for span in spans {
+    for start in span.start..span.end by protocol.max_piece_size {
+      piece = transcript.read(Span { start, end: min(start + protocol.max_piece_size, span.end) })
+      client.send_piece(edit link, target, start, piece)
+      sent += piece.size
+      link.note_progress()
     }
   }
 }
@@ -99,10 +122,11 @@ fn verify<E>(
     fail Failure.differs_at(describe(edit server, target, found))
   }
 
-  // The upload may have been deleted since the last read.
-  if not server.keep_trying(link => client.open(edit link, target)).is_empty() {
-    fail Failure.differs
-  }
+  // This fails with unknown_upload if the upload has been deleted since the last read.
+  needed = server.keep_trying(link => client.open(edit link, target))
+
+  // A server that asks for some of it again no longer has the text that has just passed.
+  if not needed.is_empty() { fail Failure.differs }
 }
 
 // Reads the rest of the server's text around the wrong byte first, if it can.
