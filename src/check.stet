@@ -59,27 +59,9 @@ pub fn compare<E>(
     cursor.move_to(positions, Span { ..span, start: max(start - difference.shown_margin, 0) })
     original = transcript.read(span)
     if first_wrong_byte(text, original, start, cursor.nearby) is some(index) {
-      // The text differs whatever else fails, but it can't be shown without its positions.
-      shown = difference.around(start + index, difference.shown_margin, size)
-      cursor.move_to(positions, shown) catch _ { fail Failure.differs }
-
+      nearby = positions_around(start + index, size, positions, edit cursor)
       behind.add(original[..index], text[..index])
-      context = difference.around(start + index, difference.margin, size)
-      rest_of_file = transcript.read(Span {
-        start: min(span.end, context.end),
-        end: context.end,
-      }) catch _ {
-        []
-      }
-
-      fail Difference {
-        offset: start + index,
-        line: behind.line_feeds + 1,
-        span: context,
-        file: concat([behind.file, original[index..], rest_of_file]).first_items(context.size()),
-        server: concat([behind.server, text[index..]]).first_items(context.size()),
-        positions: cursor.nearby,
-      }
+      fail behind.difference_at(start + index, original[index..], text[index..], transcript, nearby)
     }
 
     behind.add(original, text)
@@ -97,6 +79,19 @@ pub fn compare<E>(
   keep(passed)
 }
 
+// Returns all the positions that are shown around a wrong byte, and maybe more.
+fn positions_around(
+  offset: Offset,
+  size: Offset,
+  positions: Positions,
+  edit cursor: Cursor,
+) -> List<Span> {
+  // The text differs whatever else fails, but it can't be shown without its positions.
+  shown = difference.around(offset, difference.shown_margin, size)
+  cursor.move_to(positions, shown) catch _ { fail Failure.differs }
+  cursor.nearby
+}
+
 // What a Difference needs of the bytes that have passed. They aren't read again, since either side
 // may have changed or gone.
 type Behind { line_feeds: Int = 0, file: List<u8> = [], server: List<u8> = [] }
@@ -105,6 +100,31 @@ fn Behind.add(edit self, original: [u8], text: [u8]) {
   @line_feeds += original.count(byte => byte == '\n')
   @file = last_of_both(@file, original)
   @server = last_of_both(@server, text)
+}
+
+// The wrong byte at `offset` is the next after these. `original` and `text` begin with it, and go
+// on as far as each side has been read.
+fn Behind.difference_at(
+  self,
+  offset: Offset,
+  original: [u8],
+  text: [u8],
+  transcript: Transcript,
+  take positions: List<Span>,
+) -> Difference {
+  claim result.offset == offset
+
+  span = difference.around(offset, difference.margin, transcript.opened_as.size)
+  unread = Span { start: min(offset + original.size, span.end), end: span.end }
+  rest_of_file = transcript.read(unread) catch _ { [] }  // FILE's line then ends early.
+  Difference {
+    offset,
+    line: @line_feeds + 1,
+    span,
+    file: concat([@file, original, rest_of_file]).first_items(span.size()),
+    server: concat([@server, text]).first_items(span.size()),
+    positions,
+  }
 }
 
 fn last_of_both(earlier: [u8], later: [u8]) -> List<u8> {
