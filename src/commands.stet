@@ -47,20 +47,17 @@ pub SendOptions is cli.Cli {
 pub ListOptions is cli.Cli { wait as "--wait SECONDS" }
 pub DeleteOptions is cli.Cli { name as "--name NAME", wait as "--wait SECONDS" }
 
-// `positions_path` is COPY.positions, if there's a COPY.
-pub fn run(command: Command, positions_path: Path?) -> u8 {
+// `out` is what send's --out asks for.
+pub fn run(command: Command, out: Copies?) -> u8 {
   // A signal cancels the work, so that it removes its draft.
-  (exit_code, signal) = sockets.until_signal(
-    signals.canceling,
-    signals.grace,
-    () => run_and_print(command, positions_path),
-  )
+  (exit_code, signal) =
+    sockets.until_signal(signals.canceling, signals.grace, () => run_and_print(command, out))
   if exit_code != 0 and signal is some(received) { Signals.exit_with_signal(received) }
   exit_code
 }
 
-fn run_and_print(command: Command, positions_path: Path?) -> u8 {
-  output = carry_out(command, positions_path) catch failure { return report_failure(failure) }
+fn run_and_print(command: Command, out: Copies?) -> u8 {
+  output = carry_out(command, out) catch failure { return report_failure(failure) }
   io.write_stdout(output) catch e {
     if e.reason is :canceled { return report_failure(:interrupted) }
     return io.report(1, "seams: output_lost: {e}. Run this again to see its result.")
@@ -76,29 +73,29 @@ fn report_failure(failure: Failure) -> u8 {
 }
 
 // Returns what to print, so that a command that fails prints nothing.
-fn carry_out(command: Command, positions_path: Path?) -> Text {
+fn carry_out(command: Command, out: Copies?) -> Text {
+  var server = link_for(command)
   match command {
     :send(file, options) => {
-      var server = Link(options.to, Duration.from_seconds(options.wait))
-      out = options.out.map(text => Copies {
-        text: text.path(),
-        positions: positions_path else panic("there's a COPY"),
-      })
-
       report = send.send(edit server, options.name, options.id, file.path(), out)
       "{options.name}: {report.size} bytes, {report.sent} sent, {report.masked} masked\n"
     }
-    :list(options) => {
-      var server = Link(options.to, Duration.from_seconds(options.wait))
-      server.keep_trying(client.list).map(summary => summary.line()).join("")
-    }
+    :list(_) => server.keep_trying(client.list).map(summary => summary.line()).join("")
     :delete(options) => {
-      var server = Link(options.to, Duration.from_seconds(options.wait))
-
       // It only asks once, so that every try is for the same upload.
       tag = server.keep_trying(link => client.tag(edit link, options.name))
       server.keep_trying(link => client.delete(edit link, options.name, tag))
       ""
     }
   }
+}
+
+fn link_for(command: Command) -> Link {
+  (to, wait) = match command {
+    :send(_, options) => (options.to, options.wait)
+    :list(options) => (options.to, options.wait)
+    :delete(options) => (options.to, options.wait)
+  }
+
+  Link(to, Duration.from_seconds(wait))
 }

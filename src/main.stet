@@ -9,6 +9,7 @@ import server/listener
 import server/saved_state
 import ./cards { Check, Length, Rules }
 import ./commands
+import ./copies { Copies }
 import ./files { Files }
 import ./state { Quotas, State, database }
 import ./talk
@@ -48,15 +49,18 @@ fn run(quotas: Quotas) -> u8 {
     fail cli.invalid("seams", "a command can't take the server's options")
   }
 
-  commands.run(command, positions_path())
+  commands.run(command, wanted_copies())
 }
 
-// Returns send's COPY.positions. The limits can't name a file beside an argument's, so `load` adds
-// this one name to them. The alternative is to let the program, and so the server, edit any file.
-fn positions_path() -> Path? {
+// Returns the files that send's --out asks for. The limits can't name a file beside an argument's,
+// so `load` adds COPY.positions to them. The alternative is to let the program, and so the server,
+// edit any file. What `load` runs can't capture a variable, so it reads the command line again.
+fn wanted_copies() -> Copies? {
   settings.load(() => {
     :send(_, options) = try cli.given<Options>().command else return none
-    Path.read("{(try options.out).text()}.positions")
+    out = try options.out
+    positions = Path.read("{out.text()}.positions") else panic("an argument has no zero byte")
+    Copies { text: out.path(), positions }
   })
 }
 
