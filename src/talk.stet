@@ -7,9 +7,9 @@ import tasks
 import server/auth_throttle
 import server/config
 import server/listener { Connection }
-import ./protocol { Refusal, Request, Span, Which }
+import ./protocol { Refusal, Request, Span }
 import ./state { Key }
-import ./uploads { Uploads }
+import ./uploads { Uploads, Wanted }
 
 pub const options: listener.Options = listener.Options {
   shutdown_timeout: 4s,
@@ -67,46 +67,45 @@ fn sign_in(edit connection: Connection, tokens: config.Tokens) -> Text? {
 
 fn respond(edit connection: Connection, uploads: Uploads, user: Str, request: Request) {
   // A request only reaches its own user's uploads.
-  claim before Uploads.open(_, key, _, _, _, _) { key.user == user }
-  claim before Uploads.add_piece(_, key, _, _, _) { key.user == user }
-  claim before Uploads.read(_, key, _, _, _) { key.user == user }
-  claim before Uploads.finish(_, key, _) { key.user == user }
-  claim before Uploads.delete(_, key, _) { key.user == user }
+  claim before Uploads.open(_, wanted, _, _) { wanted.key.user == user }
+  claim before Uploads.begin(_, key, _, _, _) { key.user == user }
+  claim before Uploads.add_piece(_, wanted, _, _) { wanted.key.user == user }
+  claim before Uploads.read(_, wanted, _, _) { wanted.key.user == user }
+  claim before Uploads.finish(_, wanted) { wanted.key.user == user }
+  claim before Uploads.delete(_, wanted) { wanted.key.user == user }
   claim before Uploads.tag(_, key) { key.user == user }
   claim before Uploads.list(_, owner) { owner == user }
 
   // A damaged piece goes no further.
-  claim before Uploads.add_piece(_, _, _, _, piece) {
+  claim before Uploads.add_piece(_, _, _, piece) {
     request is :piece(_, _, _, checksum) and sha256.sha256(piece) == checksum
   }
 
   match request {
-    :open(Which { name, tag }, size, id) => {
-      (_, needed) = uploads.open(Key { user, name }, tag, size, id)
-      send_needed(edit connection, needed)
-    }
+    :open(which, size, id) =>
+      send_needed(edit connection, uploads.open(Wanted(user, which), size, id))
     :begin(name, size, id, spared) => {
-      (upload, needed) = uploads.open(Key { user, name }, none, size, id, spared)
+      (upload, needed) = uploads.begin(Key { user, name }, size, id, spared)
       connection.send("TAG {upload.tag}\n{protocol.rules_line(upload.rules)}")
       send_needed(edit connection, needed)
     }
-    :piece(Which { name, tag }, offset, size, checksum) => {
+    :piece(which, offset, size, checksum) => {
       piece = connection.read_exact(size)
       if sha256.sha256(piece) != checksum { fail Refusal.checksum }
-      uploads.add_piece(Key { user, name }, tag, offset, piece)
+      uploads.add_piece(Wanted(user, which), offset, piece)
     }
-    :read(Which { name, tag }, offset, size) => {
-      text = uploads.read(Key { user, name }, tag, offset, size)
+    :read(which, offset, size) => {
+      text = uploads.read(Wanted(user, which), offset, size)
       connection.send(concat(["TEXT {text.size}\n", text, "\n"]))
     }
-    :finish(Which { name, tag }) => match uploads.finish(Key { user, name }, tag) {
+    :finish(which) => match uploads.finish(Wanted(user, which)) {
       :finished(positions) => send_file(edit connection, positions)
       :incomplete(needed) => {
         send_needed(edit connection, needed)
         fail Refusal.incomplete
       }
     }
-    :delete(Which { name, tag }) => uploads.delete(Key { user, name }, tag)
+    :delete(which) => uploads.delete(Wanted(user, which))
     :tag(name) => connection.send("TAG {uploads.tag(Key { user, name })}\n")
     :list => connection.send(uploads.list(user).map(summary => summary.line()).join(""))
   }

@@ -12,61 +12,87 @@ import server/slots
 import server/store
 import ./cards { Rules }
 import ./files { Files }
-import ./protocol { FileNumbers, Name, Offset, Refusal, Span, Summary, Tag }
+import ./protocol { FileNumbers, Name, Offset, Refusal, Span, Summary, Tag, Which }
 import ./state { Key, Quotas, State, Upload, database }
 import ./window { Window }
 
 // `rules` are for the uploads that are opened from now on.
 pub data Uploads { data: Path, rules: Rules, quotas: Quotas }
 
-// Starts or resumes an upload, and returns it with the spans that it needs. With a tag, it only
-// resumes one.
-pub fn Uploads.open(
+// The upload that a user's request is for. With no tag, it's whichever has the key.
+pub data Wanted { key: Key, tag: Tag? }
+
+pub fn Wanted.new(user: Str, which: Which) -> Wanted {
+  Wanted { key: Key { user, name: which.name }, tag: which.tag }
+}
+
+// Starts or resumes an upload, and returns the spans that it needs. With a tag, it only resumes
+// one.
+pub fn Uploads.open(self, wanted: Wanted, size: Offset, transcript_id: Name?) -> List<Span> {
+  claim before State.needed(_, upload) {
+    upload.size == size and upload.transcript_id == transcript_id
+  }
+
+  claim before Files.create(_, _) { wanted.tag is none }
+
+  with_lock(wanted.key, () => {
+    upload = match latest(wanted.key) {
+      some(earlier) if earlier.answers_to(wanted.tag) => @resume(wanted.key, size, transcript_id)
+      none if wanted.tag is none =>
+        @start(wanted.key, Files(@data, wanted.key), size, transcript_id)
+      else => fail Refusal.unknown_upload
+    }
+
+    database.state().needed(upload)
+  })
+}
+
+// Starts or resumes an upload unless that could change one of `spared`, and returns it with the
+// spans that it needs.
+pub fn Uploads.begin(
   self,
   key: Key,
-  tag: Tag?,
   size: Offset,
-  transcript_id: Name?,
-  spared: [FileNumbers] = [],
+  transcript_id: Name,
+  spared: [FileNumbers],
 ) -> (Upload, List<Span>) {
   claim before State.needed(_, upload) {
     upload.size == size and upload.transcript_id == transcript_id
   }
 
-  // It makes no files for a request that has a tag, or in place of one that's to be spared.
-  claim before Files.create(files, _) {
-    tag is none and Files.check_spares(files, spared) returned _
-  }
+  claim before Files.create(files, _) { Files.check_spares(files, spared) returned _ }
 
   with_lock(key, () => {
     files = Files(@data, key)
     files.check_spares(spared)
-
-    earlier = latest(key)
-    if tag is not none and earlier?.tag != tag { fail Refusal.unknown_upload }
-
-    is_new = earlier is none
-    if is_new {
-      database.state().check_room_for_upload(key.user, @quotas.uploads_per_user)
-      files.create(size)
-    }
-
-    upload = database.change(rules.no_caller(), (state, _) => {
-      // The lock is only on this name, so another upload may have taken the room meanwhile.
-      if is_new {
-        state.check_room_for_upload(key.user, @quotas.uploads_per_user)
-      }
-
-      state.open(key, size, @rules, transcript_id)
-    }) catch e {
-      // An upload that was saved after all needs its files.
-      may_be_saved = e is error.Error(failure) and not failure.had_no_effect()
-      if is_new and not may_be_saved { files.remove() }
-      fail e
+    upload = match latest(key) {
+      some(_) => @resume(key, size, transcript_id)
+      none => @start(key, files, size, transcript_id)
     }
 
     (upload, database.state().needed(upload))
   })
+}
+
+// Creates an upload's files, and then its record.
+fn Uploads.start(self, key: Key, files: Files, size: Offset, transcript_id: Name?) -> Upload {
+  database.state().check_room_for_upload(key.user, @quotas.uploads_per_user)
+  files.create(size)
+  database.change(rules.no_caller(), (state, _) => {
+    // The lock is only on this name, so another upload may have taken the room meanwhile.
+    state.check_room_for_upload(key.user, @quotas.uploads_per_user)
+    state.open(key, size, @rules, transcript_id)
+  }) catch e {
+    // An upload that was saved after all needs its files.
+    may_be_saved = e is error.Error(failure) and not failure.had_no_effect()
+    if not may_be_saved { files.remove() }
+    fail e
+  }
+}
+
+// Returns the upload that has this key, if it has this size and id too.
+fn Uploads.resume(self, key: Key, size: Offset, transcript_id: Name?) -> Upload {
+  database.change(rules.no_caller(), (state, _) => state.open(key, size, @rules, transcript_id))
 }
 
 // It waits its turn, so that it doesn't miss an upload whose first OPEN is under way.
@@ -74,11 +100,11 @@ pub fn Uploads.tag(self, key: Key) -> Tag {
   with_lock(key, () => latest(key)?.tag else protocol.tag_of_no_upload)
 }
 
-pub fn Uploads.add_piece(self, key: Key, tag: Tag?, offset: Offset, piece: [u8]) {
+pub fn Uploads.add_piece(self, wanted: Wanted, offset: Offset, piece: [u8]) {
   // If the window that was read is true to a transcript with this piece, so is the one that's
   // written.
   claim before Files.write_window(_, near) {
-    last find(key, tag) returned upload
+    last find(wanted) returned upload
       and last window_around(_, _, _) returned stored
       and every source: List<u8> {
         if stored.is_true_to(source, upload.rules) and appears_at(source, piece, offset) {
@@ -96,44 +122,44 @@ pub fn Uploads.add_piece(self, key: Key, tag: Tag?, offset: Offset, piece: [u8])
   claim never uses files except [Files.read_window, Files.write_window, saved_state.Store]
   claim never uses Log except [saved_state.Database.change, slots.run_when_free]
 
-  with_lock(key, () => {
-    upload = find(key, tag)
+  with_lock(wanted.key, () => {
+    upload = find(wanted)
     database.state().check_room_for_piece(upload, offset, @quotas.spans_per_upload)
-    files = Files(@data, key)
+    files = Files(@data, wanted.key)
     var near = window_around(files, upload, upload.span(offset, piece.size))
     near.add(offset, piece, upload.rules)
 
     files.write_window(near)
     database.change(rules.no_caller(), (state, _) => {
-      state.set_places(key, upload, near.start, near.places)
+      state.set_places(wanted.key, upload, near.start, near.places)
     })
   })
 }
 
 // Returns the masked text at `offset`, up to the first byte that hasn't been released.
-pub fn Uploads.read(self, key: Key, tag: Tag?, offset: Offset, size: Size) -> List<u8> {
-  with_lock(key, () => {
-    upload = find(key, tag)
+pub fn Uploads.read(self, wanted: Wanted, offset: Offset, size: Size) -> List<u8> {
+  with_lock(wanted.key, () => {
+    upload = find(wanted)
     span = upload.span(offset, size)
-    copy window_around(Files(@data, key), upload, span).released(span)
+    copy window_around(Files(@data, wanted.key), upload, span).released(span)
   })
 }
 
 pub type Ending = finished(positions: io.File) | incomplete(needed: List<Span>)
 
-pub fn Uploads.finish(self, key: Key, tag: Tag?) -> Ending {
+pub fn Uploads.finish(self, wanted: Wanted) -> Ending {
   claim before Files.save_positions(_, _) { last State.is_all_written(_, _) returned true }
-  claim before Files.save_positions(_, _) { find(key, tag) returned _ }
+  claim before Files.save_positions(_, _) { find(wanted) returned _ }
   claim before Files.save_positions(_, _) { Files.check_lengths returned _ }
   claim before Files.save_positions(_, _) { last Files.is_utf16(_, _) returned false }
   claim if succeeds and result is :finished(_) { Files.save_positions returned _ }
 
-  with_lock(key, () => {
-    upload = find(key, tag)
+  with_lock(wanted.key, () => {
+    upload = find(wanted)
     state = database.state()
     if not state.is_all_written(upload) { return Ending.incomplete(state.needed(upload)) }
 
-    files = Files(@data, key)
+    files = Files(@data, wanted.key)
     files.check_lengths(upload.size)
     if files.is_utf16(upload.size) { fail Refusal.utf16 }
     Ending.finished(files.save_positions(upload.size))
@@ -141,24 +167,26 @@ pub fn Uploads.finish(self, key: Key, tag: Tag?) -> Ending {
 }
 
 // Succeeds even if there's no such upload, so that a second try removes what a crash left.
-pub fn Uploads.delete(self, key: Key, tag: Tag?) {
+pub fn Uploads.delete(self, wanted: Wanted) {
   // It has to work when memory is short, so it only takes out a few rows at a time.
   claim before store.Table.remove_range(_, _, limit) { limit <= 500 }
 
   // With a tag, it leaves any other upload and its files alone.
   claim before remove_record(deleted) {
-    deleted == key and last latest(key) returned found and is_gone_or_tagged(found, tag)
+    deleted == wanted.key
+      and last latest(wanted.key) returned found
+      and is_gone_or_tagged(found, wanted.tag)
   }
 
   claim before Files.remove(_) {
-    last latest(key) returned found and is_gone_or_tagged(found, tag)
+    last latest(wanted.key) returned found and is_gone_or_tagged(found, wanted.tag)
   }
 
-  with_lock(key, () => {
-    if latest(key) is some(upload) and not upload.answers_to(tag) { return }
+  with_lock(wanted.key, () => {
+    if latest(wanted.key) is some(upload) and not upload.answers_to(wanted.tag) { return }
 
-    remove_record(key)
-    Files(@data, key).remove()
+    remove_record(wanted.key)
+    Files(@data, wanted.key).remove()
   })
 
   // This also finishes any earlier delete that was cut off.
@@ -198,15 +226,18 @@ spec fn is_gone_or_tagged(found: Upload?, tag: Tag?) -> Bool {
   if found is some(upload) and tag is some(wanted) { upload.tag == wanted } else { true }
 }
 
-fn find(key: Key, tag: Tag?) -> Upload {
-  claim if succeeds and tag is some(wanted) { result.tag == wanted }
+// Returns the upload for a request that only works on one that's there. It's quick, but it can miss
+// a change that seemed to fail and is still saving. Where that would matter, use `latest`.
+fn find(wanted: Wanted) -> Upload {
+  claim if succeeds and wanted.tag is some(tag) { result.tag == tag }
 
-  upload = database.state().upload(key) else fail Refusal.unknown_upload
-  if not upload.answers_to(tag) { fail Refusal.unknown_upload }
+  upload = database.state().upload(wanted.key) else fail Refusal.unknown_upload
+  if not upload.answers_to(wanted.tag) { fail Refusal.unknown_upload }
   upload
 }
 
-// Asking in a change takes account of any earlier one that seemed to fail and is still saving.
+// Returns the upload that has this key, for a request that creates or removes its files, or gives
+// out its tag. Asking in a change takes account of any earlier one that's still saving.
 fn latest(key: Key) -> Upload? {
   database.change(rules.no_caller(), (state, tx) => {
     tx.allow_when_full()  // A delete asks too.
