@@ -12,7 +12,7 @@ import ./protocol { FileNumbers, Name, Offset, Span, Summary, Tag }
 pub type Target {
   name: Name,
   tag: Tag,
-  id: Name,
+  transcript_id: Name,
   pub readonly size: Offset,
   pub readonly rules: Rules,
 }
@@ -28,15 +28,15 @@ pub fn begin(
   edit link: Link,
   name: Name,
   size: Offset,
-  id: Name,
+  transcript_id: Name,
   spared: [FileNumbers],
 ) -> (Target, List<Span>) {
   files = spared.map(file => " {file.device}:{file.inode}").join("")
-  link.request("BEGIN {name} {size} {id}{files}\n", extra_time(size))
+  link.request("BEGIN {name} {size} {transcript_id}{files}\n", extra_time(size))
   upload_tag = read_tag(edit link)
   line = link.read_line() else fail Failure.bad_reply
   rules = protocol.parse_rules(line) else fail Failure.bad_reply
-  target = Target { name, tag: upload_tag, id, size, rules }
+  target = Target { name, tag: upload_tag, transcript_id, size, rules }
   (target, read_needed(edit link, target))
 }
 
@@ -47,7 +47,8 @@ fn read_tag(edit link: Link) -> Tag {
 
 // Returns the spans that the server still needs.
 pub fn open(edit link: Link, target: Target) -> List<Span> {
-  link.request("OPEN {target.which()} {target.size} {target.id}\n", extra_time(target.size))
+  line = "OPEN {target.which()} {target.size} {target.transcript_id}\n"
+  link.request(line, extra_time(target.size))
   read_needed(edit link, target)
 }
 

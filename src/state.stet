@@ -15,13 +15,15 @@ pub data Key { user: Text, name: Name }
 pub Key is Ordered
 
 pub data Upload {
-  id: Int,
+  number: Int,  // its key in the tables of spans and edges, which no client sees
   size: Offset,
   rules: Rules,  // They're fixed when it's opened, so that all its pieces are judged alike.
   revision: Int = 0,  // how many pieces have been recorded
   transcript_id: Name? = none,  // the client's label for the text, if it gave one
   tag: Tag = protocol.tag_of_older_upload,
 }
+
+pub Upload is store.Row { number as "id" }
 
 // Whether a request that has this upload's name, and perhaps a tag, is for it.
 pub fn Upload.answers_to(self, tag: Tag?) -> Bool { tag is none or tag == @tag }
@@ -47,7 +49,7 @@ UploadIndexes is store.Indexes<Key, Upload> {
 // anyone who tried them all.
 pub type State {
   uploads: store.Table<Key, Upload, store.InMemory, UploadIndexes> = store.Table(),
-  next_id: Int = 0,
+  next_number: Int = 0,
 
   // The spans whose bytes are needed or held, by upload and end. No two of them touch.
   unwritten: store.Table<(Int, Int), Span> = store.Table(),
@@ -56,11 +58,11 @@ pub type State {
   // all that it takes to make them needed again.
   held: store.Table<(Int, Int), Edge, store.Unsaved> = store.Table(),
 
-  // The deleted uploads that may still have spans or edges, by id.
+  // The deleted uploads that may still have spans or edges, by number.
   deleted: store.Table<Int, Upload> = store.Table(),
 }
 
-pub State is store.Tables
+pub State is store.Tables { next_number as "next_id" }
 
 pub State is saved_state.Stored {
   fn rules(_before: State, _after: State, edit _tx: saved_state.Tx) {}
@@ -83,8 +85,8 @@ pub fn State.check_room_for_upload(self, user: Str, limit: Int) {
 // Held digits may come before that gap, but only within reach of it.
 pub fn State.check_room_for_piece(self, upload: Upload, offset: Offset, limit: Int) {
   // One unwritten span can have any number of edges in it, with gaps between them.
-  if max(@unwritten.count_under(upload.id), @held.count_under(upload.id)) < limit { return }
-  first = @unwritten.all().under(upload.id).limit(1).values()[0]
+  if max(@unwritten.count_under(upload.number), @held.count_under(upload.number)) < limit { return }
+  first = @unwritten.all().under(upload.number).limit(1).values()[0]
   if offset > first.start + cards.reach { fail Refusal.too_scattered }
 }
 
@@ -109,11 +111,11 @@ pub fn State.open(
     return earlier
   }
 
-  upload = Upload { id: @next_id, size, rules, transcript_id, tag: protocol.draw_tag() }
-  @next_id += 1
+  upload = Upload { number: @next_number, size, rules, transcript_id, tag: protocol.draw_tag() }
+  @next_number += 1
   @uploads.insert(key, upload)
   if size > 0 {
-    @unwritten.insert((upload.id, size), Span { start: 0, end: size })
+    @unwritten.insert((upload.number, size), Span { start: 0, end: size })
   }
 
   upload
@@ -123,25 +125,27 @@ pub fn State.open(
 pub fn State.delete(edit self, key: Key) {
   upload = @uploads.get(key) else return
   @uploads.remove(key)
-  @deleted.insert(upload.id, upload)
+  @deleted.insert(upload.number, upload)
 }
 
 pub fn State.has_leftovers(self) -> Bool { @deleted.size() > 0 }
 
 // Removes some of the spans and edges of a deleted upload.
 pub fn State.remove_leftovers(edit self) {
-  id = @deleted.all().limit(1).keys().first() else return
-  _ = @unwritten.remove_range(:under(id), rows_per_removal)
-  _ = @held.remove_range(:under(id), rows_per_removal)
-  if @unwritten.count_under(id) + @held.count_under(id) == 0 { @deleted.remove(id) }
+  number = @deleted.all().limit(1).keys().first() else return
+  _ = @unwritten.remove_range(:under(number), rows_per_removal)
+  _ = @held.remove_range(:under(number), rows_per_removal)
+  if @unwritten.count_under(number) + @held.count_under(number) == 0 { @deleted.remove(number) }
 }
 
-pub fn State.is_all_written(self, upload: Upload) -> Bool { @unwritten.count_under(upload.id) == 0 }
+pub fn State.is_all_written(self, upload: Upload) -> Bool {
+  @unwritten.count_under(upload.number) == 0
+}
 
 // Returns the spans that the client still has to send, in order.
 pub fn State.needed(self, upload: Upload) -> List<Span> {
   var needed = List<Span>()
-  for row in @unwritten.all().under(upload.id) {
+  for row in @unwritten.all().under(upload.number) {
     span = row.value()
     var start = span.start
     for edge in @edges_touching(upload, span) {
@@ -185,7 +189,7 @@ pub fn State.set_places(edit self, key: Key, upload: Upload, start: Offset, plac
 fn State.set_unwritten(edit self, upload: Upload, start: Offset, places: [Place]) {
   span = Span { start, end: start + places.size }
   earlier = @unwritten_touching(upload, span)
-  for each in earlier { @unwritten.remove((upload.id, each.end)) }
+  for each in earlier { @unwritten.remove((upload.number, each.end)) }
 
   // The first and last of the earlier spans may reach beyond these bytes.
   var spans = List<Span>()
@@ -202,13 +206,13 @@ fn State.set_unwritten(edit self, upload: Upload, start: Offset, places: [Place]
     append(edit spans, Span { start: span.end, end: last.end })
   }
 
-  for each in spans { @unwritten.insert((upload.id, each.end), each) }
+  for each in spans { @unwritten.insert((upload.number, each.end), each) }
 }
 
 fn State.set_held(edit self, upload: Upload, start: Offset, places: [Place]) {
   span = Span { start, end: start + places.size }
   earlier = @edges_touching(upload, span)
-  for each in earlier { @held.remove((upload.id, each.end())) }
+  for each in earlier { @held.remove((upload.number, each.end())) }
 
   // The first and last of the earlier edges may reach beyond these bytes.
   var edges = List<Edge>()
@@ -224,13 +228,13 @@ fn State.set_held(edit self, upload: Upload, start: Offset, places: [Place]) {
     append_digits(edit edges, span.end, last.digits.last_items(last.end() - span.end))
   }
 
-  for each in edges { @held.insert((upload.id, each.end()), each) }
+  for each in edges { @held.insert((upload.number, each.end()), each) }
 }
 
 // Returns the edges that overlap `span` or lie right beside it.
 fn State.edges_touching(self, upload: Upload, span: Span) -> List<Edge> {
   var found = List<Edge>()
-  for row in @held.all().under(upload.id).from((upload.id, span.start)) {
+  for row in @held.all().under(upload.number).from((upload.number, span.start)) {
     edge = row.value()
     if edge.start > span.end { break }
     found.push(edge)
@@ -242,7 +246,7 @@ fn State.edges_touching(self, upload: Upload, span: Span) -> List<Edge> {
 // Returns the unwritten spans that overlap `span` or lie right beside it.
 fn State.unwritten_touching(self, upload: Upload, span: Span) -> List<Span> {
   var found = List<Span>()
-  for row in @unwritten.all().under(upload.id).from((upload.id, span.start)) {
+  for row in @unwritten.all().under(upload.number).from((upload.number, span.start)) {
     if row.value().start > span.end { break }
     found.push(row.value())
   }

@@ -29,7 +29,7 @@ test "the tables agree with a plain list of places" (edits: Edits) {
 
     needed = state.needed(upload)
     expect offsets_in(needed) == List.filled_by(20, at => at).filter(at => plain[at] is :needed)
-    expect are_apart(needed) and are_apart(state.unwritten.all().under(upload.id).values())
+    expect are_apart(needed) and are_apart(state.unwritten.all().under(upload.number).values())
   }
 
   for other in [before, after] { expect state.needed(other) == [Span { start: 0, end: 20 }] }
@@ -76,7 +76,7 @@ test "deleting an upload drops its held digits, and leaves other uploads alone" 
   state.remove_leftovers()
   expect not state.has_leftovers()
   expect state.held.size() == 0
-  expect state.unwritten.all().keys() == [(other.id, 2)]
+  expect state.unwritten.all().keys() == [(other.number, 2)]
 }
 
 test "a deleted upload's rows go a batch at a time, and a new one with its name keeps its own" {
@@ -90,7 +90,8 @@ test "a deleted upload's rows go a batch at a time, and a new one with its name 
   for rows_left in [rows_per_removal + 1, 1, 0] {
     expect state.has_leftovers()
     state.remove_leftovers()
-    expect state.held.size() == rows_left and state.unwritten.count_under(upload.id) == rows_left
+    expect state.held.size() == rows_left
+      and state.unwritten.count_under(upload.number) == rows_left
   }
 
   expect not state.has_leftovers()
