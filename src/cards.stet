@@ -23,6 +23,14 @@ pub data Rules {
   has_wide_separators: Bool = false,
 }
 
+// The rules of a server that has no flags for them.
+pub const usual_rules = Rules {
+  min_digits: 13,
+  max_digits: 19,
+  check: :luhn,
+  has_wide_separators: true,
+}
+
 // What's known about one byte of a transcript.
 pub type Cell =
   | digit(Digit)

@@ -1,5 +1,7 @@
 import random
-import ./model { Part, short_rules, usual_rules }
+import ./model { Part, short_rules }
+
+expect usual_rules == model.usual_rules
 
 // In these tests, ? stands for a missing byte.
 fn cells_of(text: [u8]) -> List<Cell> {

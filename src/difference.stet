@@ -1,5 +1,5 @@
 // Shows the text around a wrong byte, with no card's digit and no token in it.
-import ./cards { Cell, Rules, Verdict }
+import ./cards { Cell, Rules, Verdict, usual_rules }
 import ./protocol { Offset, Span }
 
 // How many bytes are shown on each side of the wrong one.
@@ -11,14 +11,6 @@ pub const margin = shown_margin + max(cards.reach, protocol.max_line_size)
 
 // A text that ends early may end with a few of the token's first bytes by chance.
 const min_token_prefix = 4
-
-// A card by these is hidden even if the upload has other rules.
-const usual_rules = Rules {
-  min_digits: 13,
-  max_digits: 19,
-  check: :luhn,
-  has_wide_separators: true,
-}
 
 // It may hold cards and the token, so only `describe` may put it in a message.
 pub data Difference {
@@ -38,7 +30,8 @@ pub fn around(offset: Offset, distance: Size, end: Offset) -> Span {
   Span { start: max(offset - distance, 0), end: min(offset + distance + 1, end) }
 }
 
-// Returns the three lines that README.md describes. `rules` are the upload's.
+// Returns the three lines that README.md describes. `rules` are the upload's, and a card by the
+// usual ones is hidden too.
 pub fn Difference.describe(self, rules: Rules, token: [u8]) -> Text {
   "at byte {@offset}, line {@line}\nfile:   {@text_of(@file, @server, rules, token)}\n"
     + "server: {@text_of(@server, @file, rules, token)}"

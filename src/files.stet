@@ -6,7 +6,7 @@
 // - NAME.draft is that list while it's being written.
 import file_details
 import io
-import ./protocol { FileNumbers, Offset, Refusal, Span }
+import ./protocol { FileNumbers, Offset, Refusal, Span, utf16_mark_size }
 import ./state { Key }
 import ./window { Place, Window }
 
@@ -146,7 +146,7 @@ fn has_length(path: Path, length: Int) -> Bool {
 
 // Returns whether the text begins with one of UTF-16's byte order marks.
 pub fn Files.is_utf16(self, size: Offset) -> Bool {
-  size >= 2 and read_part(@text, 0, 2) is [0xff, 0xfe] | [0xfe, 0xff]
+  size >= utf16_mark_size and protocol.is_utf16_mark(read_part(@text, 0, utf16_mark_size))
 }
 
 // Saves the list of positions, and opens the result. io.save_with would hide its draft under a name

@@ -7,7 +7,7 @@ import tasks
 import server/config
 import server/listener
 import server/saved_state
-import ./cards { Check, Length, Rules }
+import ./cards { Check, Length, Rules, usual_rules }
 import ./commands
 import ./copies { Copies }
 import ./files { Files }
@@ -24,15 +24,19 @@ claim never uses Files.save_positions except [Uploads.finish]
 // server, and the variable TOKENS lists who may upload, as name:token pairs with commas between
 // them. A command signs in to a server with the token in the variable TOKEN.
 data Options {
-  listen: net.Address?,     // where clients connect (required for the server)
-  data: cli.File?,          // the folder for the transcripts and records (required for the server)
-  min_digits: Length = 13,  // the fewest digits in a card number
-  max_digits: Length = 19,  // the most digits in a card number
-  check: Check = :luhn,     // which check digit a card number has to end with
+  listen: net.Address?,  // where clients connect (required for the server)
+  data: cli.File?,  // the folder for the transcripts and records (required for the server)
+  min_digits: Length = usual_rules.min_digits,  // the fewest digits in a card number
+  max_digits: Length = usual_rules.max_digits,  // the most digits in a card number
+  check: Check = usual_rules.check,  // which check digit a card number has to end with
   command: commands.Command?,
 } where min_digits <= max_digits, "--min-digits is above --max-digits"
 
 Options is cli.Cli { check as "--check", command as "COMMAND" }
+
+fn Options.rules(self) -> Rules {
+  Rules { ..usual_rules, min_digits: @min_digits, max_digits: @max_digits, check: @check }
+}
 
 pub fn main() -> u8 { run(Quotas {}) }
 
@@ -44,8 +48,7 @@ fn run(quotas: Quotas) -> u8 {
     return 0
   }
 
-  if (options.listen is not none or options.data is not none)
-      or (options.min_digits, options.max_digits, options.check) != (13, 19, :luhn) {
+  if options.listen is not none or options.data is not none or options.rules() != usual_rules {
     fail cli.invalid("seams", "a command can't take the server's options")
   }
 
@@ -68,14 +71,7 @@ fn run_server(options: Options, quotas: Quotas) {
   address = options.listen else fail cli.invalid("seams", "--listen is needed")
   data = options.data else fail cli.invalid("seams", "--data is needed")
   tokens = read_tokens()
-  rules = Rules {
-    min_digits: options.min_digits,
-    max_digits: options.max_digits,
-    check: options.check,
-    has_wide_separators: true,
-  }
-
-  uploads = Uploads { data: data.path(), rules, quotas }
+  uploads = Uploads { data: data.path(), rules: options.rules(), quotas }
   with saved_state.Store = database.open_in(uploads.data) {
     database.upkeep().run(() => serve(address, tokens, uploads))
   }

@@ -17,6 +17,11 @@ pub data Span { start: Offset, end: Offset } where start <= end
 
 pub fn Span.size(self) -> Offset { @end - @start }
 
+// A transcript is refused if it begins with one of UTF-16's byte order marks.
+pub const utf16_mark_size = 2
+
+pub fn is_utf16_mark(bytes: [u8]) -> Bool { bytes is [0xff, 0xfe] | [0xfe, 0xff] }
+
 // It's used in file names, so it has no dot, and no capitals that a disk might ignore.
 pub type Name = Text where 1 <= it.size <= 100 and it.bytes.all(is_name_byte)
 

@@ -46,8 +46,8 @@ pub fn send(edit server: Link, name: Name, given_id: Name?, path: Path, out: Cop
 
 // The server can't mask UTF-16, and would keep its cards on disk.
 fn refuse_utf16(transcript: Transcript) {
-  start = transcript.read(Span { start: 0, end: min(transcript.opened_as.size, 2) })
-  if start is [0xff, 0xfe] | [0xfe, 0xff] { fail Failure.refused(:utf16) }
+  mark = Span { start: 0, end: min(transcript.opened_as.size, protocol.utf16_mark_size) }
+  if protocol.is_utf16_mark(transcript.read(mark)) { fail Failure.refused(:utf16) }
 }
 
 // Keeps trying `work`, and looks at FILE again before each try, since it may have been written anew
