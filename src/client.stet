@@ -33,16 +33,16 @@ pub fn begin(
 ) -> (Target, List<Span>) {
   files = spared.map(file => " {file.device}:{file.inode}").join("")
   link.request("BEGIN {name} {size} {transcript_id}{files}\n", extra_time(size))
-  upload_tag = read_tag(edit link)
-  line = link.read_line() else fail Failure.bad_reply
-  rules = protocol.parse_rules(line) else fail Failure.bad_reply
+  upload_tag = read_parsed(edit link, protocol.parse_tag_line)
+  rules = read_parsed(edit link, protocol.parse_rules)
   target = Target { name, tag: upload_tag, transcript_id, size, rules }
   (target, read_needed(edit link, target))
 }
 
-fn read_tag(edit link: Link) -> Tag {
-  digits = link.read_line()?.strip_prefix("TAG ") else fail Failure.bad_reply
-  protocol.parse_tag(digits) else fail Failure.bad_reply
+// Reads a line that has to be of the kind that `parse` takes.
+fn read_parsed<T: Owned>(edit link: Link, parse: fn(Str) -> T?) -> T {
+  line = link.read_line() else fail Failure.bad_reply
+  parse(line) else fail Failure.bad_reply
 }
 
 // Returns the spans that the server still needs.
@@ -55,7 +55,7 @@ pub fn open(edit link: Link, target: Target) -> List<Span> {
 fn read_needed(edit link: Link, target: Target) -> List<Span> {
   var needed = List<Span>()
   while link.read_line() is some(line) {
-    needed.push(next_span(line, "NEED ", needed.last()?.end else 0, target))
+    needed.push(next_span(protocol.parse_need(line), needed.last()?.end else 0, target))
   }
 
   needed
@@ -74,9 +74,9 @@ pub fn finish(edit link: Link, target: Target) -> Ending {
   var positions = Positions(), needed = List<Span>(), end: Offset = 0
   {
     while link.read_line() is some(line) {
-      is_need = line.starts_with("NEED ")
-      span = next_span(line, if is_need { "NEED " } else { "MASKED " }, end, target)
-      if is_need { needed.push(span) } else { positions.add(span) }
+      position = protocol.parse_masked(line)
+      span = next_span(position else protocol.parse_need(line), end, target)
+      if position is none { needed.push(span) } else { positions.add(span) }
       end = span.end
     }
   } catch Trouble(:incomplete) {
@@ -90,8 +90,8 @@ pub fn finish(edit link: Link, target: Target) -> Ending {
 }
 
 // A reply's spans have to be in order, and inside the transcript.
-fn next_span(line: Str, prefix: Str, last_end: Offset, target: Target) -> Span {
-  span = protocol.parse_span(line, prefix) else fail Failure.bad_reply
+fn next_span(parsed: Span?, last_end: Offset, target: Target) -> Span {
+  span = parsed else fail Failure.bad_reply
   if not (last_end <= span.start < span.end <= target.size) { fail Failure.bad_reply }
   span
 }
@@ -99,10 +99,11 @@ fn next_span(line: Str, prefix: Str, last_end: Offset, target: Target) -> Span {
 // Returns the masked text of `span`, as far as it has been released.
 pub fn read(edit link: Link, target: Target, span: Span) -> List<u8> {
   link.request("READ {target.which()} {span.start} {span.size()}\n")
-  size = link.read_line()?.strip_prefix("TEXT ")?.parse_digits(10) else fail Failure.bad_reply
+  size = read_parsed(edit link, protocol.parse_text_size)
   if size > span.size() { fail Failure.bad_reply }
   text = link.read_exact(size)
-  if link.read_exact(4) != "\nOK\n" { fail Failure.bad_reply }
+  ending = protocol.text_end + protocol.ok_line
+  if link.read_exact(ending.size) != ending { fail Failure.bad_reply }
   text
 }
 
@@ -121,7 +122,7 @@ pub fn list(edit link: Link) -> List<Summary> {
 // Returns the tag of the upload that has this name now.
 pub fn tag(edit link: Link, name: Name) -> Tag {
   link.request("TAG {name}\n")
-  found = read_tag(edit link)
+  found = read_parsed(edit link, protocol.parse_tag_line)
   link.read_ok()
   found
 }

@@ -6,6 +6,7 @@ import io
 import tasks
 import ./failure { Failure }
 import ./positions { Positions }
+import ./protocol
 import ./signals { Shield }
 import ./transcript
 
@@ -46,7 +47,12 @@ fn save_positions(path: Path, positions: Positions, edit shield: Shield) {
     for index in 0..positions.batch_count() {
       // A long list takes more time than a signal leaves for removing the drafts.
       if not tasks.yield_now() { fail Failure.interrupted }
-      add(positions.batch(index).map(span => "MASKED {span.start} {span.size()}\n").join(""))
+      var lines = ""
+      for span in positions.batch(index) {
+        protocol.add_masked_line(edit lines, span.start, span.size())
+      }
+
+      add(lines)
     }
 
     shield.raise()  // The list is replaced next, and then the text has to follow.

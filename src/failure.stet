@@ -18,8 +18,6 @@ pub type Failure =
   | gave_up(Trouble)
   | refused(Refusal)
   | no_token
-  | denied
-  | bad_request
   | bad_reply
   | interrupted
   | unreadable(FsError)
@@ -38,9 +36,6 @@ pub fn Failure.message(self) -> Text {
         + "and run this again, with a longer --wait if the server is slow."
     :refused(refusal) => "{refusal.name}: {advice(refusal)}"
     :no_token => "no_token: Set the variable TOKEN to your token, on one line."
-    :denied => "denied: The server doesn't know this token. Check the variable TOKEN."
-    :bad_request =>
-      "bad_request: The server refused a request. Ask its operator whether it's up to date."
     :bad_reply =>
       "bad_reply: A reply made no sense. Check that --to is the masking server's address."
     // Only a signal cancels a command, and then whichever file it was using isn't at fault.
@@ -64,6 +59,8 @@ pub fn Failure.message(self) -> Text {
 }
 
 table advice(refusal: Refusal) -> Str {
+  :denied           => "The server doesn't know this token. Check the variable TOKEN."
+  :bad_request      => "The server refused a request. Ask its operator whether it's up to date."
   :other_size       => "An upload with this name has another size. Use another name, or delete it."
   :other_transcript => "An upload with this name has another id. Use another name, or delete it."
   :unknown_upload   => "The upload was deleted meanwhile. Run this again to send it anew."

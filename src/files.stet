@@ -191,7 +191,7 @@ fn Runs.add(edit self, bits: [u8]) -> Text {
       if is_set(bits, at) {
         if @run_start is none { @run_start = @offset + at }
       } else if @run_start.take() is some(start) {
-        lines.add("MASKED {start} {@offset + at - start}\n")
+        protocol.add_masked_line(edit lines, start, @offset + at - start)
       }
     }
   }

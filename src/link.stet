@@ -106,8 +106,8 @@ pub fn Link.read_line(edit self) -> Text? {
     if rest.first_items(protocol.max_line_size).find('\n') is some(size) {
       line = copy rest[..size].utf8() else fail Failure.bad_reply
       @consumed += size + 1
-      if line.strip_prefix("ERR ") is some(reason) { fail_for(reason) }
-      return if line == "OK" { none } else { line }
+      if protocol.parse_reason(line) is some(reason) { fail_for(reason) }
+      return if protocol.is_ok(line) { none } else { line }
     }
 
     if rest.size >= protocol.max_line_size { fail Failure.bad_reply }
@@ -145,8 +145,6 @@ fn fail_for(reason: Str) -> never {
     some(:try_later) => fail Trouble.try_later
     some(:incomplete) => fail Trouble.incomplete
     some(refusal) => fail Failure.refused(refusal)
-    none if reason == "denied" => fail Failure.denied
-    none if reason == "bad_request" => fail Failure.bad_request
     none => fail Failure.bad_reply
   }
 }

@@ -1,4 +1,5 @@
-// The requests that a client can send, and the reasons for which one can be refused.
+// The requests that a client can send, and the lines of the server's replies. Each of those lines
+// is written and read here, so that the two can't drift apart.
 import codec
 import unix
 import ./cards { Check, Length, Rules }
@@ -46,6 +47,8 @@ pub fn FileNumbers.new(file: unix.Metadata) -> FileNumbers {
   FileNumbers { device: file.device, inode: file.inode }
 }
 
+// ## Requests
+
 pub type Request =
   | open(which: Which, size: Offset, transcript_id: Name?)
   | begin(name: Name, size: Offset, transcript_id: Name, spared: List<FileNumbers>)
@@ -56,39 +59,6 @@ pub type Request =
   | delete(which: Which)
   | tag(name: Name)
   | list
-
-// What LIST says of an upload. `needed` is how many bytes OPEN would ask for.
-pub data Summary { name: Name, size: Offset, needed: Offset, transcript_id: Name? }
-
-pub fn Summary.line(self) -> Text {
-  "UPLOAD {@name} {@size} {@needed}{id_suffix(@transcript_id)}\n"
-}
-
-fn id_suffix(transcript_id: Name?) -> Text {
-  if transcript_id is some(id) { " {id}" } else { "" }
-}
-
-// What BEGIN says of the rules that an upload was opened with.
-pub fn rules_line(rules: Rules) -> Text {
-  separators = if rules.has_wide_separators { "wide" } else { "ascii" }
-  "RULES {rules.min_digits} {rules.max_digits} {rules.check.name} {separators}\n"
-}
-
-// The reply is ERR and the name of the case.
-pub type Refusal =
-  | other_size        // An upload with that name has a different size.
-  | other_transcript  // It has a different id. Having none differs from every id.
-  | unknown_upload    // This user has no upload with that name, or with that tag.
-  | out_of_range      // The bytes go past the end of the transcript.
-  | checksum          // The piece doesn't have the SHA-256 that came with it.
-  | conflict          // The piece differs from what arrived earlier at the same place.
-  | incomplete        // Some of the transcript is still needed.
-  | damaged           // The upload's text or marks are missing, or have the wrong length.
-  | utf16             // The transcript begins as UTF-16 does, so its cards aren't masked.
-  | same_file         // A file that the client wants spared is one of the upload's own.
-  | too_many_uploads  // This user has to delete one first.
-  | too_scattered     // The upload has so many gaps that the first has to be filled next.
-  | try_later         // The server couldn't finish the request, which is safe to send again.
 
 // Returns the token in a connection's first line.
 pub fn parse_sign_in(line: [u8]) -> Str? { (try line.utf8()).strip_prefix("AUTH ") }
@@ -139,19 +109,51 @@ fn parse_files(words: [Str]) -> List<FileNumbers>? {
   files
 }
 
-pub fn parse_tag(word: Str) -> Tag? { Tag.of(try word.parse_digits(10)) }
+fn parse_tag(word: Str) -> Tag? { Tag.of(try word.parse_digits(10)) }
 
-pub fn parse_summary(line: Str) -> Summary? {
-  words = line.words().list()
-  (["UPLOAD", name, size, needed] | ["UPLOAD", name, size, needed, _]) = words else return none
-  summary = Summary {
-    name: try Name.of(name),
-    size: try parse_offset(size),
-    needed: try parse_offset(needed),
-    transcript_id: if words.get(4) is some(id) { try Name.of(id) } else { none },
-  }
+fn parse_offset(word: Str) -> Offset? { Offset.of(try word.parse_digits(10)) }
 
-  if summary.needed <= summary.size { summary } else { none }
+fn parse_piece_size(word: Str) -> PieceSize? { PieceSize.of(try word.parse_digits(10)) }
+
+// ## Replies
+//
+// Each function that writes a line adds its line feed, and each that reads one expects it gone.
+
+pub const ok_line = "OK\n"
+
+pub fn is_ok(line: Str) -> Bool { line == "OK" }
+
+// The reply is ERR and the name of the case.
+pub type Refusal =
+  | denied            // The first line has no valid token. The server closes the connection.
+  | bad_request       // The line isn't a request. The server closes the connection.
+  | other_size        // An upload with that name has a different size.
+  | other_transcript  // It has a different id. Having none differs from every id.
+  | unknown_upload    // This user has no upload with that name, or with that tag.
+  | out_of_range      // The bytes go past the end of the transcript.
+  | checksum          // The piece doesn't have the SHA-256 that came with it.
+  | conflict          // The piece differs from what arrived earlier at the same place.
+  | incomplete        // Some of the transcript is still needed.
+  | damaged           // The upload's text or marks are missing, or have the wrong length.
+  | utf16             // The transcript begins as UTF-16 does, so its cards aren't masked.
+  | same_file         // A file that the client wants spared is one of the upload's own.
+  | too_many_uploads  // This user has to delete one first.
+  | too_scattered     // The upload has so many gaps that the first has to be filled next.
+  | try_later         // The server couldn't finish the request, which is safe to send again.
+
+pub fn Refusal.line(self) -> Text { "ERR {@name}\n" }
+
+// Returns the reason in an ERR line, even if it's no Refusal's name.
+pub fn parse_reason(line: Str) -> Str? { line.strip_prefix("ERR ") }
+
+pub fn tag_line(tag: Tag) -> Text { "TAG {tag}\n" }
+
+pub fn parse_tag_line(line: Str) -> Tag? { parse_tag(try line.strip_prefix("TAG ")) }
+
+// What BEGIN says of the rules that an upload was opened with.
+pub fn rules_line(rules: Rules) -> Text {
+  separators = if rules.has_wide_separators { "wide" } else { "ascii" }
+  "RULES {rules.min_digits} {rules.max_digits} {rules.check.name} {separators}\n"
 }
 
 pub fn parse_rules(line: Str) -> Rules? {
@@ -166,13 +168,51 @@ pub fn parse_rules(line: Str) -> Rules? {
   if rules.min_digits <= rules.max_digits and separators is "wide" | "ascii" { rules } else { none }
 }
 
-// Reads a NEED or a MASKED line.
-pub fn parse_span(line: Str, prefix: Str) -> Span? {
-  (offset, size) = (try line.strip_prefix(prefix)).cut(' ')
+pub fn need_line(span: Span) -> Text { "NEED {span.start} {span.size()}\n" }
+
+pub fn parse_need(line: Str) -> Span? { parse_span(try line.strip_prefix("NEED ")) }
+
+// The saved lists of positions have these lines too. It adds to `lines`, since there can be
+// millions.
+pub fn add_masked_line(edit lines: Text, offset: Int, size: Int) {
+  lines.add("MASKED {offset} {size}\n")
+}
+
+pub fn parse_masked(line: Str) -> Span? { parse_span(try line.strip_prefix("MASKED ")) }
+
+fn parse_span(numbers: Str) -> Span? {
+  (offset, size) = numbers.cut(' ')
   start = try parse_offset(offset)
   Span { start, end: try Offset.of(start + try parse_offset(try size)) }
 }
 
-fn parse_offset(word: Str) -> Offset? { Offset.of(try word.parse_digits(10)) }
+// What READ sends before its OK: a line with the text's size, the text, and `text_end`.
+pub fn text_lines(text: [u8]) -> List<u8> { concat(["TEXT {text.size}\n", text, text_end]) }
 
-fn parse_piece_size(word: Str) -> PieceSize? { PieceSize.of(try word.parse_digits(10)) }
+pub const text_end = "\n"
+
+pub fn parse_text_size(line: Str) -> Int? { (try line.strip_prefix("TEXT ")).parse_digits(10) }
+
+// What LIST says of an upload. `needed` is how many bytes OPEN would ask for.
+pub data Summary { name: Name, size: Offset, needed: Offset, transcript_id: Name? }
+
+pub fn Summary.line(self) -> Text {
+  "UPLOAD {@name} {@size} {@needed}{id_suffix(@transcript_id)}\n"
+}
+
+fn id_suffix(transcript_id: Name?) -> Text {
+  if transcript_id is some(id) { " {id}" } else { "" }
+}
+
+pub fn parse_summary(line: Str) -> Summary? {
+  words = line.words().list()
+  (["UPLOAD", name, size, needed] | ["UPLOAD", name, size, needed, _]) = words else return none
+  summary = Summary {
+    name: try Name.of(name),
+    size: try parse_offset(size),
+    needed: try parse_offset(needed),
+    transcript_id: if words.get(4) is some(id) { try Name.of(id) } else { none },
+  }
+
+  if summary.needed <= summary.size { summary } else { none }
+}

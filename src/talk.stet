@@ -24,12 +24,12 @@ pub fn handle_connection(edit connection: Connection, tokens: config.Tokens, upl
     any sign_in(_, _) returned name { name == user }
   }
 
-  user = sign_in(edit connection, tokens) else return connection.send("ERR denied\n")
-  connection.send("OK\n")
+  user = sign_in(edit connection, tokens) else return refuse(edit connection, :denied)
+  connection.send(protocol.ok_line)
   loop {
     // A bad line closes the connection, since there's no telling where the next request starts.
     request = protocol.parse_request(next_line(edit connection))
-      else return connection.send("ERR bad_request\n")
+      else return refuse(edit connection, :bad_request)
 
     respond(edit connection, uploads, user, request) catch e {
       match e {
@@ -86,7 +86,7 @@ fn respond(edit connection: Connection, uploads: Uploads, user: Str, request: Re
       send_needed(edit connection, uploads.open(Wanted(user, which), size, id))
     :begin(name, size, id, spared) => {
       (upload, needed) = uploads.begin(Key { user, name }, size, id, spared)
-      connection.send("TAG {upload.tag}\n{protocol.rules_line(upload.rules)}")
+      connection.send(protocol.tag_line(upload.tag) + protocol.rules_line(upload.rules))
       send_needed(edit connection, needed)
     }
     :piece(which, offset, size, checksum) => {
@@ -96,7 +96,7 @@ fn respond(edit connection: Connection, uploads: Uploads, user: Str, request: Re
     }
     :read(which, offset, size) => {
       text = uploads.read(Wanted(user, which), offset, size)
-      connection.send(concat(["TEXT {text.size}\n", text, "\n"]))
+      connection.send(protocol.text_lines(text))
     }
     :finish(which) => match uploads.finish(Wanted(user, which)) {
       :finished(positions) => send_file(edit connection, positions)
@@ -106,15 +106,15 @@ fn respond(edit connection: Connection, uploads: Uploads, user: Str, request: Re
       }
     }
     :delete(which) => uploads.delete(Wanted(user, which))
-    :tag(name) => connection.send("TAG {uploads.tag(Key { user, name })}\n")
+    :tag(name) => connection.send(protocol.tag_line(uploads.tag(Key { user, name })))
     :list => connection.send(uploads.list(user).map(summary => summary.line()).join(""))
   }
 
-  connection.send("OK\n")
+  connection.send(protocol.ok_line)
 }
 
 fn send_needed(edit connection: Connection, spans: [Span]) {
-  connection.send(spans.map(span => "NEED {span.start} {span.size()}\n").join(""))
+  connection.send(spans.map(protocol.need_line).join(""))
 }
 
 fn send_file(edit connection: Connection, file: io.File) {
@@ -125,12 +125,12 @@ fn send_file(edit connection: Connection, file: io.File) {
   }
 }
 
-fn refuse(edit connection: Connection, refusal: Refusal) { connection.send("ERR {refusal.name}\n") }
+fn refuse(edit connection: Connection, refusal: Refusal) { connection.send(refusal.line()) }
 
 pub fn send_goodbye(socket: net.Conn, reason: listener.EndReason) {
   match reason {
-    :full => _ = Net.write(socket, "ERR try_later\n")
-    :too_long => _ = Net.write(socket, "ERR bad_request\n")
+    :full => _ = Net.write(socket, Refusal.try_later.line())
+    :too_long => _ = Net.write(socket, Refusal.bad_request.line())
     :draining | :idle | :stopped(_) | :closed | :aborted => {}
   }
 }
