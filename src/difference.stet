@@ -51,27 +51,20 @@ fn Difference.text_of(self, bytes: [u8], other_bytes: [u8], rules: Rules, token:
     }
   }
 
-  side = Side(bytes, @span.size(), rules, token)
-  other = Side(other_bytes, @span.size(), rules, token)
+  rule_sets: List<Rules> = [rules, usual_rules]
+  side = Side(bytes, @span.size(), rule_sets, token)
+  other = Side(other_bytes, @span.size(), rule_sets, token)
   shown = around(@offset, shown_margin, @span.end)
   prove every whole: List<u8>, offset: Int {
-    if @is_taken_from(whole, bytes)
-        and shown.start <= offset < shown.end
-        and cards.is_within_card(whole, offset, rules) {
-      side.by_own_rules.may_have_card(offset - @span.start)
+    every index, searched_by in rule_sets {
+      if @is_taken_from(whole, bytes)
+          and shown.start <= offset < shown.end
+          and cards.is_within_card(whole, offset, searched_by) {
+        side.searches[index].may_have_card(offset - @span.start)
+      }
     }
   } by {
-    margin_hides_no_card(whole, @span, bytes, side.by_own_rules, offset, rules)
-  }
-
-  prove every whole: List<u8>, offset: Int {
-    if @is_taken_from(whole, bytes)
-        and shown.start <= offset < shown.end
-        and cards.is_within_card(whole, offset, usual_rules) {
-      side.by_usual_rules.may_have_card(offset - @span.start)
-    }
-  } by {
-    margin_hides_no_card(whole, @span, bytes, side.by_usual_rules, offset, usual_rules)
+    margin_hides_no_card(whole, @span, bytes, side.searches[index], offset, searched_by)
   }
 
   var text = ""
@@ -100,10 +93,14 @@ fn Search.has_card(self, at: Size) -> Bool { @verdicts[at].is_in_card }
 fn Search.may_have_card(self, at: Size) -> Bool { @has_card(at) or @verdicts[at].is_in_doubt }
 
 // FILE's bytes or the server's, and what's been found at each place in the span.
-type Side { bytes: List<u8>, by_own_rules: Search, by_usual_rules: Search, is_in_token: List<Bool> }
+type Side {
+  bytes: List<u8>,
+  searches: List<Search>,  // one for each set of rules
+  is_in_token: List<Bool>,
+}
 
 // `bytes` are the first of `size`.
-fn Side.new(bytes: [u8], size: Size, rules: Rules, token: [u8]) -> Side {
+fn Side.new(bytes: [u8], size: Size, rule_sets: [Rules], token: [u8]) -> Side {
   require bytes.size <= size
 
   var is_in_token = List.filled(size, false)
@@ -115,21 +112,12 @@ fn Side.new(bytes: [u8], size: Size, rules: Rules, token: [u8]) -> Side {
     }
   }
 
-  Side {
-    bytes,
-    by_own_rules: Search(bytes, size, rules),
-    by_usual_rules: Search(bytes, size, usual_rules),
-    is_in_token,
-  }
+  Side { bytes, searches: rule_sets.map(rules => Search(bytes, size, rules)), is_in_token }
 }
 
-fn Side.is_in_card(self, at: Size) -> Bool {
-  @by_own_rules.has_card(at) or @by_usual_rules.has_card(at)
-}
+fn Side.is_in_card(self, at: Size) -> Bool { @searches.any(search => search.has_card(at)) }
 
-fn Side.may_be_in_card(self, at: Size) -> Bool {
-  @by_own_rules.may_have_card(at) or @by_usual_rules.may_have_card(at)
-}
+fn Side.may_be_in_card(self, at: Size) -> Bool { @searches.any(search => search.may_have_card(at)) }
 
 // The other side's secrets count too. If two numbers only differ in one digit, then showing the one
 // that isn't a card would give away the one that is.
