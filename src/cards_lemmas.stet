@@ -1,4 +1,4 @@
-// Facts about card numbers, for the proofs in window.stet.
+// Facts about card numbers, for the proofs in window_lemmas.stet and difference.stet.
 part of cards
 
 // A card is no longer than `reach`, and has no ASCII but digits, spaces and dashes.

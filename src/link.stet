@@ -9,6 +9,21 @@ import ./protocol { Refusal }
 
 const bytes_per_read = 256 << 10
 
+// The pause before the next try doubles with each trouble in a row.
+const first_pause = 50ms
+const longest_pause = 2s
+
+// The server may be silent for half of the wait, so that there's time for another try, but within
+// these bounds.
+const min_patience = 3s
+const max_patience = 15s
+
+// This only keeps the shift in range, since the deadline comes long before the last doubling.
+const max_doublings = 20
+
+// A try that began closer to the deadline than this doesn't show that the server has gone silent.
+const shortest_fair_try = 500ms
+
 pub type Link {
   server: settings.Peer,
   pub readonly token: settings.Secret,
@@ -55,8 +70,8 @@ pub fn Link.keep_trying<T: Owned>(edit self, work: fn(edit Link) -> T fails Trou
       @socket = none
       @is_retrying = true
 
-      // A try that the deadline cut off at once doesn't show that the server has gone silent.
-      was_cut_off = trouble is :silent and @deadline - began < 500ms
+      // The last trouble is the one that's reported, so the deadline mustn't hide the real one.
+      was_cut_off = trouble is :silent and @deadline - began < shortest_fair_try
       if @troubles.is_empty() or not was_cut_off { @troubles.push(trouble) }
       @pause()
       continue
@@ -65,7 +80,7 @@ pub fn Link.keep_trying<T: Owned>(edit self, work: fn(edit Link) -> T fails Trou
 }
 
 fn Link.pause(edit self) {
-  delay = backoff.delay_after(@troubles.size, 50ms, 2s)
+  delay = backoff.delay_after(@troubles.size, first_pause, longest_pause)
   if tasks.sleep(min(delay, @time_left())) is not :woke { fail Failure.interrupted }
   if @time_left() == 0s { fail Failure.gave_up(@troubles[@troubles.size - 1]) }
 }
@@ -85,10 +100,9 @@ fn Link.connect(edit self) {
 
 // Sends a request. `extra_time` is for one that the server may be slow to answer.
 pub fn Link.request(edit self, bytes: [u8], extra_time: Duration = 0s) {
-  // A dead connection looks like a slow server, so each silence in a row gets twice as long. The
-  // deadline comes long before the last doubling.
-  silences = min(@troubles.count(trouble => trouble is :silent), 20)
-  @patience = (max(3s, min(@wait / 2, 15s)) + extra_time) * (1 << silences)
+  // A dead connection looks like a slow server, so each silence in a row gets twice as long.
+  silences = min(@troubles.count(trouble => trouble is :silent), max_doublings)
+  @patience = (max(min_patience, min(@wait / 2, max_patience)) + extra_time) * (1 << silences)
 
   socket = @socket else panic("requests are only made in keep_trying")
   (ending, _) = tasks.limit_waits(@time_left(), () => net.write_counted(socket, bytes, @patience))

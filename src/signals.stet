@@ -7,8 +7,16 @@ import ./failure { Failure }
 pub const canceling: List<SignalKind> = [:int, :term, :hup]
 pub const grace = 5s
 
-// `levels` are the port's, innermost last. `watcher` is the one that notes a signal before `raise`.
-pub type Shield { levels: List<Int> = [], watcher: Int? = none }
+// These are the only signals that `Signals.catch` can drop: the ones that ask a program to stop.
+// Ctrl-\ and the CPU limit are among them, though they end a command without a cleanup.
+const stopping: List<SignalKind> = canceling + [:quit, :xcpu]
+
+// `Signals` keeps a stack of handlers, which it calls levels. A signal goes to the newest first,
+// and they have to be released in that order.
+pub type Shield {
+  levels: List<Int> = [],  // those that this shield has added, oldest first
+  watcher: Int? = none,    // the one that notes a signal before `raise`
+}
 
 // Once `work` raises the shield, and until it ends, every signal that can be caught is ignored.
 // Unlike `sockets.ignore_signals`, that can begin inside a save's closure and outlast it.
@@ -25,7 +33,6 @@ pub fn with_shield<E>(work: fn(edit Shield) fails E) fails E {
 
 // Fails if a signal has come already, which may yet cancel or end the command at any step.
 pub fn Shield.raise(edit self) {
-  stopping: List<SignalKind> = canceling + [:quit, :xcpu]
   _ = @catch_signals(stopping, mutes: true)
 
   // The others can only be queued, and nothing reads the queue.
