@@ -1,4 +1,4 @@
-// What a card number is, for the claims in cards.stet. Keep it apart from the code that it checks.
+// What a card number is, for every claim about one. Keep it apart from the code that it checks.
 part of cards
 
 // Whether text[start..end] is a card number.

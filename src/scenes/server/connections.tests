@@ -24,7 +24,7 @@ test "a line that isn't a request closes the connection, and the lines after it 
   })
 }
 
-test "a line may end with CR LF and a checksum may be in capitals, but a verb has to be" {
+test "CR LF and a checksum in capitals are accepted, but a verb in small letters isn't" {
   with_server(() => {
     checksum = codec.hex(sha256.sha256("hi")).upper_ascii()
     expect send("a", "AUTH {token}\r\n") == "OK\n"
