@@ -32,20 +32,27 @@
 - An upload that was opened before there were ids has none. One from before there were tags has the
   tag 1, which no later one gets.
 - An upload stays until its owner deletes it, finished or not. It takes its full size on disk, and an
-  eighth more, from when it's opened.
+  eighth more, from when it's opened, since its files are filled with zeros.
 - If the server dies during a first `OPEN` or a `DELETE`, or can't tell whether it saved one, files
   may stay with no upload. The next `OPEN` or `DELETE` of that name removes them.
 - A piece or a read gets `try_later` where an upload's file is missing or cut. So an upload that's
   damaged before it's complete may stay `incomplete` until it's deleted.
+- `FINISH` checks for `incomplete`, then `damaged`, then `utf16`. With the last two it sends no other
+  line, saves no list, and leaves an earlier list as it was.
 - An upload is too scattered at 100,000 edges, or at 100,000 stretches that aren't written. An edge is
   a run of held digits, and gaps and edges that touch make one stretch.
-- A FILE that's one of the upload's own files is refused even if the upload is finished, and before its
-  size or id is compared. Any other file in the server's folder can be sent.
+- A FILE that's one of the upload's own files when `send` begins is refused, through any link, even if the
+  upload is finished, and before its size or id is compared. Any other file in the server's folder can be
+  sent.
+- `send` refuses UTF-16 itself: before it connects, before `BEGIN`, and before it starts or resumes its
+  pieces.
+- A request's line may end with CR LF. Its first word has to be in capitals, and a checksum may be.
 - A connection that's silent for a minute is closed, and so is one whose request takes five minutes
   to arrive. Its uploads can be resumed.
-- SENT leaves out a piece whose `OK` never arrived, even if the server kept it.
+- `send`'s count of bytes sent leaves out a piece whose `OK` never arrived, even if the server kept it.
 - A FILE that changes while it's being compared fails with `differs`, even if it was only touched or
-  renamed. One that has gone before then is `unreadable`.
+  renamed. One that has gone before then is `unreadable`. With no wrong byte to show, the message is one
+  line.
 - A command connects again once the server has been silent for half of `--wait`, but at least 3 and at
   most 15 seconds. `BEGIN`, `OPEN` and `FINISH` get a second more for each 64 MiB, and each silence in a
   row doubles the time.
@@ -57,5 +64,6 @@
   less, to read the rest of the server's line. Any failure to read either side ends its line early, and
   the reason is still `differs`. Such a line hides the digits at its end that could begin a card, and
   four or more bytes there that begin the token.
+- A signal that comes just as the copies are replaced is ignored, and `send` finishes.
 - If COPY or COPY.positions is a link, the file that it leads to is replaced. Like the server's files,
   a new one can only be read by its owner.
